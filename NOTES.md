@@ -1,0 +1,17 @@
+# Notes
+
+## Open questions about the spec
+- **What is a skill?** The caller only lists eligible workers, and never names a skill. So a skill is taken to be a list of eligible workers, and tasks that list the same workers need the same skill.
+- **What does "add or remove either" cover?** It could mean workers, or a task's eligible workers. Both can be changed, as can tasks.
+- **May a task list a worker who isn't there?** It may, so that someone who leaves and comes back is eligible as before. The price is that a misspelled worker isn't refused, and just counts as absent.
+- **When does an imbalance remain?** When some worker holds at least two tasks more than another. A difference of one is only rounding.
+
+## Rules that must always hold
+1. Every task with an eligible worker goes to exactly one of them.
+2. No chain of handoffs could take a task from one worker and end at another holding at least two fewer.
+3. The busiest worker's count is the lowest possible.
+4. The handoffs that a change returns are exactly what it changed in the assignment.
+5. A group is only called overloaded if no assignment could relieve it, and every remaining imbalance has such a group.
+6. A change that's refused changes nothing.
+
+## Other rules
