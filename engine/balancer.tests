@@ -1,0 +1,43 @@
+// The workers are all present, and each list is a task's. The moves so far are forgotten.
+fn balancer_of(worker_count: Size, tasks: [List<WorkerId>]) -> Balancer {
+  var balancer = Balancer.new()
+  for worker in 0..worker_count {
+    balancer.push_worker()
+    balancer.arrive(worker)
+  }
+
+  for workers in tasks { balancer.add(workers) }
+  _ = balancer.take_moves()
+  balancer
+}
+
+fn Balancer.add(edit self, workers: [WorkerId]) {
+  @push_task()
+  @set_eligible(@board.holdings.places.size - 1, workers)
+}
+
+fn Balancer.loads(self) -> [Size] { @board.holdings.loads }
+
+fn Balancer.moves_text(edit self) -> Text {
+  name = ["a", "b", "c", "d", "nobody"]
+  @take_moves()
+    .map(move => "{move.task}: {name[move.from else 4]} to {name[move.to else 4]}")
+    .join(", ")
+}
+
+test "a new task goes to its least loaded worker" {
+  var balancer = balancer_of(2, [[0]])
+  balancer.add([0, 1])
+  expect balancer.moves_text() == "1: nobody to b"
+}
+
+test "a chain of handoffs makes room for a new task" {
+  var balancer = balancer_of(3, [[0, 1], [1, 2]])
+  balancer.add([0])
+  expect balancer.moves_text() == "1: b to c, 0: a to b, 2: nobody to a"
+  expect balancer.loads() == [1, 1, 1]
+}
+
+test "an overload stays when no chain relieves it" {
+  expect balancer_of(3, [[0, 1], [0], [0], [0], [1, 2]]).loads() == [3, 1, 1]
+}

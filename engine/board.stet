@@ -1,0 +1,48 @@
+// The state that the engine works on: who may do what, who holds what, and each worker's level.
+//
+// Levels are the evidence that the loads are fair. Between changes:
+// - A worker's load is their level (they're "full"), or one less (they "have room").
+// - Each task is with a worker of the lowest level among those who could do it.
+// So a chain of handoffs never leads to a lower level, and can't end two tasks below its start.
+
+import ./holdings { Holdings, Place }
+import ./ids { SkillId, WorkerId }
+import ./skills { Skills }
+
+pub data Board {
+  skills: Skills = Skills.new(),
+  holdings: Holdings = Holdings.new(),
+  // An absent worker has no level.
+  levels: List<Size?> = [],
+}
+
+// Makes room for the next task, which lists nobody yet.
+pub fn Board.push_task(edit self) {
+  @skills.push_task()
+  @holdings.push_task()
+}
+
+// Makes room for the next worker, who is absent.
+pub fn Board.push_worker(edit self) {
+  @skills.push_worker()
+  @holdings.push_worker()
+  @levels.push(none)
+}
+
+// The level at which a skill's tasks belong, or none if all of its workers are absent.
+pub fn Board.lowest_level(self, skill: SkillId) -> Size? {
+  var lowest: Size? = none
+  for worker in @skills.all[skill].workers {
+    level = @levels[worker] else continue
+    lowest = min(level, lowest else level)
+  }
+
+  lowest
+}
+
+// Hands one task of a skill from one worker to another.
+pub fn Board.pass(edit self, skill: SkillId, from: WorkerId, to: WorkerId) {
+  task = @holdings.top(Place { worker: from, skill })
+  @holdings.lift(task)
+  @holdings.put(task, Place { worker: to, skill })
+}
