@@ -3,7 +3,7 @@
 import ./board { Board }
 import ./holdings { Move, Place }
 import ./ids { SkillId, TaskId, WorkerId }
-import ./search { Search, Step }
+import ./search { Direction, Search, Step }
 
 pub type Balancer { pub readonly board: Board = Board {}, search: Search = Search.new() }
 
@@ -26,11 +26,22 @@ pub fn Balancer.set_eligible(edit self, task: TaskId, workers: [WorkerId]) {
   place(edit @board, edit @search, task)
 }
 
-// Brings in a worker whom no task lists yet.
+// Brings in an absent worker, who takes the tasks that were waiting and then relieves the others.
 pub fn Balancer.arrive(edit self, worker: WorkerId) {
-  require @board.skills.of_worker[worker].is_empty()
+  require @board.levels[worker] is none
 
-  @board.levels[worker] = 0
+  waiting = @board.waiting_for(worker)
+  @board.levels[worker] = @board.least_level_for(worker)
+  for task in waiting { place(edit @board, edit @search, task) }
+  refill(edit @board, edit @search, worker)
+}
+
+// Makes a worker absent, and shares out their tasks.
+pub fn Balancer.leave(edit self, worker: WorkerId) {
+  tasks = @board.holdings.tasks_of(worker)
+  for task in tasks { @board.holdings.lift(task) }
+  @board.levels[worker] = none
+  for task in tasks { place(edit @board, edit @search, task) }
 }
 
 // Gives out a task that nobody holds, if any of its workers is present.
@@ -45,16 +56,36 @@ fn make_room(edit board: Board, edit search: Search, skill: SkillId) -> WorkerId
   // This runs at most twice, since a raise gives room to the workers that the search starts from.
   loop {
     level = try board.lowest_level(skill)
-    if search.find_room(board, level, skill) { return pass_along(edit board, search.steps) }
+    if search.find_push(board, level, skill) { return pass_along(edit board, search.steps, :push) }
     set_levels(edit board.levels, search.steps, level + 1)
   }
 }
 
+// Brings a worker's load back within one of their level, by pulling tasks while anyone can spare
+// one, and lowering the level when nobody can.
+fn refill(edit board: Board, edit search: Search, worker: WorkerId) {
+  while board.levels[worker] is some(level) and board.holdings.loads[worker] < level - 1 {
+    if search.find_pull(board, level, worker) {
+      _ = pass_along(edit board, search.steps, :pull)
+    } else if search.steps.size > 1 {
+      set_levels(edit board.levels, search.steps, level - 1)
+    } else {
+      // Nobody at this level has a task for them, and the next who does may be far below.
+      board.levels[worker] = board.least_level_for(worker)
+    }
+  }
+}
+
 // Makes the handoffs of the chain that a search found, and returns the worker that it started from.
-fn pass_along(edit board: Board, steps: [Step]) -> WorkerId {
+fn pass_along(edit board: Board, steps: [Step], direction: Direction) -> WorkerId {
   var at: Size = steps.size - 1
   while steps[at].link is some(link) {
-    board.pass(link.skill, steps[link.parent].worker, steps[at].worker)
+    (near, far) = (steps[link.parent].worker, steps[at].worker)
+    match direction {
+      :push => board.pass(link.skill, near, far)
+      :pull => board.pass(link.skill, far, near)
+    }
+
     at = link.parent
   }
 

@@ -41,3 +41,30 @@ test "a chain of handoffs makes room for a new task" {
 test "an overload stays when no chain relieves it" {
   expect balancer_of(3, [[0, 1], [0], [0], [0], [1, 2]]).loads() == [3, 1, 1]
 }
+
+test "a worker who leaves sets off a chain, and pulls a task back on returning" {
+  var balancer = balancer_of(3, [[0, 1], [1], [2], [1, 2]])
+  expect balancer.loads() == [1, 2, 1]
+  balancer.leave(0)
+  expect balancer.moves_text() == "0: a to b, 3: b to c"
+  balancer.arrive(0)
+  expect balancer.moves_text() == "0: b to a"
+}
+
+test "tasks wait while all of their workers are absent" {
+  var balancer = balancer_of(2, [[0], [0]])
+  balancer.leave(0)
+  expect balancer.moves_text() == "0: a to nobody, 1: a to nobody"
+  balancer.arrive(0)
+  expect balancer.moves_text() == "0: nobody to a, 1: nobody to a"
+}
+
+test "a newcomer relieves the busiest first, and then those far below" {
+  var balancer = balancer_of(3, [])
+  balancer.leave(2)
+  for _ in 0..50 { balancer.add([0]) }
+  for _ in 0..2 { balancer.add([0, 2]) }
+  for _ in 0..8 { balancer.add([1, 2]) }
+  balancer.arrive(2)
+  expect balancer.loads() == [50, 5, 5]
+}

@@ -6,7 +6,7 @@
 // So a chain of handoffs never leads to a lower level, and can't end two tasks below its start.
 
 import ./holdings { Holdings, Place }
-import ./ids { SkillId, WorkerId }
+import ./ids { SkillId, TaskId, WorkerId }
 import ./skills { Skills }
 
 pub data Board {
@@ -38,6 +38,30 @@ pub fn Board.lowest_level(self, skill: SkillId) -> Size? {
   }
 
   lowest
+}
+
+// The lowest level that a worker can have: no lower than their load, or than anyone else who holds
+// a task that they could take.
+pub fn Board.least_level_for(self, worker: WorkerId) -> Size {
+  var least = @holdings.loads[worker]
+  for skill in @skills.of_worker[worker] {
+    for other in @skills.all[skill].workers {
+      level = @levels[other] else continue
+      if level > least and other != worker and @holdings.has_pile(other, skill) { least = level }
+    }
+  }
+
+  least
+}
+
+// The tasks that list a worker, and that nobody present can do.
+pub fn Board.waiting_for(self, worker: WorkerId) -> List<TaskId> {
+  var waiting = List<TaskId>()
+  for skill in @skills.of_worker[worker] {
+    if @lowest_level(skill) is none { waiting.append(@skills.all[skill].tasks.keys()) }
+  }
+
+  waiting
 }
 
 // Hands one task of a skill from one worker to another.

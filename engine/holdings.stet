@@ -29,6 +29,16 @@ pub fn Holdings.push_worker(edit self) {
 
 pub fn Holdings.holder(self, task: TaskId) -> WorkerId? { @places[task]?.worker }
 
+pub fn Holdings.has_pile(self, worker: WorkerId, skill: SkillId) -> Bool {
+  @piles[worker].has(skill)
+}
+
+pub fn Holdings.tasks_of(self, worker: WorkerId) -> List<TaskId> {
+  var tasks = List<TaskId>()
+  for _, pile in @piles[worker] { tasks.append(pile.keys()) }
+  tasks
+}
+
 // The task on top of a pile. That's usually the last to arrive, so passing it on spares the tasks
 // that a worker has had for longer.
 pub fn Holdings.top(self, place: Place) -> TaskId {

@@ -4,11 +4,17 @@ import ./board { Board }
 import ./ids { SkillId, WorkerId }
 import ./marks { Marks }
 
+// A push sheds a task from the start of a chain, which ends at a worker who has room. A pull brings
+// one to the start, from a worker who is full.
+pub type Direction = push | pull
+
 // A worker that the search has reached. Those that it starts from have no link.
 pub data Step { worker: WorkerId, link: Link? }
 
 // A task of this skill can pass between a step's worker and the worker of an earlier step.
 pub data Link { parent: Size, skill: SkillId }
+
+data Goal { direction: Direction, level: Size }
 
 // This is kept between searches only to reuse its memory.
 pub type Search {
@@ -22,9 +28,17 @@ pub type Search {
 pub fn Search.new() -> Search { Search {} }
 
 // Looks for a chain from one of a skill's workers to a worker who has room.
-pub fn Search.find_room(edit self, board: Board, level: Size, skill: SkillId) -> Bool {
+pub fn Search.find_push(edit self, board: Board, level: Size, skill: SkillId) -> Bool {
+  goal = Goal { direction: :push, level }
   @clear()
-  @visit_skill(board, level, skill, none) or @spread(board, level)
+  @visit_skill(board, goal, skill, none) or @spread(board, goal)
+}
+
+// Looks for a chain to a worker from another who is full.
+pub fn Search.find_pull(edit self, board: Board, level: Size, worker: WorkerId) -> Bool {
+  @clear()
+  @reach(Step { worker, link: none })
+  @spread(board, Goal { direction: :pull, level })
 }
 
 fn Search.clear(edit self) {
@@ -33,29 +47,52 @@ fn Search.clear(edit self) {
   @seen_skills.clear()
 }
 
-// This and the functions that it calls return true as soon as they reach the end of a chain.
-fn Search.spread(edit self, board: Board, level: Size) -> Bool {
+fn Search.reach(edit self, step: Step) {
+  @seen_workers.add(step.worker)
+  @steps.push(step)
+}
+
+// This and the two functions below return true as soon as they reach the end of a chain.
+fn Search.spread(edit self, board: Board, goal: Goal) -> Bool {
   var at: Size = 0
   while at < @steps.size {
-    for skill, _ in board.holdings.piles[@steps[at].worker] {
-      if @visit_skill(board, level, skill, Link { parent: at, skill }) { return true }
-    }
-
+    if @visit_step(board, goal, at) { return true }
     at += 1
   }
 
   false
 }
 
-fn Search.visit_skill(edit self, board: Board, level: Size, skill: SkillId, link: Link?) -> Bool {
+// A push goes on by the skills that a worker holds, and a pull by those that they could take.
+fn Search.visit_step(edit self, board: Board, goal: Goal, parent: Size) -> Bool {
+  worker = @steps[parent].worker
+  held = board.holdings.piles[worker]
+  known = board.skills.of_worker[worker]
+  count = if goal.direction is :push { held.size } else { known.size }
+  for at in 0..count {
+    skill = if goal.direction is :push { held.key_at(at) } else { known.key_at(at) }
+    if @visit_skill(board, goal, skill, Link { parent, skill }) { return true }
+  }
+
+  false
+}
+
+fn Search.visit_skill(edit self, board: Board, goal: Goal, skill: SkillId, link: Link?) -> Bool {
   if @seen_skills.has(skill) { return false }
   for worker in board.skills.all[skill].workers {
-    if board.levels[worker] != level or @seen_workers.has(worker) { continue }
-    @seen_workers.add(worker)
-    @steps.push(Step { worker, link })
-    if board.holdings.loads[worker] < level { return true }
+    if board.levels[worker] != goal.level or @seen_workers.has(worker) { continue }
+    if goal.direction is :pull and not board.holdings.has_pile(worker, skill) { continue }
+    @reach(Step { worker, link })
+    if goal.is_met_by(board.holdings.loads[worker]) { return true }
   }
 
   @seen_skills.add(skill)
   false
+}
+
+fn Goal.is_met_by(self, load: Size) -> Bool {
+  match @direction {
+    :push => load < @level
+    :pull => load >= @level
+  }
 }
