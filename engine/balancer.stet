@@ -18,12 +18,16 @@ pub fn Balancer.push_worker(edit self) { @board.push_worker() }
 // Returns one move for each task whose holder differs from the one it had at the last call.
 pub fn Balancer.take_moves(edit self) -> List<Move> { @board.holdings.take_moves() }
 
-// Lists the workers who may do a new task.
+// Replaces the list of workers who may do a task. An empty list stands for a task that isn't there,
+// so this also adds and removes tasks.
 pub fn Balancer.set_eligible(edit self, task: TaskId, workers: [WorkerId]) {
-  require @board.skills.of_task[task] is none
+  holder = @board.holdings.holder(task)
+  if holder is some(worker) and workers.has(worker) { tighten(edit @board, edit @search, worker) }
 
+  @board.holdings.lift(task)
   @board.skills.set_eligible(task, workers)
-  place(edit @board, edit @search, task)
+  place(edit @board, edit @search, task, holder)
+  if holder is some(worker) { refill(edit @board, edit @search, worker) }
 }
 
 // Brings in an absent worker, who takes the tasks that were waiting and then relieves the others.
@@ -44,18 +48,31 @@ pub fn Balancer.leave(edit self, worker: WorkerId) {
   for task in tasks { place(edit @board, edit @search, task) }
 }
 
-// Gives out a task that nobody holds, if any of its workers is present.
-fn place(edit board: Board, edit search: Search, task: TaskId) {
+// Gives out a task that nobody holds, if any of its workers is present. It goes to the favorite
+// whenever that's fair.
+fn place(edit board: Board, edit search: Search, task: TaskId, favorite: WorkerId? = none) {
   skill = board.skills.of_task[task] else return
-  worker = make_room(edit board, edit search, skill) else return
+  worker = make_room(edit board, edit search, skill, favorite) else return
   board.holdings.put(task, Place { worker, skill })
 }
 
 // Returns a worker who can fairly take one more task of a skill, unless all are absent.
-fn make_room(edit board: Board, edit search: Search, skill: SkillId) -> WorkerId? {
+fn make_room(
+  edit board: Board,
+  edit search: Search,
+  skill: SkillId,
+  favorite: WorkerId?,
+) -> WorkerId? {
   // This runs at most twice, since a raise gives room to the workers that the search starts from.
   loop {
     level = try board.lowest_level(skill)
+    if favorite is some(worker)
+        and board.levels[worker] == level
+        and board.holdings.loads[worker] < level
+        and board.skills.all[skill].workers.has(worker) {
+      return worker
+    }
+
     if search.find_push(board, level, skill) { return pass_along(edit board, search.steps, :push) }
     set_levels(edit board.levels, search.steps, level + 1)
   }
@@ -73,6 +90,15 @@ fn refill(edit board: Board, edit search: Search, worker: WorkerId) {
       // Nobody at this level has a task for them, and the next who does may be far below.
       board.levels[worker] = board.least_level_for(worker)
     }
+  }
+}
+
+// Lowers a worker's level if it's higher than it has to be. Otherwise they could lose a task to
+// someone of a lower level who holds only one fewer, which would gain nothing.
+fn tighten(edit board: Board, edit search: Search, worker: WorkerId) {
+  level = board.levels[worker] else return
+  if board.holdings.loads[worker] < level and not search.find_pull(board, level, worker) {
+    set_levels(edit board.levels, search.steps, level - 1)
   }
 }
 

@@ -68,3 +68,28 @@ test "a newcomer relieves the busiest first, and then those far below" {
   balancer.arrive(2)
   expect balancer.loads() == [50, 5, 5]
 }
+
+test "a chain fills the gap that a removed task leaves" {
+  var balancer = balancer_of(3, [[0], [0, 1], [1, 2], [2]])
+  expect balancer.loads() == [1, 1, 2]
+  balancer.set_eligible(0, [])
+  expect balancer.moves_text() == "0: a to nobody, 2: c to b, 1: b to a"
+}
+
+test "a task leaves a worker who is no longer eligible" {
+  var balancer = balancer_of(2, [[0, 1], [0, 1]])
+  balancer.set_eligible(0, [1])
+  expect balancer.moves_text() == "0: a to b, 1: b to a"
+}
+
+test "a newly eligible worker only takes a task if that levels the loads" {
+  var balancer = balancer_of(2, [[1], [1]])
+  balancer.set_eligible(1, [])  // This leaves b with one task, at level 2.
+  _ = balancer.take_moves()
+  balancer.set_eligible(0, [0, 1])
+  expect balancer.moves_text() == ""
+
+  balancer = balancer_of(2, [[1], [1]])
+  balancer.set_eligible(0, [0, 1])
+  expect balancer.moves_text() == "0: b to a"
+}
