@@ -16,6 +16,12 @@ pub data Board {
   levels: List<Size?> = [],
 }
 
+pub fn Board.task_count(self) -> Size { @holdings.places.size }
+
+pub fn Board.worker_count(self) -> Size { @levels.size }
+
+pub fn Board.is_present(self, worker: WorkerId) -> Bool { @levels[worker] is not none }
+
 // Makes room for the next task, which lists nobody yet.
 pub fn Board.push_task(edit self) {
   @skills.push_task()

@@ -1,0 +1,65 @@
+type Desk = Roster<Text, Text>
+
+fn described(handoffs: [Handoff<Text, Text>]) -> Text {
+  handoffs
+    .map(each => "{each.task}: {each.from else "nobody"} to {each.to else "nobody"}")
+    .join(", ")
+}
+
+// Ann holds "letter", Bo holds "manual", and Cy holds nothing.
+fn small_desk() -> Desk {
+  var desk = Desk.new(["ann", "bo", "cy"])
+  _ = desk.add_task("letter", ["ann", "bo"])
+  _ = desk.add_task("manual", ["bo", "cy"])
+  desk
+}
+
+test "adding a task returns the chain that made room for it" {
+  var desk = small_desk()
+  expect described(desk.add_task("poem", ["ann"]))
+    == "manual: bo to cy, letter: ann to bo, poem: nobody to ann"
+  expect desk.assignment() == Map.of_pairs([("poem", "ann"), ("letter", "bo"), ("manual", "cy")])
+  expect desk.loads().values() == [1, 1, 1]
+  expect desk.worker_of("letter") == "bo"
+  expect desk.tasks_of("cy") is some(tasks) and tasks == ["manual"]
+}
+
+test "a task waits until one of its workers is added" {
+  var desk = small_desk()
+  expect desk.add_task("poem", ["di"]).is_empty() and desk.add_task("riddle", []).is_empty()
+  expect desk.waiting() == ["poem", "riddle"] and not desk.has_worker("di")
+  expect described(desk.add_worker("di")) == "poem: nobody to di"
+  expect described(desk.remove_worker("di")) == "poem: di to nobody"
+  expect desk.remove_task("poem").is_empty() and desk.waiting() == ["riddle"]
+}
+
+test "a repeated worker counts once" {
+  var desk = Desk.new(["ann", "bo", "ann"])
+  _ = desk.add_task("poem", ["bo", "ann", "bo"])
+  expect desk.loads().size == 2
+  expect desk.eligible("poem") is some(workers) and workers == ["ann", "bo"]
+}
+
+test "duplicates and unknown names are refused" {
+  var desk = small_desk()
+  expect desk.add_task("letter", ["cy"]) fails :duplicate_task("letter")
+  expect desk.remove_task("poem") fails :unknown_task("poem")
+  expect desk.set_eligible("poem", ["cy"]) fails :unknown_task("poem")
+  expect desk.add_worker("ann") fails :duplicate_worker("ann")
+  expect desk.remove_worker("di") fails :unknown_worker("di")
+  expect desk.assignment() == small_desk().assignment()
+}
+
+test "a steady turnover of tasks and workers needs no more memory" {
+  var roster = Roster<Int, Int>.new()
+  for n in 1..1000 {
+    _ = roster.add_worker(n)
+    _ = roster.add_task(n, [n, -n])
+    if n % 2 == 0 { _ = roster.remove_worker(n) }
+    _ = roster.remove_task(n)
+    if n % 2 == 1 { _ = roster.remove_worker(n) }
+  }
+
+  board = roster.balancer.board
+  expect board.task_count() == 1 and board.worker_count() == 2 and board.skills.all.size == 1
+}
