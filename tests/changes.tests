@@ -1,0 +1,146 @@
+// Makes the same changes to a roster and to the model, and checks the rules after each.
+
+import fairloads { Handoff, Roster }
+import random
+import ./model { Assignment, Model, distance, load }
+
+type Change =
+  | add_task(Int, List<Int>)
+  | remove_task(Int)
+  | set_eligible(Int, List<Int>)
+  | add_worker(Int)
+  | remove_worker(Int)
+
+// The numbers of possible names, and the most workers that a task lists.
+data World { tasks: Size, workers: Size, listed: Size }
+
+fn World.draw_workers(self, edit rng: random.Rng) -> List<Int> {
+  var workers = List<Int>()
+  count = if rng.below(12) == 0 { 0 } else { 1 + rng.below(@listed) }
+
+  // Neighbors make long chains, and a lean toward low numbers makes overloads.
+  first = min(rng.below(@workers), rng.below(2 * @workers))
+  are_neighbors = rng.below(4) > 0
+  for at in 0..count {
+    workers.push(if are_neighbors { (first + at) % @workers } else { rng.below(@workers) })
+  }
+
+  workers
+}
+
+fn World.draw_change(self, edit rng: random.Rng) -> Change {
+  task = rng.below(@tasks)
+  worker = rng.below(@workers)
+  match rng.below(16) {
+    0..=6 => :add_task(task, @draw_workers(edit rng))
+    7..=8 => :remove_task(task)
+    9..=11 => :set_eligible(task, @draw_workers(edit rng))
+    12..=14 => :add_worker(worker)
+    else => :remove_worker(worker)
+  }
+}
+
+// Returns false, and changes nothing, if the change should be refused.
+fn change_model(edit expected: Model, change: Change) -> Bool {
+  match change {
+    :add_task(task, workers) => {
+      if expected.tasks.has(task) { return false }
+      expected.tasks[task] = Set.of(workers)
+    }
+    :remove_task(task) => return expected.tasks.swap_remove(task) is not none
+    :set_eligible(task, workers) => {
+      if not expected.tasks.has(task) { return false }
+      expected.tasks[task] = Set.of(workers)
+    }
+    :add_worker(worker) => return expected.workers.add(worker)
+    :remove_worker(worker) => return expected.workers.swap_remove(worker)
+  }
+
+  true
+}
+
+fn change_roster(edit roster: Roster<Int, Int>, change: Change) -> List<Handoff<Int, Int>> {
+  match change {
+    :add_task(task, workers) => roster.add_task(task, workers)
+    :remove_task(task) => roster.remove_task(task)
+    :set_eligible(task, workers) => roster.set_eligible(task, workers)
+    :add_worker(worker) => roster.add_worker(worker)
+    :remove_worker(worker) => roster.remove_worker(worker)
+  }
+}
+
+// `assignment` is built from the handoffs alone, as a caller's own records would be.
+data Trial {
+  roster: Roster<Int, Int> = Roster.new(),
+  expected: Model = Model {},
+  assignment: Assignment = Map(),
+}
+
+fn Trial.apply(edit self, change: Change) {
+  before = @assignment
+  if change_model(edit @expected, change) {
+    handoffs = change_roster(edit @roster, change)
+    for handoff in handoffs { @follow(handoff) }
+    expect handoffs.size == distance(before, @assignment)
+
+    // Nothing changes hands unless something has to.
+    expect handoffs.is_empty() == @expected.is_fair(before)
+  } else {
+    expect change_roster(edit @roster, change) fails _
+  }
+
+  expect @expected.is_fair(@assignment)
+  @check_readers()
+}
+
+fn Trial.follow(edit self, handoff: Handoff<Int, Int>) {
+  expect @assignment.swap_remove(handoff.task) == handoff.from
+  if handoff.to is some(worker) { @assignment[handoff.task] = worker }
+}
+
+fn Trial.check_readers(self) {
+  expect @roster.assignment() == @assignment
+  expect @roster.waiting().sorted()
+    == @expected.tasks.keys().filter(task => not @assignment.has(task)).sorted()
+  for task, workers in @expected.tasks {
+    expect @roster.has_task(task) and @roster.worker_of(task) == @assignment.get(task)
+    expect @roster.eligible(task) is some(listed) and listed.sorted() == workers.keys().sorted()
+  }
+
+  loads = @roster.loads()
+  expect Set.of(loads.keys()) == @expected.workers
+  for worker in @expected.workers {
+    expect @roster.has_worker(worker) and loads[worker] == load(@assignment, worker)
+    held = @assignment.filter((_, holder) => holder == worker).keys()
+    expect @roster.tasks_of(worker) is some(tasks) and tasks.sorted() == held.sorted()
+  }
+}
+
+// Compares the result of a change with every assignment that there is.
+fn Trial.check_against_all(self, change: Change, before: Assignment) {
+  busiest = @expected.busiest(@assignment)
+  moved = distance(before, @assignment)
+  for other in @expected.every_assignment() {
+    expect @expected.busiest(other) >= busiest
+    if change is :add_task(_, _) | :remove_task(_) and distance(before, other) < moved {
+      expect not @expected.is_fair(other)
+    }
+  }
+}
+
+test "in a small world, no assignment is better or takes fewer handoffs" (seed: u64) {
+  world = World { tasks: 8, workers: 4, listed: 3 }
+  var rng = random.new(seed), trial = Trial {}
+  for _ in 0..60 {
+    before = trial.assignment
+    change = world.draw_change(edit rng)
+    trial.apply(change)
+    trial.check_against_all(change, before)
+  }
+}
+
+test "the rules hold through long runs in larger worlds" {
+  world = World { tasks: each(15, 60), workers: each(3, 12), listed: each(2, 4) }
+  var rng = random.new(1), trial = Trial {}
+  for _ in 0..800 { trial.apply(world.draw_change(edit rng)) }
+}

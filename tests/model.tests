@@ -1,0 +1,65 @@
+// A slow, plain account of SPEC.md. It calls nothing of the package's.
+
+// From a task to its worker.
+pub type Assignment = Map<Int, Int>
+
+pub data Model { workers: Set<Int> = Set(), tasks: Map<Int, Set<Int>> = Map() }
+
+// The workers who are present and may do a task.
+pub fn Model.options(self, task: Int) -> List<Int> {
+  @tasks[task].keys().filter(worker => @workers.has(worker))
+}
+
+pub fn load(assignment: Assignment, worker: Int) -> Int {
+  assignment.count((_, holder) => holder == worker)
+}
+
+pub fn Model.busiest(self, assignment: Assignment) -> Int {
+  @workers.map(worker => load(assignment, worker)).max() else 0
+}
+
+// Every task with an eligible worker goes to one of them, and nothing else goes to anyone.
+pub fn Model.is_complete(self, assignment: Assignment) -> Bool {
+  assignment.all((task, worker) => @tasks.has(task) and @options(task).has(worker))
+    and @tasks.all((task, _) => assignment.has(task) or @options(task).is_empty())
+}
+
+// The workers at whom a chain of handoffs from `start` could end.
+pub fn Model.chain_ends(self, assignment: Assignment, start: Int) -> Set<Int> {
+  var ends = Set.of([start])
+  loop {
+    size_before = ends.size
+    for task, holder in assignment {
+      if ends.has(holder) { ends.extend(@options(task)) }
+    }
+
+    if ends.size == size_before { return ends }
+  }
+}
+
+// It's complete, and no chain ends at a worker who holds at least two fewer than its start.
+pub fn Model.is_fair(self, assignment: Assignment) -> Bool {
+  if not @is_complete(assignment) { return false }
+  loads = Map.of(@workers.keys(), worker => (worker, load(assignment, worker)))
+  @workers.all(start => @chain_ends(assignment, start).all(end => loads[start] - loads[end] < 2))
+}
+
+pub fn Model.every_assignment(self) -> List<Assignment> {
+  var assignments: List<Assignment> = [Map()]
+  for task, _ in @tasks {
+    options = @options(task)
+    if options.is_empty() { continue }
+    assignments = assignments.flat_map(partial => options.map(worker => {
+      var longer = copy partial
+      longer[task] = worker
+      longer
+    }))
+  }
+
+  assignments
+}
+
+// How many tasks have a different worker, or have one in just one of the two.
+pub fn distance(a: Assignment, b: Assignment) -> Int {
+  Set.of(a.keys() + b.keys()).count(task => a.get(task) != b.get(task))
+}
