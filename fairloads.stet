@@ -29,6 +29,17 @@ pub type Refusal<Task, Worker> =
   | duplicate_worker(Worker)
   | unknown_worker(Worker)
 
+Refusal<Task, Worker> is Shown {
+  fn text(self) -> Text {
+    match self {
+      :duplicate_task(_) => "a task was added twice"
+      :unknown_task(_) => "the task isn't in the roster"
+      :duplicate_worker(_) => "a worker was added twice"
+      :unknown_worker(_) => "the worker isn't in the roster"
+    }
+  }
+}
+
 // Starts a roster that has these workers and no tasks. A repeated worker counts once.
 pub fn Roster.new(workers: [Worker] = []) -> Roster<Task, Worker> {
   var roster = Roster<Task, Worker> {
@@ -46,6 +57,22 @@ pub fn Roster.add_task(edit self, task: Task, eligible: [Worker]) -> List<Handof
     fails Refusal<Task, Worker> {
   if @has_task(task) { fail :duplicate_task(task) }
   @list_workers(@enter_task(task), eligible)
+  @take_handoffs()
+}
+
+// Adds several tasks as one change, so that none is handed to one worker and then on to another.
+pub fn Roster.add_tasks(edit self, tasks: [(Task, List<Worker>)]) -> List<Handoff<Task, Worker>>
+    fails Refusal<Task, Worker> {
+  var seen = Set<Task>()
+  for (task, _) in tasks {
+    if @has_task(task) or not seen.add(task) { fail :duplicate_task(task) }
+  }
+
+  // Tasks with little choice go first, so that the others fill the gaps and few have to move again.
+  var order = List<(TaskId, List<WorkerId>)>()
+  for (task, eligible) in tasks { order.push((@enter_task(task), @enter_workers(eligible))) }
+  order.sort_by_int(entry => entry.1.size)
+  for (id, workers) in order { @balancer.set_eligible(id, workers) }
   @take_handoffs()
 }
 
@@ -68,11 +95,25 @@ pub fn Roster.set_eligible(edit self, task: Task, eligible: [Worker]) -> List<Ha
   handoffs
 }
 
-// Adds a worker, who may do every task that lists them.
-pub fn Roster.add_worker(edit self, worker: Worker) -> List<Handoff<Task, Worker>>
-    fails Refusal<Task, Worker> {
+// Adds a worker, who may do every task that lists them. They're first added to the list of each
+// task in `also_eligible_for`.
+pub fn Roster.add_worker(
+  edit self,
+  worker: Worker,
+  also_eligible_for: [Task] = [],
+) -> List<Handoff<Task, Worker>> fails Refusal<Task, Worker> {
   if @has_worker(worker) { fail :duplicate_worker(worker) }
+  var tasks = Set<TaskId>()
+  for task in also_eligible_for {
+    tasks.add(@task_ids.find(task) else fail :unknown_task(task))
+  }
+
   id = @enter_worker(worker)
+  for task in tasks {
+    workers = in_standard_order(@balancer.board.skills.eligible(task) + [id])
+    @balancer.set_eligible(task, workers)
+  }
+
   @balancer.arrive(id)
   @take_handoffs()
 }
@@ -154,13 +195,17 @@ fn Roster.enter_worker(edit self, worker: Worker) -> WorkerId {
   id
 }
 
-// The result is sorted and has no repeats, so that the same workers always make the same skill.
 fn Roster.enter_workers(edit self, workers: [Worker]) -> List<WorkerId> {
   var ids = List<WorkerId>()
   for worker in workers { ids.push(@enter_worker(worker)) }
-  ids.sort()
-  ids.dedup()
-  ids
+  in_standard_order(ids)
+}
+
+// Sorts workers and drops repeats, so that the same workers always make the same skill.
+fn in_standard_order(take workers: List<WorkerId>) -> List<WorkerId> {
+  workers.sort()
+  workers.dedup()
+  workers
 }
 
 fn Roster.list_workers(edit self, task: TaskId, eligible: [Worker]) {

@@ -33,6 +33,18 @@ test "a task waits until one of its workers is added" {
   expect desk.remove_task("poem").is_empty() and desk.waiting() == ["riddle"]
 }
 
+test "a batch reports only where each task ends up" {
+  var desk = Desk.new(["ann", "bo"])
+  expect described(desk.add_tasks([("letter", ["ann", "bo"]), ("poem", ["ann", "di"])]))
+    == "letter: nobody to bo, poem: nobody to ann"
+}
+
+test "a new worker can be made eligible for tasks that are already there" {
+  var desk = Desk.new(["ann"])
+  _ = desk.add_tasks([("letter", ["ann"]), ("poem", ["ann"])])
+  expect described(desk.add_worker("di", also_eligible_for: ["letter"])) == "letter: ann to di"
+}
+
 test "a repeated worker counts once" {
   var desk = Desk.new(["ann", "bo", "ann"])
   _ = desk.add_task("poem", ["bo", "ann", "bo"])
@@ -47,6 +59,9 @@ test "duplicates and unknown names are refused" {
   expect desk.set_eligible("poem", ["cy"]) fails :unknown_task("poem")
   expect desk.add_worker("ann") fails :duplicate_worker("ann")
   expect desk.remove_worker("di") fails :unknown_worker("di")
+  expect desk.add_tasks([("poem", ["cy"]), ("poem", ["bo"])]) fails :duplicate_task("poem")
+  expect desk.add_worker("di", ["letter", "poem"]) fails :unknown_task("poem")
+  expect desk.eligible("letter") == small_desk().eligible("letter") and not desk.has_worker("di")
   expect desk.assignment() == small_desk().assignment()
 }
 

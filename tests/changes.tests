@@ -6,9 +6,10 @@ import ./model { Assignment, Model, distance, load }
 
 type Change =
   | add_task(Int, List<Int>)
+  | add_tasks(List<(Int, List<Int>)>)
   | remove_task(Int)
   | set_eligible(Int, List<Int>)
-  | add_worker(Int)
+  | add_worker(Int, List<Int>)
   | remove_worker(Int)
 
 // The numbers of possible names, and the most workers that a task lists.
@@ -28,14 +29,21 @@ fn World.draw_workers(self, edit rng: random.Rng) -> List<Int> {
   workers
 }
 
+fn World.draw_tasks(self, edit rng: random.Rng) -> List<Int> {
+  count = rng.below(4)
+  List.filled_by(count, _ => rng.below(@tasks))
+}
+
 fn World.draw_change(self, edit rng: random.Rng) -> Change {
   task = rng.below(@tasks)
   worker = rng.below(@workers)
   match rng.below(16) {
-    0..=6 => :add_task(task, @draw_workers(edit rng))
+    0..=5 => :add_task(task, @draw_workers(edit rng))
+    6 => :add_tasks(@draw_tasks(edit rng).map(each => (each, @draw_workers(edit rng))))
     7..=8 => :remove_task(task)
     9..=11 => :set_eligible(task, @draw_workers(edit rng))
-    12..=14 => :add_worker(worker)
+    12..=13 => :add_worker(worker, [])
+    14 => :add_worker(worker, @draw_tasks(edit rng))
     else => :remove_worker(worker)
   }
 }
@@ -47,12 +55,27 @@ fn change_model(edit expected: Model, change: Change) -> Bool {
       if expected.tasks.has(task) { return false }
       expected.tasks[task] = Set.of(workers)
     }
+    :add_tasks(tasks) => {
+      var after = copy expected
+      for (task, workers) in tasks {
+        if not change_model(edit after, :add_task(task, workers)) { return false }
+      }
+
+      expected = after
+    }
     :remove_task(task) => return expected.tasks.swap_remove(task) is not none
     :set_eligible(task, workers) => {
       if not expected.tasks.has(task) { return false }
       expected.tasks[task] = Set.of(workers)
     }
-    :add_worker(worker) => return expected.workers.add(worker)
+    :add_worker(worker, tasks) => {
+      if expected.workers.has(worker) or not tasks.all(task => expected.tasks.has(task)) {
+        return false
+      }
+
+      expected.workers.add(worker)
+      for task in tasks { expected.tasks[task].add(worker) }
+    }
     :remove_worker(worker) => return expected.workers.swap_remove(worker)
   }
 
@@ -62,9 +85,10 @@ fn change_model(edit expected: Model, change: Change) -> Bool {
 fn change_roster(edit roster: Roster<Int, Int>, change: Change) -> List<Handoff<Int, Int>> {
   match change {
     :add_task(task, workers) => roster.add_task(task, workers)
+    :add_tasks(tasks) => roster.add_tasks(tasks)
     :remove_task(task) => roster.remove_task(task)
     :set_eligible(task, workers) => roster.set_eligible(task, workers)
-    :add_worker(worker) => roster.add_worker(worker)
+    :add_worker(worker, tasks) => roster.add_worker(worker, tasks)
     :remove_worker(worker) => roster.remove_worker(worker)
   }
 }
