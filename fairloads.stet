@@ -4,7 +4,8 @@
 pub module
 
 import ./engine/balancer { Balancer }
-import ./engine/ids { TaskId, WorkerId }
+import ./engine/groups { Group, overloaded_groups }
+import ./engine/ids { SkillId, TaskId, WorkerId }
 import ./engine/numbering { Numbering }
 
 // Tasks of equal size, and the workers who share them. Both are named by keys of your choice.
@@ -21,6 +22,26 @@ pub type Roster<Task: Key + Copy + Owned, Worker: Key + Copy + Owned> {
 // A task that changed hands. `from` is none if it's new or was waiting, and `to` is none if it was
 // removed or now waits. A change returns at most one for each task.
 pub data Handoff<Task, Worker> { task: Task, from: Worker?, to: Worker? }
+
+// Workers whose overload is unavoidable. Their tasks can go to nobody else, except to the workers
+// of a bottleneck that's busier still.
+pub data Bottleneck<Task, Worker> {
+  workers: List<Worker>,
+  task_count: Size,
+  // The tasks divided by the workers, rounded up. Each worker holds this many, or one fewer.
+  busiest_load: Size,
+  // These divide up the group's tasks. Those with the most tasks for each worker come first.
+  skills: List<ScarceSkill<Task, Worker>>,
+}
+
+// Tasks of a bottleneck that all list the same workers.
+pub data ScarceSkill<Task, Worker> {
+  tasks: List<Task>,
+  // Each worker that they list is in this bottleneck, in a busier one, or not in the roster.
+  workers: List<Worker>,
+  busier_workers: List<Worker>,
+  absent_workers: List<Worker>,
+}
 
 // Why a change was refused. The roster is left as it was.
 pub type Refusal<Task, Worker> =
@@ -172,6 +193,36 @@ pub fn Roster.loads(self) -> Map<Worker, Size> {
   }
 
   loads
+}
+
+// The groups in which someone holds at least two tasks more than the least loaded worker, busiest
+// first. So there are none exactly when all loads are within one of each other.
+pub fn Roster.bottlenecks(self) -> List<Bottleneck<Task, Worker>> {
+  overloaded_groups(@balancer.board).map(group => @describe_group(group))
+}
+
+fn Roster.describe_group(self, group: Group) -> Bottleneck<Task, Worker> {
+  members = Set.of(group.workers)
+  var skills = group.skills.map(skill => @describe_skill(skill, members))
+  skills.sort_by(skill => -F64(skill.tasks.size) / F64(skill.workers.size))
+  Bottleneck {
+    workers: @worker_keys(group.workers.sorted()),
+    task_count: skills.sum(skill => skill.tasks.size),
+    busiest_load: group.peak,
+    skills,
+  }
+}
+
+fn Roster.describe_skill(self, id: SkillId, members: Set<WorkerId>) -> ScarceSkill<Task, Worker> {
+  board = @balancer.board
+  skill = board.skills.all[id]
+  outsiders = skill.workers.filter(worker => not members.has(worker))
+  ScarceSkill {
+    tasks: @task_keys(skill.tasks.keys()),
+    workers: @worker_keys(skill.workers.filter(worker => members.has(worker))),
+    busier_workers: @worker_keys(outsiders.filter(worker => board.is_present(worker))),
+    absent_workers: @worker_keys(outsiders.filter(worker => not board.is_present(worker))),
+  }
 }
 
 fn Roster.find_present(self, worker: Worker) -> WorkerId? {

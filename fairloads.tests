@@ -78,3 +78,39 @@ test "a steady turnover of tasks and workers needs no more memory" {
   board = roster.balancer.board
   expect board.task_count() == 1 and board.worker_count() == 2 and board.skills.all.size == 1
 }
+
+fn add_copies(edit desk: Desk, name: Str, count: Size, eligible: List<Text>) {
+  for n in 0..count { _ = desk.add_task("{name} {n}", eligible) }
+}
+
+test "loads within one of each other have no bottleneck" {
+  expect Desk.new().bottlenecks().is_empty() and small_desk().bottlenecks().is_empty()
+}
+
+test "a bottleneck names its skills, and who else has them" {
+  var desk = Desk.new(["ann", "bo", "cy", "di"])
+  add_copies(edit desk, "Thai", 5, ["ann"])
+  add_copies(edit desk, "Greek", 2, ["ann", "bo", "cy", "ed"])
+  add_copies(edit desk, "Czech", 3, ["bo"])
+  expect desk.bottlenecks().map(group => group.workers.join(" ")) == ["ann", "bo", "cy"]
+
+  // Now Cy is as busy as Bo, and the Greek tasks join them.
+  _ = desk.add_task("Greek 2", ["ann", "bo", "cy", "ed"])
+  [worst, next] = desk.bottlenecks() else panic("there should be two")
+  expect worst.workers == ["ann"] and worst.busiest_load == 5
+  expect next.workers == ["bo", "cy"] and next.task_count == 6 and next.busiest_load == 3
+  expect next.skills.map(skill => skill.tasks[0]) == ["Czech 0", "Greek 0"]
+  expect next.skills[1] == ScarceSkill<Text, Text> {
+    tasks: ["Greek 0", "Greek 1", "Greek 2"],
+    workers: ["bo", "cy"],
+    busier_workers: ["ann"],
+    absent_workers: ["ed"],
+  }
+}
+
+test "equally busy workers who share no task are separate bottlenecks" {
+  var desk = Desk.new(["ann", "bo", "cy"])
+  add_copies(edit desk, "Thai", 2, ["ann"])
+  add_copies(edit desk, "Czech", 2, ["bo"])
+  expect desk.bottlenecks().map(group => group.workers.join(" ")) == ["ann", "bo"]
+}

@@ -2,6 +2,7 @@
 
 import fairloads { Handoff, Roster }
 import random
+import ./bottlenecks { check_bottlenecks, summary }
 import ./model { Assignment, Model, distance, load }
 
 type Change =
@@ -115,6 +116,7 @@ fn Trial.apply(edit self, change: Change) {
 
   expect @expected.is_fair(@assignment)
   @check_readers()
+  check_bottlenecks(@roster.bottlenecks(), @expected, @assignment)
 }
 
 fn Trial.follow(edit self, handoff: Handoff<Int, Int>) {
@@ -144,7 +146,15 @@ fn Trial.check_readers(self) {
 fn Trial.check_against_all(self, change: Change, before: Assignment) {
   busiest = @expected.busiest(@assignment)
   moved = distance(before, @assignment)
+  groups = @roster.bottlenecks()
   for other in @expected.every_assignment() {
+    // No assignment relieves a bottleneck, except by burdening one that's listed before it.
+    var extra = 0
+    for group in groups {
+      extra += group.workers.sum(worker => load(other, worker)) - group.task_count
+      expect extra >= 0
+    }
+
     expect @expected.busiest(other) >= busiest
     if change is :add_task(_, _) | :remove_task(_) and distance(before, other) < moved {
       expect not @expected.is_fair(other)
@@ -167,4 +177,16 @@ test "the rules hold through long runs in larger worlds" {
   world = World { tasks: each(15, 60), workers: each(3, 12), listed: each(2, 4) }
   var rng = random.new(1), trial = Trial {}
   for _ in 0..800 { trial.apply(world.draw_change(edit rng)) }
+}
+
+test "the bottlenecks don't depend on the order of the changes" (seed: u64) {
+  world = World { tasks: 30, workers: 8, listed: 2 }
+  var rng = random.new(seed), trial = Trial {}
+  for _ in 0..100 { trial.apply(world.draw_change(edit rng)) }
+
+  var fresh = Roster<Int, Int>.new(trial.expected.workers.keys().reversed())
+  _ = fresh.add_tasks(
+    trial.expected.tasks.map((task, workers) => (task, workers.keys())).reversed()
+  )
+  expect summary(fresh.bottlenecks()) == summary(trial.roster.bottlenecks())
 }

@@ -1,0 +1,52 @@
+// Checks a report of bottlenecks against the model.
+
+import fairloads { Bottleneck }
+import ./model { Assignment, Model, load }
+
+type Group = Bottleneck<Int, Int>
+
+pub fn check_bottlenecks(groups: [Group], expected: Model, assignment: Assignment) {
+  expect groups.map(group => -group.busiest_load).is_sorted()
+  members = groups.flat_map(group => group.workers)
+  expect Set.of(members).size == members.size
+
+  // Every imbalance is reported, and nothing else is.
+  lightest = expected.workers.map(worker => load(assignment, worker)).min() else 0
+  expect expected.workers.all(
+    worker => members.has(worker) or load(assignment, worker) < lightest + 2
+  )
+  expect groups.all(group => group.busiest_load >= lightest + 2)
+
+  for group in groups {
+    check_counts(group, assignment)
+    busier = groups.filter(other => other.busiest_load > group.busiest_load)
+    check_skills(group, busier.flat_map(other => other.workers), expected)
+  }
+}
+
+fn check_counts(group: Group, assignment: Assignment) {
+  held = assignment.filter((_, worker) => group.workers.has(worker)).keys()
+  expect group.skills.flat_map(skill => skill.tasks).sorted() == held.sorted()
+  expect group.task_count == held.size
+  expect group.busiest_load == held.size.ceil_div(group.workers.size)
+  expect group.workers.all(worker => 0 <= group.busiest_load - load(assignment, worker) <= 1)
+}
+
+fn check_skills(group: Group, busier: [Int], expected: Model) {
+  for skill in group.skills {
+    expect skill.workers.all(worker => group.workers.has(worker))
+    expect skill.busier_workers.all(worker => busier.has(worker))
+    expect skill.absent_workers.all(worker => not expected.workers.has(worker))
+    listed = Set.of(skill.workers + skill.busier_workers + skill.absent_workers)
+    expect skill.tasks.sorted()
+      == expected.tasks.filter((_, workers) => workers == listed).keys().sorted()
+  }
+}
+
+// Each group's workers and tasks, in a form that ignores their order.
+pub fn summary(groups: [Group]) -> Map<List<Int>, List<Int>> {
+  Map.of(
+    groups,
+    group => (group.workers.sorted(), group.skills.flat_map(skill => skill.tasks).sorted()),
+  )
+}
