@@ -22,7 +22,9 @@ pub fn Balancer.take_moves(edit self) -> List<Move> { @board.holdings.take_moves
 // so this also adds and removes tasks.
 pub fn Balancer.set_eligible(edit self, task: TaskId, workers: [WorkerId]) {
   holder = @board.holdings.holder(task)
-  if holder is some(worker) and workers.has(worker) { tighten(edit @board, edit @search, worker) }
+  if holder is some(worker) and workers.has(worker) and @board.is_above_any(worker, workers) {
+    tighten(edit @board, edit @search, worker)
+  }
 
   @board.holdings.lift(task)
   @board.skills.set_eligible(task, workers)

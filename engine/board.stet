@@ -35,6 +35,12 @@ pub fn Board.push_worker(edit self) {
   @levels.push(none)
 }
 
+// Whether a worker's level is higher than that of one of the others.
+pub fn Board.is_above_any(self, worker: WorkerId, others: [WorkerId]) -> Bool {
+  level = @levels[worker] else return false
+  others.any(other => @levels[other] is some(other_level) and other_level < level)
+}
+
 // The level at which a skill's tasks belong, or none if all of its workers are absent.
 pub fn Board.lowest_level(self, skill: SkillId) -> Size? {
   var lowest: Size? = none

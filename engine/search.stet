@@ -19,7 +19,7 @@ data Goal { direction: Direction, level: Size }
 // This is kept between searches only to reuse its memory.
 pub type Search {
   // If a search succeeds, the links lead from the last step back to a start. Otherwise these are
-  // the workers that it's stuck among.
+  // workers who can't end a chain, and they include all that it could reach.
   pub readonly steps: List<Step> = [],
   seen_workers: Marks = Marks.new(),
   seen_skills: Marks = Marks.new(),
@@ -52,12 +52,31 @@ fn Search.reach(edit self, step: Step) {
   @steps.push(step)
 }
 
+// Replaces the steps with all the workers of a level.
+fn Search.reach_level(edit self, board: Board, level: Size) {
+  @clear()
+  for worker in 0..board.worker_count() {
+    if board.levels[worker] == level { @reach(Step { worker, link: none }) }
+  }
+}
+
 // This and the two functions below return true as soon as they reach the end of a chain.
 fn Search.spread(edit self, board: Board, goal: Goal) -> Bool {
-  var at: Size = 0
+  var at: Size = 0, effort = 0, has_end = false
   while at < @steps.size {
     if @visit_step(board, goal, at) { return true }
+    effort += board.skills.of_worker[@steps[at].worker].size
     at += 1
+
+    // A search that fails would visit every skill, and most fail because nobody at this level could
+    // end a chain. So look for such a worker, once that would cost no more than the search has.
+    if not has_end and effort >= board.worker_count() {
+      has_end = goal.has_end(board)
+      if not has_end {
+        @reach_level(board, goal.level)
+        return false
+      }
+    }
   }
 
   false
@@ -95,4 +114,12 @@ fn Goal.is_met_by(self, load: Size) -> Bool {
     :push => load < @level
     :pull => load >= @level
   }
+}
+
+fn Goal.has_end(self, board: Board) -> Bool {
+  for worker, level in board.levels {
+    if level == @level and @is_met_by(board.holdings.loads[worker]) { return true }
+  }
+
+  false
 }
