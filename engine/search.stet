@@ -4,6 +4,9 @@ import ./board { Board }
 import ./ids { SkillId, WorkerId }
 import ./marks { Marks }
 
+// About this many workers' loads can be read in the time that it takes to visit one skill.
+const workers_per_skill = 64
+
 // A push sheds a task from the start of a chain, which ends at a worker who has room. A pull brings
 // one to the start, from a worker who is full.
 pub type Direction = push | pull
@@ -60,36 +63,55 @@ fn Search.reach_level(edit self, board: Board, level: Size) {
   }
 }
 
-// This and the two functions below return true as soon as they reach the end of a chain.
+// Visits each step in turn. This and the functions below it return true as soon as they reach the
+// end of a chain.
 fn Search.spread(edit self, board: Board, goal: Goal) -> Bool {
-  var at: Size = 0, effort = 0, has_end = false
+  var at: Size = 0, patience = board.worker_count() / workers_per_skill
   while at < @steps.size {
-    if @visit_step(board, goal, at) { return true }
-    effort += board.skills.of_worker[@steps[at].worker].size
-    at += 1
-
     // A search that fails would visit every skill, and most fail because nobody at this level could
-    // end a chain. So look for such a worker, once that would cost no more than the search has.
-    if not has_end and effort >= board.worker_count() {
-      has_end = goal.has_end(board)
-      if not has_end {
+    // end a chain. So look for such a worker, once the search may cost more than that would.
+    if patience >= 0 {
+      patience -= goal.skill_count(board, @steps[at].worker)
+      if patience < 0 and not goal.has_end(board) {
         @reach_level(board, goal.level)
         return false
       }
     }
+
+    if @visit_step(board, goal, at) { return true }
+    at += 1
   }
 
   false
 }
 
-// A push goes on by the skills that a worker holds, and a pull by those that they could take.
+// Tries the skills of a step's worker, going backward from some point and then around.
 fn Search.visit_step(edit self, board: Board, goal: Goal, parent: Size) -> Bool {
   worker = @steps[parent].worker
-  held = board.holdings.piles[worker]
-  known = board.skills.of_worker[worker]
-  count = if goal.direction is :push { held.size } else { known.size }
-  for at in 0..count {
-    skill = if goal.direction is :push { held.key_at(at) } else { known.key_at(at) }
+  count = goal.skill_count(board, worker)
+
+  // A push begins with the newest pile, whose task may have moved in this change anyway. A pull
+  // begins somewhere new each time, or a newcomer would keep retrying the skills that they've
+  // drained.
+  start = match goal.direction {
+    :push => count
+    :pull => (board.holdings.loads[worker] *% 7919).floor_mod(count + 1)
+  }
+
+  @visit_skills(board, goal, parent, 0, start) or @visit_skills(board, goal, parent, start, count)
+}
+
+fn Search.visit_skills(
+  edit self,
+  board: Board,
+  goal: Goal,
+  parent: Size,
+  from: Size,
+  to: Size,
+) -> Bool {
+  worker = @steps[parent].worker
+  for at in reverse from..to {
+    skill = goal.skill_at(board, worker, at)
     if @visit_skill(board, goal, skill, Link { parent, skill }) { return true }
   }
 
@@ -107,6 +129,21 @@ fn Search.visit_skill(edit self, board: Board, goal: Goal, skill: SkillId, link:
 
   @seen_skills.add(skill)
   false
+}
+
+// A push goes on by the skills that a worker holds, and a pull by those that they could take.
+fn Goal.skill_count(self, board: Board, worker: WorkerId) -> Size {
+  match @direction {
+    :push => board.holdings.piles[worker].size
+    :pull => board.skills.of_worker[worker].size
+  }
+}
+
+fn Goal.skill_at(self, board: Board, worker: WorkerId, at: Size) -> SkillId {
+  match @direction {
+    :push => board.holdings.piles[worker].key_at(at)
+    :pull => board.skills.of_worker[worker].key_at(at)
+  }
 }
 
 fn Goal.is_met_by(self, load: Size) -> Bool {
