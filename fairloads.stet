@@ -4,6 +4,7 @@
 pub module
 
 import ./engine/balancer { Balancer }
+import ./engine/batch { Listing, sort_by_demand }
 import ./engine/groups { Group, overloaded_groups }
 import ./engine/ids { SkillId, TaskId, WorkerId }
 import ./engine/numbering { Numbering }
@@ -89,11 +90,13 @@ pub fn Roster.add_tasks(edit self, tasks: [(Task, List<Worker>)]) -> List<Handof
     if @has_task(task) or not seen.add(task) { fail :duplicate_task(task) }
   }
 
-  // Tasks with little choice go first, so that the others fill the gaps and few have to move again.
-  var order = List<(TaskId, List<WorkerId>)>()
-  for (task, eligible) in tasks { order.push((@enter_task(task), @enter_workers(eligible))) }
-  order.sort_by_int(entry => entry.1.size)
-  for (id, workers) in order { @balancer.set_eligible(id, workers) }
+  var batch = List<Listing>()
+  for (task, eligible) in tasks {
+    batch.push(Listing { task: @enter_task(task), workers: @enter_workers(eligible) })
+  }
+
+  sort_by_demand(edit batch, @balancer.board)
+  for listing in batch { @balancer.set_eligible(listing.task, listing.workers) }
   @take_handoffs()
 }
 

@@ -36,7 +36,7 @@ test "a task waits until one of its workers is added" {
 test "a batch reports only where each task ends up" {
   var desk = Desk.new(["ann", "bo"])
   expect described(desk.add_tasks([("letter", ["ann", "bo"]), ("poem", ["ann", "di"])]))
-    == "letter: nobody to bo, poem: nobody to ann"
+    == "poem: nobody to ann, letter: nobody to bo"
 }
 
 test "a new worker can be made eligible for tasks that are already there" {

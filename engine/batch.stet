@@ -1,0 +1,44 @@
+// Chooses the order in which a batch of tasks is added. Any order ends with fair loads, so this
+// only affects the time that it takes.
+
+import ./board { Board }
+import ./ids { TaskId, WorkerId }
+
+pub data Listing { task: TaskId, workers: List<WorkerId> }
+
+// Puts first the tasks whose workers are all in high demand. Otherwise a worker whom few tasks list
+// keeps falling behind, and it takes a long search to find each task that they could have.
+pub fn sort_by_demand(edit batch: List<Listing>, board: Board) {
+  var demand = Map<WorkerId, F64>()
+  for listing in batch {
+    present = listing.workers.filter(worker => board.is_present(worker))
+    for worker in present { demand.get_or_insert(worker, 0.0) += 1.0 / F64(present.size) }
+  }
+
+  var ranked = List<(F64, Listing)>()
+  for listing in take replace(edit batch, []) {
+    var least = F64.infinity()
+    for worker in listing.workers {
+      if demand.get(worker) is some(amount) and amount < least { least = amount }
+    }
+
+    ranked.push((least, listing))
+  }
+
+  ranked.sort_by(entry => -entry.0)
+  for (_, listing) in take ranked { batch.push(listing) }
+}
+
+test "tasks that a spare worker could take go last" {
+  var board = Board {}
+  for _ in 0..3 { board.push_worker() }
+  board.levels = [0, 0, none]
+  var batch: List<Listing> = [
+    Listing { task: 0, workers: [0, 1] },
+    Listing { task: 1, workers: [0, 2] },
+    Listing { task: 2, workers: [0] },
+  ]
+
+  sort_by_demand(edit batch, board)
+  expect batch.map(listing => listing.task) == [1, 2, 0]
+}
