@@ -9,12 +9,35 @@ pub data Move { task: TaskId, from: WorkerId?, to: WorkerId? }
 
 pub type Holdings {
   pub readonly places: List<Place?> = [],
-  // By worker. No pile is empty.
+  // These two are indexed by worker.
   pub readonly piles: List<Map<SkillId, Set<TaskId>>> = [],
   pub readonly loads: List<Size> = [],
   // For each task that was touched since the last `take_moves`, who held it then.
   first_holders: Map<TaskId, WorkerId?> = Map(),
 }
+  claim @piles.size == @loads.size
+  // A task is in the pile that its place names, and in no other.
+  claim every task, held in @places {
+    if held is some(place) {
+      place.worker < @piles.size
+        and @piles[place.worker].get(place.skill) is some(pile)
+        and pile.has(task)
+    }
+  }
+  claim every worker, piles in @piles {
+    every skill, pile in piles {
+      every task in pile {
+        task < @places.size
+          and @places[task] is some(place)
+          and place.worker == worker
+          and place.skill == skill
+      }
+    }
+  }
+  // A load is the number of tasks that the worker holds.
+  claim every worker, load in @loads {
+    load == @places.count(held => held is some(place) and place.worker == worker)
+  }
 
 pub fn Holdings.new() -> Holdings { Holdings {} }
 
@@ -34,20 +57,44 @@ pub fn Holdings.has_pile(self, worker: WorkerId, skill: SkillId) -> Bool {
 }
 
 pub fn Holdings.tasks_of(self, worker: WorkerId) -> List<TaskId> {
+  claim every task, held in @places {
+    if held is some(place) and place.worker == worker { result.has(task) }
+  }
+
   var tasks = List<TaskId>()
-  for _, pile in @piles[worker] { tasks.append(pile.keys()) }
+  piles = @piles[worker]
+  for at in 0..piles.size {
+    invariant every done in 0..at {
+      every task in piles.value_at(done) { tasks.has(task) }
+    }
+
+    tasks.append(piles.value_at(at).keys())
+  }
+
   tasks
 }
 
 // The task on top of a pile. That's usually the last to arrive, so passing it on spares the tasks
 // that a worker has had for longer.
 pub fn Holdings.top(self, place: Place) -> TaskId {
+  claim result < @places.size and @places[result] == place
+
   pile = @piles[place.worker][place.skill]
   pile.key_at(pile.size - 1)
 }
 
 // Takes a task from whoever holds it.
 pub fn Holdings.lift(edit self, task: TaskId) {
+  claim task < old @places.size and @places == (old @places).with_item_at(task, none)
+  claim @loads.size == old @loads.size
+  claim every worker, load in @loads {
+    load == (old @loads)[worker] - Int((old self).holder(task) == worker)
+  }
+
+  claim every worker in 0..@piles.size {
+    (old self).holder(task) == worker or identical(@piles[worker], (old @piles)[worker])
+  }
+
   Place { worker, skill } = @places[task] else return
   @places[task] = none
   @piles[worker][skill].swap_remove(task)
@@ -59,6 +106,12 @@ pub fn Holdings.lift(edit self, task: TaskId) {
 // Gives a worker a task that nobody holds.
 pub fn Holdings.put(edit self, task: TaskId, place: Place) {
   require @places[task] is none
+  claim @places == (old @places).with_item_at(task, some(place))
+  claim @loads.size == old @loads.size
+  claim every worker, load in @loads { load == (old @loads)[worker] + Int(place.worker == worker) }
+  claim every worker, piles in old @piles {
+    every skill, _ in piles { @piles[worker].has(skill) }
+  }
 
   @places[task] = place
   @piles[place.worker].get_or_insert(place.skill, Set()).add(task)

@@ -3,17 +3,24 @@
 
 // A number is in the set if its stamp is the current round.
 pub type Marks { stamps: List<Int> = [], round: Int = 1 }
+  claim @round > 0 and every stamp in @stamps { stamp <= @round }
 
 pub fn Marks.new() -> Marks { Marks {} }
 
 pub fn Marks.has(self, number: Size) -> Bool { @stamps.get(number) == @round }
 
 pub fn Marks.add(edit self, number: Size) {
+  claim every other: Size { @has(other) == (other == number or (old self).has(other)) }
+
   if number >= @stamps.size { @stamps.grow_to(number + 1, 0) }
   @stamps[number] = @round
 }
 
-pub fn Marks.clear(edit self) { @round += 1 }
+pub fn Marks.clear(edit self) {
+  claim every number: Size { not @has(number) }
+
+  @round += 1
+}
 
 test "marks last until they're cleared" {
   var marks = Marks.new()

@@ -13,6 +13,26 @@ pub type Skills {
   by_workers: Map<List<WorkerId>, SkillId> = Map(),
   unused: Set<SkillId> = Set(),
 }
+  // A skill has just the tasks that have it.
+  claim every task, needed in @of_task {
+    if needed is some(id) { id < @all.size and @all[id].tasks.has(task) }
+  }
+  claim every id, skill in @all {
+    every task in skill.tasks { task < @of_task.size and @of_task[task] == id }
+  }
+  // A skill has just the workers who have it.
+  claim every worker, known in @of_worker {
+    every id in known { id < @all.size and @all[id].workers.has(worker) }
+  }
+  claim every id, skill in @all {
+    every worker in skill.workers { worker < @of_worker.size and @of_worker[worker].has(id) }
+  }
+  claim every workers, id in @by_workers {
+    id < @all.size and @all[id].workers == workers and not @unused.has(id)
+  }
+  claim every id in @unused {
+    id < @all.size and @all[id].workers.is_empty() and @all[id].tasks.is_empty()
+  }
 
 pub fn Skills.new() -> Skills { Skills {} }
 
@@ -29,6 +49,9 @@ pub fn Skills.eligible(self, task: TaskId) -> [WorkerId] {
 
 // Replaces a task's list. Two lists only share a skill if they're in the same order.
 pub fn Skills.set_eligible(edit self, task: TaskId, workers: [WorkerId]) {
+  claim task < @of_task.size and @eligible(task) == workers
+  claim @keeps_others(old self, task)
+
   @clear_task(task)
   if workers.is_empty() { return }
 
@@ -38,6 +61,9 @@ pub fn Skills.set_eligible(edit self, task: TaskId, workers: [WorkerId]) {
 }
 
 fn Skills.clear_task(edit self, task: TaskId) {
+  claim task < @of_task.size and @of_task[task] is none
+  claim @keeps_others(old self, task)
+
   skill = @of_task[task] else return
   @of_task[task] = none
   @all[skill].tasks.swap_remove(task)
@@ -45,6 +71,9 @@ fn Skills.clear_task(edit self, task: TaskId) {
 }
 
 fn Skills.define(edit self, workers: [WorkerId]) -> SkillId {
+  claim result < @all.size and @all[result].workers == workers and not @unused.has(result)
+  claim @keeps_others(old self, none)
+
   if @unused.is_empty() {
     @unused.add(@all.size)
     @all.push(Skill {})
@@ -60,8 +89,34 @@ fn Skills.define(edit self, workers: [WorkerId]) -> SkillId {
 
 // Frees a skill that no task needs, so that a steady turnover of tasks takes no more memory.
 fn Skills.forget(edit self, skill: SkillId) {
+  proved require skill < @all.size and @all[skill].tasks.is_empty()
+  claim @keeps_others(old self, none)
+
   workers = replace(edit @all[skill], Skill {}).workers
-  for worker in workers { @of_worker[worker].swap_remove(skill) }
+  for at, worker in workers {
+    invariant @of_worker.size == old @of_worker.size
+    invariant every other, known in @of_worker {
+      every id: SkillId {
+        known.has(id)
+          == ((old @of_worker)[other].has(id) and not (id == skill and workers[..at].has(other)))
+      }
+    }
+
+    @of_worker[worker].swap_remove(skill)
+  }
+
   @by_workers.swap_remove(workers)
   @unused.add(skill)
+}
+
+// Every task but the one that changed has the same skill as before, with the same workers.
+pub spec fn Skills.keeps_others(self, before: Skills, changed: TaskId?) -> Bool {
+  @of_task.size == before.of_task.size
+    and @of_worker.size == before.of_worker.size
+    and every task in 0..@of_task.size {
+      if task != changed {
+        @of_task[task] == before.of_task[task]
+          and if @of_task[task] is some(id) { @all[id].workers == before.all[id].workers }
+      }
+    }
 }
