@@ -82,3 +82,23 @@ pub fn Board.pass(edit self, skill: SkillId, from: WorkerId, to: WorkerId) {
   @holdings.lift(task)
   @holdings.put(task, Place { worker: to, skill })
 }
+
+// The terms that claims use.
+
+pub spec fn Board.level(self, worker: WorkerId) -> Size? {
+  if worker < @levels.size { @levels[worker] } else { none }
+}
+
+pub spec fn Board.load(self, worker: WorkerId) -> Int {
+  if worker < @holdings.loads.size { @holdings.loads[worker] } else { 0 }
+}
+
+// Whether a skill's tasks list a worker.
+pub spec fn Board.knows(self, worker: WorkerId, skill: SkillId) -> Bool {
+  skill < @skills.all.size and @skills.all[skill].workers.has(worker)
+}
+
+// Whether a worker holds any of a skill's tasks.
+pub spec fn Board.holds(self, worker: WorkerId, skill: SkillId) -> Bool {
+  worker < @holdings.piles.size and @holdings.piles[worker].has(skill)
+}

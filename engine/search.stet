@@ -1,5 +1,7 @@
 // Finds a shortest chain of handoffs among the workers of one level, breadth first.
 
+part search_terms
+
 import ./board { Board }
 import ./ids { SkillId, WorkerId }
 import ./marks { Marks }
@@ -17,7 +19,7 @@ pub data Step { worker: WorkerId, link: Link? }
 // A task of this skill can pass between a step's worker and the worker of an earlier step.
 pub data Link { parent: Size, skill: SkillId }
 
-data Goal { direction: Direction, level: Size }
+pub data Goal { direction: Direction, level: Size }
 
 // This is kept between searches only to reuse its memory.
 pub type Search {
@@ -27,11 +29,29 @@ pub type Search {
   seen_workers: Marks = Marks.new(),
   seen_skills: Marks = Marks.new(),
 }
+  claim every step in @steps { @seen_workers.has(step.worker) }
+  claim every worker: WorkerId {
+    if @seen_workers.has(worker) {
+      any step in @steps { step.worker == worker }
+    }
+  }
+  claim every later in 0..@steps.size {
+    every at in 0..later { @steps[at].worker != @steps[later].worker }
+  }
 
 pub fn Search.new() -> Search { Search {} }
 
 // Looks for a chain from one of a skill's workers to a worker who has room.
 pub fn Search.find_push(edit self, board: Board, level: Size, skill: SkillId) -> Bool {
+  claim @has_finished(board, Goal { direction: :push, level }, result)
+  claim if result {
+    every step in @steps {
+      if step.link is none { board.knows(step.worker, skill) }
+    }
+  } else {
+    @has_covered(board, Goal { direction: :push, level }, skill)
+  }
+
   goal = Goal { direction: :push, level }
   @clear()
   @visit_skill(board, goal, skill, none) or @spread(board, goal)
@@ -39,6 +59,16 @@ pub fn Search.find_push(edit self, board: Board, level: Size, skill: SkillId) ->
 
 // Looks for a chain to a worker from another who is full.
 pub fn Search.find_pull(edit self, board: Board, level: Size, worker: WorkerId) -> Bool {
+  proved require board.level(worker) == level and board.load(worker) < level
+  claim @has_finished(board, Goal { direction: :pull, level }, result)
+  claim if result {
+    every step in @steps {
+      if step.link is none { step.worker == worker }
+    }
+  } else {
+    @has_reached(worker)
+  }
+
   @clear()
   @reach(Step { worker, link: none })
   @spread(board, Goal { direction: :pull, level })
@@ -51,14 +81,22 @@ fn Search.clear(edit self) {
 }
 
 fn Search.reach(edit self, step: Step) {
+  proved require not @has_reached(step.worker)
+
   @seen_workers.add(step.worker)
   @steps.push(step)
 }
 
 // Replaces the steps with all the workers of a level.
 fn Search.reach_level(edit self, board: Board, level: Size) {
+  claim every worker: WorkerId { @has_reached(worker) == (board.level(worker) == level) }
+
   @clear()
   for worker in 0..board.worker_count() {
+    invariant every other: WorkerId {
+      @has_reached(other) == (other < worker and board.level(other) == level)
+    }
+
     if board.levels[worker] == level { @reach(Step { worker, link: none }) }
   }
 }
@@ -66,8 +104,18 @@ fn Search.reach_level(edit self, board: Board, level: Size) {
 // Visits each step in turn. This and the functions below it return true as soon as they reach the
 // end of a chain.
 fn Search.spread(edit self, board: Board, goal: Goal) -> Bool {
+  proved require @is_under_way(board, goal)
+  claim @has_finished(board, goal, result)
+  claim if result { @continues(old self) }
+  claim every worker: WorkerId {
+    if (old self).has_reached(worker) { @has_reached(worker) }
+  }
+
   var at: Size = 0, patience = board.worker_count() / workers_per_skill
   while at < @steps.size {
+    invariant at <= @steps.size and @is_under_way(board, goal) and @continues(old self)
+    invariant every done in 0..at { @has_left(board, goal, @steps[done].worker) }
+
     // A search that fails would visit every skill, and most fail because nobody at this level could
     // end a chain. So look for such a worker, once the search may cost more than that would.
     if patience >= 0 {
@@ -87,6 +135,11 @@ fn Search.spread(edit self, board: Board, goal: Goal) -> Bool {
 
 // Tries the skills of a step's worker, going backward from some point and then around.
 fn Search.visit_step(edit self, board: Board, goal: Goal, parent: Size) -> Bool {
+  proved require parent < @steps.size
+  proved require @is_under_way(board, goal)
+  claim @continues(old self) and @has_outcome(board, goal, result)
+  claim if not result { @has_left(board, goal, @steps[parent].worker) }
+
   worker = @steps[parent].worker
   count = goal.skill_count(board, worker)
 
@@ -109,8 +162,16 @@ fn Search.visit_skills(
   from: Size,
   to: Size,
 ) -> Bool {
+  proved require parent < @steps.size and from <= to
+  proved require @is_under_way(board, goal)
+  claim @continues(old self) and @has_outcome(board, goal, result)
+  claim if not result { @has_tried(board, goal, @steps[parent].worker, from, to) }
+
   worker = @steps[parent].worker
   for at in reverse from..to {
+    invariant @is_under_way(board, goal) and @continues(old self)
+    invariant @has_tried(board, goal, worker, at, to)
+
     skill = goal.skill_at(board, worker, at)
     if @visit_skill(board, goal, skill, Link { parent, skill }) { return true }
   }
@@ -119,8 +180,31 @@ fn Search.visit_skills(
 }
 
 fn Search.visit_skill(edit self, board: Board, goal: Goal, skill: SkillId, link: Link?) -> Bool {
+  proved require @is_under_way(board, goal)
+  proved require if link is some(way) {
+    way.skill == skill
+      and way.parent < @steps.size
+      and goal.leads_out(board, @steps[way.parent].worker, skill)
+  }
+
+  claim @extends(old self) and @has_outcome(board, goal, result)
+  claim every at in old @steps.size..@steps.size {
+    @steps[at].link == link and board.knows(@steps[at].worker, skill)
+  }
+
+  claim result or @seen_skills.has(skill)
+
   if @seen_skills.has(skill) { return false }
-  for worker in board.skills.all[skill].workers {
+  for position, worker in board.skills.all[skill].workers {
+    invariant @is_under_way(board, goal) and @extends(old self)
+    invariant every at in old @steps.size..@steps.size {
+      @steps[at].link == link and board.knows(@steps[at].worker, skill)
+    }
+
+    invariant every other in board.skills.all[skill].workers[..position] {
+      if goal.leads_in(board, other, skill) { @has_reached(other) }
+    }
+
     if board.levels[worker] != goal.level or @seen_workers.has(worker) { continue }
     if goal.direction is :pull and not board.holdings.has_pile(worker, skill) { continue }
     @reach(Step { worker, link })
@@ -154,6 +238,10 @@ fn Goal.is_met_by(self, load: Size) -> Bool {
 }
 
 fn Goal.has_end(self, board: Board) -> Bool {
+  claim every worker: WorkerId {
+    if board.level(worker) == @level and @can_end_at(board, worker) { result }
+  }
+
   for worker, level in board.levels {
     if level == @level and @is_met_by(board.holdings.loads[worker]) { return true }
   }
