@@ -3,9 +3,10 @@
 import ./board { Board }
 import ./holdings { Move, Place }
 import ./ids { SkillId, TaskId, WorkerId }
-import ./search { Direction, Search, Step }
+import ./search { Goal, Search }
 
 pub type Balancer { pub readonly board: Board = Board {}, search: Search = Search.new() }
+  claim @board.is_balanced()
 
 pub fn Balancer.new() -> Balancer { Balancer {} }
 
@@ -21,6 +22,10 @@ pub fn Balancer.take_moves(edit self) -> List<Move> { @board.holdings.take_moves
 // Replaces the list of workers who may do a task. An empty list stands for a task that isn't there,
 // so this also adds and removes tasks.
 pub fn Balancer.set_eligible(edit self, task: TaskId, workers: [WorkerId]) {
+  claim task < @board.skills.of_task.size and @board.skills.eligible(task) == workers
+  claim @board.skills.keeps_others(old @board.skills, task)
+    and @board.has_same_workers(old @board, none)
+
   holder = @board.holdings.holder(task)
   if holder is some(worker) and workers.has(worker) and @board.is_above_any(worker, workers) {
     tighten(edit @board, edit @search, worker)
@@ -35,24 +40,63 @@ pub fn Balancer.set_eligible(edit self, task: TaskId, workers: [WorkerId]) {
 // Brings in an absent worker, who takes the tasks that were waiting and then relieves the others.
 pub fn Balancer.arrive(edit self, worker: WorkerId) {
   require @board.levels[worker] is none
+  claim @board.level(worker) is not none and @board.has_same_workers(old @board, worker)
+  claim identical(@board.skills, old @board.skills)
 
   waiting = @board.waiting_for(worker)
-  @board.levels[worker] = @board.least_level_for(worker)
-  for task in waiting { place(edit @board, edit @search, task) }
+  @board.reset_level(worker)
+  place_all(edit @board, edit @search, waiting)
   refill(edit @board, edit @search, worker)
 }
 
 // Makes a worker absent, and shares out their tasks.
 pub fn Balancer.leave(edit self, worker: WorkerId) {
-  tasks = @board.holdings.tasks_of(worker)
-  for task in tasks { @board.holdings.lift(task) }
+  claim @board.level(worker) is none and @board.has_same_workers(old @board, worker)
+  claim identical(@board.skills, old @board.skills)
+
+  tasks = @board.holdings.lift_all(worker)
   @board.levels[worker] = none
-  for task in tasks { place(edit @board, edit @search, task) }
+  place_all(edit @board, edit @search, tasks)
+}
+
+// Nobody is above their level, and nobody has fallen further behind than having room.
+spec fn keeps_gaps(board: Board, before: Board) -> Bool {
+  every worker: WorkerId { 0 <= board.gap(worker) <= max(1, before.gap(worker)) }
+}
+
+// What holds between the steps of a change, when a worker may be far below their level.
+spec fn is_sound(board: Board) -> Bool {
+  board.is_ordered() and every worker: WorkerId { board.gap(worker) >= 0 }
+}
+
+fn place_all(edit board: Board, edit search: Search, tasks: [TaskId]) {
+  proved require is_sound(board)
+  claim board.is_ordered() and keeps_gaps(board, old board) and board.has_same_inputs(old board)
+  claim every task: TaskId {
+    if tasks.has(task) or (old board).is_settled(task) { board.is_settled(task) }
+  }
+
+  for at, task in tasks {
+    invariant board.is_ordered()
+      and keeps_gaps(board, old board)
+      and board.has_same_inputs(old board)
+    invariant every done: TaskId {
+      if tasks[..at].has(done) or (old board).is_settled(done) { board.is_settled(done) }
+    }
+
+    place(edit board, edit search, task, none)
+  }
 }
 
 // Gives out a task that nobody holds, if any of its workers is present. It goes to the favorite
 // whenever that's fair.
-fn place(edit board: Board, edit search: Search, task: TaskId, favorite: WorkerId? = none) {
+fn place(edit board: Board, edit search: Search, task: TaskId, favorite: WorkerId?) {
+  proved require is_sound(board)
+  claim board.is_ordered() and keeps_gaps(board, old board) and board.has_same_inputs(old board)
+  claim every other: TaskId {
+    if other == task or (old board).is_settled(other) { board.is_settled(other) }
+  }
+
   skill = board.skills.of_task[task] else return
   worker = make_room(edit board, edit search, skill, favorite) else return
   board.holdings.put(task, Place { worker, skill })
@@ -65,8 +109,22 @@ fn make_room(
   skill: SkillId,
   favorite: WorkerId?,
 ) -> WorkerId? {
+  proved require is_sound(board)
+  claim board.is_ordered() and board.rearranges(old board)
+  claim if result is some(worker) {
+    board.is_lowest(worker, skill)
+  } else {
+    board.is_unstaffed(skill)
+  }
+
+  claim every worker: WorkerId {
+    0 <= board.gap(worker) - Int(result == worker) <= max(1, (old board).gap(worker))
+  }
+
   // This runs at most twice, since a raise gives room to the workers that the search starts from.
   loop {
+    invariant board.is_ordered() and board.rearranges(old board) and keeps_gaps(board, old board)
+
     level = try board.lowest_level(skill)
     if favorite is some(worker)
         and board.levels[worker] == level
@@ -75,22 +133,30 @@ fn make_room(
       return worker
     }
 
-    if search.find_push(board, level, skill) { return pass_along(edit board, search.steps, :push) }
-    set_levels(edit board.levels, search.steps, level + 1)
+    goal = Goal { direction: :push, level }
+    if search.find_push(board, level, skill) { return pass_along(edit board, search, goal) }
+    shift_levels(edit board, search, goal)
   }
 }
 
 // Brings a worker's load back within one of their level, by pulling tasks while anyone can spare
 // one, and lowering the level when nobody can.
 fn refill(edit board: Board, edit search: Search, worker: WorkerId) {
+  proved require is_sound(board)
+  claim board.is_ordered() and board.rearranges(old board) and keeps_gaps(board, old board)
+  claim board.gap(worker) <= 1
+
   while board.levels[worker] is some(level) and board.holdings.loads[worker] < level - 1 {
+    invariant board.is_ordered() and board.rearranges(old board) and keeps_gaps(board, old board)
+
+    goal = Goal { direction: :pull, level }
     if search.find_pull(board, level, worker) {
-      _ = pass_along(edit board, search.steps, :pull)
+      _ = pass_along(edit board, search, goal)
     } else if search.steps.size > 1 {
-      set_levels(edit board.levels, search.steps, level - 1)
+      shift_levels(edit board, search, goal)
     } else {
       // Nobody at this level has a task for them, and the next who does may be far below.
-      board.levels[worker] = board.least_level_for(worker)
+      board.reset_level(worker)
     }
   }
 }
@@ -98,18 +164,42 @@ fn refill(edit board: Board, edit search: Search, worker: WorkerId) {
 // Lowers a worker's level if it's higher than it has to be. Otherwise they could lose a task to
 // someone of a lower level who holds only one fewer, which would gain nothing.
 fn tighten(edit board: Board, edit search: Search, worker: WorkerId) {
+  proved require is_sound(board)
+  claim board.is_ordered() and board.rearranges(old board) and keeps_gaps(board, old board)
+
   level = board.levels[worker] else return
   if board.holdings.loads[worker] < level and not search.find_pull(board, level, worker) {
-    set_levels(edit board.levels, search.steps, level - 1)
+    shift_levels(edit board, search, Goal { direction: :pull, level })
   }
 }
 
 // Makes the handoffs of the chain that a search found, and returns the worker that it started from.
-fn pass_along(edit board: Board, steps: [Step], direction: Direction) -> WorkerId {
+fn pass_along(edit board: Board, search: Search, goal: Goal) -> WorkerId {
+  proved require board.is_ordered() and search.has_chain(board, goal)
+  claim board.is_ordered() and board.rearranges(old board) and board.levels == old board.levels
+  claim any step in search.steps { step.worker == result and step.link is none }
+  claim has_moved_one(board, old board, goal, result, search.steps[search.steps.size - 1].worker)
+
+  steps = search.steps
   var at: Size = steps.size - 1
   while steps[at].link is some(link) {
+    invariant at < steps.size
+    invariant board.is_ordered()
+      and board.rearranges(old board)
+      and board.levels == old board.levels
+    invariant has_moved_one(board, old board, goal, steps[at].worker, steps[steps.size - 1].worker)
+
+    // Those who have yet to give still hold all that they did.
+    invariant every earlier in 0..at + Int(goal.direction is :pull) {
+      every skill: SkillId {
+        if (old board).holds(steps[earlier].worker, skill) {
+          board.holds(steps[earlier].worker, skill)
+        }
+      }
+    }
+
     (near, far) = (steps[link.parent].worker, steps[at].worker)
-    match direction {
+    match goal.direction {
       :push => board.pass(link.skill, near, far)
       :pull => board.pass(link.skill, far, near)
     }
@@ -120,6 +210,45 @@ fn pass_along(edit board: Board, steps: [Step], direction: Direction) -> WorkerI
   steps[at].worker
 }
 
-fn set_levels(edit levels: List<Size?>, steps: [Step], level: Size) {
-  for step in steps { levels[step.worker] = level }
+// Only the loads at the two ends of a chain have changed.
+spec fn has_moved_one(
+  board: Board,
+  before: Board,
+  goal: Goal,
+  start: WorkerId,
+  end: WorkerId,
+) -> Bool {
+  (from, to) = if goal.direction is :push { (start, end) } else { (end, start) }
+  every worker: WorkerId {
+    board.load(worker) == before.load(worker) + Int(worker == to) - Int(worker == from)
+  }
+}
+
+// After a search that failed, raises the workers that a push reached, who are all full, or lowers
+// those that a pull reached, who all have room.
+fn shift_levels(edit board: Board, search: Search, goal: Goal) {
+  proved require is_sound(board) and search.is_stuck(board, goal)
+  claim board.is_ordered() and board.rearranges(old board) and keeps_gaps(board, old board)
+
+  level: Size = if goal.direction is :push { goal.level + 1 } else { goal.level - 1 }
+  for at, step in search.steps {
+    invariant board.levels.size == old board.levels.size
+    invariant every worker: WorkerId {
+      if search.steps[..at].any(done => done.worker == worker) {
+        board.level(worker) == level
+      } else {
+        board.level(worker) == (old board).level(worker)
+      }
+    }
+
+    board.levels[step.worker] = level
+  }
+
+  prove every worker: WorkerId {
+    if search.has_reached(worker) {
+      board.level(worker) == level
+    } else {
+      board.level(worker) == (old board).level(worker)
+    }
+  }
 }

@@ -34,6 +34,9 @@ pub type Holdings {
       }
     }
   }
+  claim every piles in @piles {
+    every _, pile in piles { not pile.is_empty() }
+  }
   // A load is the number of tasks that the worker holds.
   claim every worker, load in @loads {
     load == @places.count(held => held is some(place) and place.worker == worker)
@@ -57,6 +60,7 @@ pub fn Holdings.has_pile(self, worker: WorkerId, skill: SkillId) -> Bool {
 }
 
 pub fn Holdings.tasks_of(self, worker: WorkerId) -> List<TaskId> {
+  claim every task in result { task < @places.size and @places[task]?.worker == worker }
   claim every task, held in @places {
     if held is some(place) and place.worker == worker { result.has(task) }
   }
@@ -64,6 +68,7 @@ pub fn Holdings.tasks_of(self, worker: WorkerId) -> List<TaskId> {
   var tasks = List<TaskId>()
   piles = @piles[worker]
   for at in 0..piles.size {
+    invariant every task in tasks { task < @places.size and @places[task]?.worker == worker }
     invariant every done in 0..at {
       every task in piles.value_at(done) { tasks.has(task) }
     }
@@ -101,6 +106,31 @@ pub fn Holdings.lift(edit self, task: TaskId) {
   if @piles[worker][skill].is_empty() { @piles[worker].swap_remove(skill) }
   @loads[worker] -= 1
   _ = @first_holders.get_or_insert(task, worker)
+}
+
+// Takes all of a worker's tasks from them, and returns those.
+pub fn Holdings.lift_all(edit self, worker: WorkerId) -> List<TaskId> {
+  claim @has_lifted(old self, worker, result)
+  claim every held in @places { held?.worker != worker }
+
+  tasks = @tasks_of(worker)
+  for at, task in tasks {
+    invariant @has_lifted(old self, worker, tasks[..at])
+
+    @lift(task)
+  }
+
+  tasks
+}
+
+// Nobody holds these tasks now, and nothing else has changed but one worker's load.
+pub spec fn Holdings.has_lifted(self, before: Holdings, worker: WorkerId, tasks: [TaskId]) -> Bool {
+  @places.size == before.places.size
+    and @loads.size == before.loads.size
+    and (every task, held in @places {
+      if tasks.has(task) { held is none } else { held == before.places[task] }
+    })
+    and every other, load in @loads { other == worker or load == before.loads[other] }
 }
 
 // Gives a worker a task that nobody holds.
