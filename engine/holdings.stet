@@ -14,6 +14,8 @@ pub type Holdings {
   pub readonly loads: List<Size> = [],
   // For each task that was touched since the last `take_moves`, who held it then.
   first_holders: Map<TaskId, WorkerId?> = Map(),
+  // The places as they were then.
+  reported: ProofOnly<List<Place?>> = proof_only([]),
 }
   claim @piles.size == @loads.size
   // A task is in the pile that its place names, and in no other.
@@ -41,11 +43,22 @@ pub type Holdings {
   claim every worker, load in @loads {
     load == @places.count(held => held is some(place) and place.worker == worker)
   }
+  claim @reported.size == @places.size and every task, _ in @first_holders { task < @places.size }
+  claim every task, held in @reported {
+    if @first_holders.has(task) {
+      @first_holders[task] == held?.worker
+    } else {
+      @places[task] == held
+    }
+  }
 
 pub fn Holdings.new() -> Holdings { Holdings {} }
 
 // Makes room for the next task, which nobody holds yet.
-pub fn Holdings.push_task(edit self) { @places.push(none) }
+pub fn Holdings.push_task(edit self) {
+  @places.push(none)
+  @reported = proof_only(@reported + [none])
+}
 
 // Makes room for the next worker, who holds nothing yet.
 pub fn Holdings.push_worker(edit self) {
@@ -151,12 +164,46 @@ pub fn Holdings.put(edit self, task: TaskId, place: Place) {
 
 // Returns one move for each task whose holder differs from the one it had at the last call.
 pub fn Holdings.take_moves(edit self) -> List<Move> {
+  claim @places == old @places and @reported == @places
+  claim every move in result {
+    move.task < @places.size
+      and move.from == (old @reported)[move.task]?.worker
+      and move.to == @places[move.task]?.worker
+      and move.from != move.to
+  }
+
+  claim every later in 0..result.size {
+    every at in 0..later { result[at].task != result[later].task }
+  }
+
+  claim every task, held in @places {
+    if held?.worker != (old @reported)[task]?.worker {
+      any move in result { move.task == task }
+    }
+  }
+
   var moves = List<Move>()
-  for task, from in @first_holders {
+  for at in 0..@first_holders.size {
+    invariant every move in moves {
+      @first_holders.position(move.task) is some(done) and done < at
+    }
+
+    invariant every later in 0..moves.size {
+      every earlier in 0..later { moves[earlier].task != moves[later].task }
+    }
+
+    invariant every done in 0..at {
+      if @first_holders.value_at(done) != @places[@first_holders.key_at(done)]?.worker {
+        any move in moves { move.task == @first_holders.key_at(done) }
+      }
+    }
+
+    (task, from) = (@first_holders.key_at(at), @first_holders.value_at(at))
     to = @holder(task)
     if from != to { moves.push(Move { task, from, to }) }
   }
 
   @first_holders = Map()
+  @reported = proof_only(@places)
   moves
 }
