@@ -1,0 +1,116 @@
+// The terms that claims about a board use.
+
+part of board
+
+pub spec fn Board.level(self, worker: WorkerId) -> Size? {
+  if worker < @levels.size { @levels[worker] } else { none }
+}
+
+pub spec fn Board.load(self, worker: WorkerId) -> Int {
+  if worker < @holdings.loads.size { @holdings.loads[worker] } else { 0 }
+}
+
+// Whether a skill's tasks list a worker.
+pub spec fn Board.knows(self, worker: WorkerId, skill: SkillId) -> Bool {
+  skill < @skills.all.size and @skills.all[skill].workers.has(worker)
+}
+
+// Whether a worker holds any of a skill's tasks.
+pub spec fn Board.holds(self, worker: WorkerId, skill: SkillId) -> Bool {
+  worker < @holdings.piles.size and @holdings.piles[worker].has(skill)
+}
+
+pub spec fn Board.is_unstaffed(self, skill: SkillId) -> Bool {
+  every worker: WorkerId {
+    if @knows(worker, skill) { @level(worker) is none }
+  }
+}
+
+// How far a worker's load is below their level.
+pub spec fn Board.gap(self, worker: WorkerId) -> Int {
+  if @level(worker) is some(level) { level - @load(worker) } else { 0 }
+}
+
+// Whether a worker is present and knows a skill, and nobody of a lower level does.
+pub spec fn Board.is_lowest(self, worker: WorkerId, skill: SkillId) -> Bool {
+  @knows(worker, skill) and @level(worker) is some(level) and every other: WorkerId {
+    if @knows(other, skill) and @level(other) is some(other_level) { level <= other_level }
+  }
+}
+
+// The parts agree, and each task that's held is with one of its lowest workers.
+pub spec fn Board.is_ordered(self) -> Bool {
+  @skills.of_task.size == @holdings.places.size
+    and @skills.of_worker.size == @levels.size
+    and @holdings.loads.size == @levels.size
+    and every task, held in @holdings.places {
+      if held is some(place) {
+        @skills.of_task[task] == place.skill and @is_lowest(place.worker, place.skill)
+      }
+    }
+}
+
+pub spec fn Board.is_held(self, task: TaskId) -> Bool {
+  task < @holdings.places.size and @holdings.places[task] is not none
+}
+
+// Whether a task lists a worker who is present.
+pub spec fn Board.may_do(self, worker: WorkerId, task: TaskId) -> Bool {
+  task < @skills.of_task.size
+    and @skills.of_task[task] is some(skill)
+    and @knows(worker, skill)
+    and @level(worker) is not none
+}
+
+// Whether a task is held, if anyone may do it.
+pub spec fn Board.is_settled(self, task: TaskId) -> Bool {
+  @is_held(task) or every worker: WorkerId { not @may_do(worker, task) }
+}
+
+// What holds between changes.
+pub spec fn Board.is_balanced(self) -> Bool {
+  @is_ordered()
+    and (every worker: WorkerId { 0 <= @gap(worker) <= 1 })
+    and every task: TaskId { @is_settled(task) }
+}
+
+// The tasks list the same workers as before, and the same workers are present.
+pub spec fn Board.has_same_inputs(self, before: Board) -> Bool {
+  identical(@skills, before.skills) and @has_same_workers(before, none)
+}
+
+pub spec fn Board.has_same_workers(self, before: Board, changed: WorkerId?) -> Bool {
+  every worker: WorkerId {
+    worker == changed or (@level(worker) is none) == (before.level(worker) is none)
+  }
+}
+
+// Only levels and holders have changed, and no task has gained or lost a holder.
+pub spec fn Board.rearranges(self, before: Board) -> Bool {
+  @has_same_inputs(before) and every task: TaskId { @is_held(task) == before.is_held(task) }
+}
+
+spec fn Board.is_high_enough(self, worker: WorkerId, level: Int) -> Bool {
+  level >= @load(worker) and every skill: SkillId {
+    every other: WorkerId {
+      if @knows(worker, skill) { @level_forced_by(worker, skill, other) <= level }
+    }
+  }
+}
+
+// The level of another worker who holds some of a skill's tasks, or else 0.
+spec fn Board.level_forced_by(self, worker: WorkerId, skill: SkillId, other: WorkerId) -> Int {
+  if other != worker and @knows(other, skill) and @holds(other, skill) {
+    @level(other) else 0
+  } else {
+    0
+  }
+}
+
+proof fn holders_are_lowest(board: Board, worker: WorkerId, skill: SkillId) {
+  require board.is_ordered(), board.holds(worker, skill)
+  claim board.is_lowest(worker, skill)
+
+  pile = board.holdings.piles[worker][skill]
+  prove pile.size > 0 and pile.has(pile.key_at(0))
+}
