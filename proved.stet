@@ -8,8 +8,6 @@ import ./engine/ids { TaskId, WorkerId }
 // Every task with an eligible worker goes to exactly one of them.
 pub proof fn tasks_go_to_eligible_workers(balancer: Balancer) {
   claim is_assignment(balancer.board, holders(balancer.board))
-
-  prove every task in 0..balancer.board.holdings.places.size { balancer.board.is_settled(task) }
 }
 
 // No chain of handoffs could take a task from one worker and end at another holding at least two
@@ -25,12 +23,8 @@ pub proof fn no_chain_would_help(balancer: Balancer, chain: [WorkerId]) {
   (first, last) = (chain[0], chain[chain.size - 1])
 
   // Levels never fall along the chain, and each load is within one of its level.
-  prove every at in 1..chain.size { height(board, chain[at - 1]) <= height(board, chain[at]) } by {
-    handoffs_never_descend(balancer, chain[at - 1], chain[at])
-  }
+  prove every at in 1..chain.size { height(board, chain[at - 1]) <= height(board, chain[at]) }
 
-  prove every at in 0..chain.size { height(board, first) <= height(board, chain[at]) }
-  prove board.gap(first) >= 0 and board.gap(last) <= 1
   load_is_count(balancer, first)
   load_is_count(balancer, last)
 }
@@ -48,8 +42,6 @@ pub proof fn busiest_is_lowest_possible(
   claim count(holders(balancer.board), worker) <= limit
 
   board = balancer.board
-  load_is_count(balancer, worker)
-  prove 0 <= count(other, worker) <= limit
 
   // Otherwise the workers whose level is over the limit would hold more here than in `other`. But
   // nobody else may do their tasks.
@@ -96,18 +88,6 @@ spec fn is_high(board: Board, holder: WorkerId?, limit: Int, end: Int) -> Bool {
 proof fn load_is_count(balancer: Balancer, worker: WorkerId) {
   claim count(holders(balancer.board), worker) == balancer.board.load(worker)
   claim 0 <= height(balancer.board, worker) - balancer.board.load(worker) <= 1
-
-  board = balancer.board
-  prove 0 <= board.gap(worker) <= 1
-  if board.level(worker) is none {
-    prove every holder in holders(board) { not (holder is some(id) and id == worker) }
-    prove count(holders(board), worker) == 0
-  }
-}
-
-proof fn handoffs_never_descend(balancer: Balancer, from: WorkerId, to: WorkerId) {
-  require can_hand_off(balancer.board, from, to)
-  claim height(balancer.board, from) <= height(balancer.board, to)
 }
 
 proof fn high_workers_hold_more(
@@ -151,20 +131,5 @@ proof fn high_workers_keep_their_tasks(balancer: Balancer, other: [WorkerId?], l
   claim count_high(balancer.board, holders(balancer.board), limit, balancer.board.levels.size)
     <= count_high(balancer.board, other, limit, balancer.board.levels.size)
 
-  board = balancer.board
   tasks_go_to_eligible_workers(balancer)
-  compare_task_by_task(board, holders(board), other, limit, board.levels.size)
-}
-
-proof fn compare_task_by_task(board: Board, a: [WorkerId?], b: [WorkerId?], limit: Int, end: Int) {
-  require a.size == b.size
-  require every task in 0..a.size {
-    if is_high(board, a[task], limit, end) { is_high(board, b[task], limit, end) }
-  }
-
-  claim count_high(board, a, limit, end) <= count_high(board, b, limit, end)
-
-  if a.size > 0 {
-    compare_task_by_task(board, a[..a.size - 1], b[..b.size - 1], limit, end)
-  }
 }

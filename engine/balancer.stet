@@ -76,16 +76,7 @@ fn place_all(edit board: Board, edit search: Search, tasks: [TaskId]) {
     if tasks.has(task) or (old board).is_settled(task) { board.is_settled(task) }
   }
 
-  for at, task in tasks {
-    invariant board.is_ordered()
-      and keeps_gaps(board, old board)
-      and board.has_same_inputs(old board)
-    invariant every done: TaskId {
-      if tasks[..at].has(done) or (old board).is_settled(done) { board.is_settled(done) }
-    }
-
-    place(edit board, edit search, task, none)
-  }
+  for task in tasks { place(edit board, edit search, task, none) }
 }
 
 // Gives out a task that nobody holds, if any of its workers is present. It goes to the favorite
@@ -123,8 +114,6 @@ fn make_room(
 
   // This runs at most twice, since a raise gives room to the workers that the search starts from.
   loop {
-    invariant board.is_ordered() and board.rearranges(old board) and keeps_gaps(board, old board)
-
     level = try board.lowest_level(skill)
     if favorite is some(worker)
         and board.levels[worker] == level
@@ -183,11 +172,9 @@ fn pass_along(edit board: Board, search: Search, goal: Goal) -> WorkerId {
   steps = search.steps
   var at: Size = steps.size - 1
   while steps[at].link is some(link) {
+    // Everyone between this step and the end has taken one task and given one.
     invariant at < steps.size
-    invariant board.is_ordered()
-      and board.rearranges(old board)
-      and board.levels == old board.levels
-    invariant has_moved_one(board, old board, goal, steps[at].worker, steps[steps.size - 1].worker)
+      and has_moved_one(board, old board, goal, steps[at].worker, steps[steps.size - 1].worker)
 
     // Those who have yet to give still hold all that they did.
     invariant every earlier in 0..at + Int(goal.direction is :pull) {

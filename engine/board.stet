@@ -75,11 +75,8 @@ pub fn Board.reset_level(edit self, worker: WorkerId) {
     every skill: SkillId {
       if @holds(holder, skill) { @is_lowest(holder, skill) }
     }
-  } by {
-    holders_are_lowest(self, holder, skill)
   }
 
-  prove if @level(worker) is some(level) { @is_high_enough(worker, level) }
   @levels[worker] = @least_level_for(worker)
 }
 

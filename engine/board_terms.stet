@@ -106,11 +106,3 @@ spec fn Board.level_forced_by(self, worker: WorkerId, skill: SkillId, other: Wor
     0
   }
 }
-
-proof fn holders_are_lowest(board: Board, worker: WorkerId, skill: SkillId) {
-  require board.is_ordered(), board.holds(worker, skill)
-  claim board.is_lowest(worker, skill)
-
-  pile = board.holdings.piles[worker][skill]
-  prove pile.size > 0 and pile.has(pile.key_at(0))
-}

@@ -127,11 +127,7 @@ pub fn Holdings.lift_all(edit self, worker: WorkerId) -> List<TaskId> {
   claim every held in @places { held?.worker != worker }
 
   tasks = @tasks_of(worker)
-  for at, task in tasks {
-    invariant @has_lifted(old self, worker, tasks[..at])
-
-    @lift(task)
-  }
+  for task in tasks { @lift(task) }
 
   tasks
 }
@@ -186,10 +182,6 @@ pub fn Holdings.take_moves(edit self) -> List<Move> {
   for at in 0..@first_holders.size {
     invariant every move in moves {
       @first_holders.position(move.task) is some(done) and done < at
-    }
-
-    invariant every later in 0..moves.size {
-      every earlier in 0..later { moves[earlier].task != moves[later].task }
     }
 
     invariant every done in 0..at {

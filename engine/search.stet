@@ -113,7 +113,6 @@ fn Search.spread(edit self, board: Board, goal: Goal) -> Bool {
 
   var at: Size = 0, patience = board.worker_count() / workers_per_skill
   while at < @steps.size {
-    invariant at <= @steps.size and @is_under_way(board, goal) and @continues(old self)
     invariant every done in 0..at { @has_left(board, goal, @steps[done].worker) }
 
     // A search that fails would visit every skill, and most fail because nobody at this level could
@@ -169,9 +168,6 @@ fn Search.visit_skills(
 
   worker = @steps[parent].worker
   for at in reverse from..to {
-    invariant @is_under_way(board, goal) and @continues(old self)
-    invariant @has_tried(board, goal, worker, at, to)
-
     skill = goal.skill_at(board, worker, at)
     if @visit_skill(board, goal, skill, Link { parent, skill }) { return true }
   }
