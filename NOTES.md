@@ -15,3 +15,10 @@
 6. A change that's refused changes nothing.
 
 ## Other rules
+- Any task may be handed off, however long its worker has had it. Nothing marks one as begun.
+- Ties are broken the same way each time for the same calls, but which worker wins one isn't promised.
+- A change's handoffs are its net effect, so they can be carried out in any order.
+- Adding or removing a task that's waiting returns no handoff.
+- Workers and tasks are listed in no promised order, and so are bottlenecks that are equally busy.
+- An idle worker whom no task lists still counts as the least loaded, so every group in which someone holds two tasks is then a bottleneck.
+- A waiting task belongs to no bottleneck.
