@@ -31,7 +31,7 @@ Thai menu: nobody -> Ann
 Ann can't be relieved of: Thai menu, Thai visa, Thai will
 ```
 
-demo/main.stet is a longer example, which `stet run demo/main.stet` runs.
+demo/main.stet is a longer example to start from.
 
 | Change | What it does |
 |-|-|
@@ -61,15 +61,15 @@ The engine, in engine/, works on numbered tasks and workers. After any series of
 - No chain of handoffs could take a task from one worker and end at another holding at least two fewer.
 - The busiest worker's count is the lowest possible.
 
-It's also proved that the engine reports each task that changed hands once, with the right two workers, and reports no others.
+It's also proved that the engine's record of handoffs has just the tasks that changed hands since it was last read, each once and with the right two workers.
 
 The rest is only tested, mostly against a plain model, and against every possible assignment in small cases:
-- The Roster turns your names into the engine's numbers and back, and a refused change changes nothing.
+- The Roster turns your names into the engine's numbers and back, and returns that record after each change. A refused change changes nothing.
 - Bottlenecks are unavoidable, cover every imbalance, and don't depend on the order of the changes.
 - No task changes hands if the assignment still keeps the rules, and adding or removing one task makes the fewest handoffs possible. Other changes may make more than the fewest.
 - Every call finishes without a panic. Indexes and sums that aren't proved safe are checked as it runs.
 
 ## Speed
-Tasks that list the same workers are searched as one. A change to one task takes from microseconds to several milliseconds, since at worst it looks at every distinct list. Adding or removing a worker costs about that for each task that they gain or lose. `add_tasks` loaded a million tasks, for 100 to 20,000 workers, in 1 to 6 seconds, and can be much faster than adding them one by one.
+Tasks that list the same workers are searched as one. A change to one task takes from microseconds to several milliseconds, since at worst it looks at every distinct list. Adding or removing a worker costs about that for each task that they gain or lose. `add_tasks` loaded a million tasks, for 100 to 20,000 workers, in 1 to 6 seconds. Adding them one by one can take minutes if demand for workers is very uneven. The benchmark peaks at about 2 GB when a million tasks each list a different twenty workers.
 
 To measure it, run `stet build bench/main.stet -o tmp/bench` and then `tmp/bench 100000 1000`.
