@@ -18,6 +18,7 @@
 - Any task may be handed off, however long its worker has had it. Nothing marks one as begun.
 - Ties are broken the same way each time for the same calls, but which worker wins one isn't promised.
 - A change's handoffs are its net effect, so they can be carried out in any order.
+- If a change could be refused for several names, the refusal has the first of them.
 - Adding or removing a task that's waiting returns no handoff.
 - Workers and tasks are listed in no promised order, and so are bottlenecks that are equally busy.
 - An idle worker whom no task lists still counts as the least loaded, so every group in which someone holds two tasks is then a bottleneck.

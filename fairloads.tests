@@ -65,6 +65,31 @@ test "duplicates and unknown names are refused" {
   expect desk.assignment() == small_desk().assignment()
 }
 
+test "a refused batch names the first task that's repeated or already there" {
+  var desk = small_desk()
+  expect desk.add_tasks([
+    ("ode", []),
+    ("poem", []),
+    ("poem", []),
+    ("letter", []),
+  ]) fails :duplicate_task("poem")
+  expect desk.add_tasks([("ode", []), ("letter", []), ("ode", [])]) fails :duplicate_task("letter")
+  expect not desk.has_task("ode")
+}
+
+test "absent workers are forgotten when no task lists them, however long the list was" {
+  var roster = Roster<Int, Int>.new([0])
+  _ = roster.add_task(0, [])
+  for n in 1..100 {
+    absent = List.filled_by(10, at => 10 * n + at)
+    _ = roster.set_eligible(0, absent + [0])
+    expect roster.worker_ids.numbers.keys().sorted() == [0] + absent
+  }
+
+  _ = roster.remove_task(0)
+  expect roster.worker_ids.numbers.keys() == [0] and roster.balancer.board.worker_count() == 21
+}
+
 test "a steady turnover of tasks and workers needs no more memory" {
   var roster = Roster<Int, Int>.new()
   for n in 1..1000 {
@@ -106,6 +131,15 @@ test "a bottleneck names its skills, and who else has them" {
     busier_workers: ["ann"],
     absent_workers: ["ed"],
   }
+}
+
+test "the scarcest skill has the most tasks for each worker, and not the most tasks" {
+  var desk = Desk.new(["ann", "bo", "cy", "di"])
+  add_copies(edit desk, "Greek", 7, ["ann", "bo", "cy"])
+  add_copies(edit desk, "Czech", 5, ["bo", "cy", "ed"])
+  add_copies(edit desk, "Thai", 3, ["ann"])
+  [group] = desk.bottlenecks() else panic("there should be one")
+  expect group.skills.map(skill => skill.tasks[0]) == ["Thai 0", "Czech 0", "Greek 0"]
 }
 
 test "equally busy workers who share no task are separate bottlenecks" {

@@ -19,6 +19,7 @@ pub fn check_bottlenecks(groups: [Group], expected: Model, assignment: Assignmen
 
   for group in groups {
     check_counts(group, assignment)
+    check_order(group)
     busier = groups.filter(other => other.busiest_load > group.busiest_load)
     check_skills(group, busier.flat_map(other => other.workers), expected)
   }
@@ -32,12 +33,21 @@ fn check_counts(group: Group, assignment: Assignment) {
   expect group.workers.all(worker => 0 <= group.busiest_load - load(assignment, worker) <= 1)
 }
 
+// The skills with the most tasks for each worker come first.
+fn check_order(group: Group) {
+  for at in 1..group.skills.size {
+    (first, second) = (group.skills[at - 1], group.skills[at])
+    expect first.tasks.size * second.workers.size >= second.tasks.size * first.workers.size
+  }
+}
+
 fn check_skills(group: Group, busier: [Int], expected: Model) {
   for skill in group.skills {
     expect skill.workers.all(worker => group.workers.has(worker))
     expect skill.busier_workers.all(worker => busier.has(worker))
     expect skill.absent_workers.all(worker => not expected.workers.has(worker))
     listed = Set.of(skill.workers + skill.busier_workers + skill.absent_workers)
+    expect listed.size == skill.workers.size + skill.busier_workers.size + skill.absent_workers.size
     expect skill.tasks.sorted()
       == expected.tasks.filter((_, workers) => workers == listed).keys().sorted()
   }

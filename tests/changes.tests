@@ -1,6 +1,6 @@
 // Makes the same changes to a roster and to the model, and checks the rules after each.
 
-import fairloads { Handoff, Roster }
+import fairloads { Handoff, Refusal, Roster }
 import random
 import ./bottlenecks { check_bottlenecks, summary }
 import ./model { Assignment, Model, distance, load }
@@ -49,38 +49,43 @@ fn World.draw_change(self, edit rng: random.Rng) -> Change {
   }
 }
 
-// Returns false, and changes nothing, if the change should be refused.
-fn change_model(edit expected: Model, change: Change) -> Bool {
+// Changes nothing if the change should be refused, and returns why.
+fn change_model(edit expected: Model, change: Change) -> Refusal<Int, Int>? {
   match change {
     :add_task(task, workers) => {
-      if expected.tasks.has(task) { return false }
+      if expected.tasks.has(task) { return :duplicate_task(task) }
       expected.tasks[task] = Set.of(workers)
     }
     :add_tasks(tasks) => {
       var after = copy expected
       for (task, workers) in tasks {
-        if not change_model(edit after, :add_task(task, workers)) { return false }
+        if change_model(edit after, :add_task(task, workers)) is some(refusal) { return refusal }
       }
 
       expected = after
     }
-    :remove_task(task) => return expected.tasks.swap_remove(task) is not none
+    :remove_task(task) => {
+      if expected.tasks.swap_remove(task) is none { return :unknown_task(task) }
+    }
     :set_eligible(task, workers) => {
-      if not expected.tasks.has(task) { return false }
+      if not expected.tasks.has(task) { return :unknown_task(task) }
       expected.tasks[task] = Set.of(workers)
     }
     :add_worker(worker, tasks) => {
-      if expected.workers.has(worker) or not tasks.all(task => expected.tasks.has(task)) {
-        return false
+      if expected.workers.has(worker) { return :duplicate_worker(worker) }
+      for task in tasks {
+        if not expected.tasks.has(task) { return :unknown_task(task) }
       }
 
       expected.workers.add(worker)
       for task in tasks { expected.tasks[task].add(worker) }
     }
-    :remove_worker(worker) => return expected.workers.swap_remove(worker)
+    :remove_worker(worker) => {
+      if not expected.workers.swap_remove(worker) { return :unknown_worker(worker) }
+    }
   }
 
-  true
+  none
 }
 
 fn change_roster(edit roster: Roster<Int, Int>, change: Change) -> List<Handoff<Int, Int>> {
@@ -103,15 +108,15 @@ data Trial {
 
 fn Trial.apply(edit self, change: Change) {
   before = @assignment
-  if change_model(edit @expected, change) {
+  if change_model(edit @expected, change) is some(refusal) {
+    expect change_roster(edit @roster, change) fails refusal
+  } else {
     handoffs = change_roster(edit @roster, change)
     for handoff in handoffs { @follow(handoff) }
     expect handoffs.size == distance(before, @assignment)
 
     // Nothing changes hands unless something has to.
     expect handoffs.is_empty() == @expected.is_fair(before)
-  } else {
-    expect change_roster(edit @roster, change) fails _
   }
 
   expect @expected.is_fair(@assignment)
@@ -142,6 +147,20 @@ fn Trial.check_readers(self) {
   }
 }
 
+// A name that isn't in the roster has no answers, though its number may have gone to another.
+fn Trial.check_other_names(self, world: World) {
+  for task in 0..world.tasks {
+    if @expected.tasks.has(task) { continue }
+    expect not @roster.has_task(task)
+    expect @roster.worker_of(task) is none and @roster.eligible(task) is none
+  }
+
+  for worker in 0..world.workers {
+    if @expected.workers.has(worker) { continue }
+    expect not @roster.has_worker(worker) and @roster.tasks_of(worker) is none
+  }
+}
+
 // Compares the result of a change with every assignment that there is.
 fn Trial.check_against_all(self, change: Change, before: Assignment) {
   busiest = @expected.busiest(@assignment)
@@ -169,6 +188,7 @@ test "in a small world, no assignment is better or takes fewer handoffs" (seed: 
     before = trial.assignment
     change = world.draw_change(edit rng)
     trial.apply(change)
+    trial.check_other_names(world)
     trial.check_against_all(change, before)
   }
 }
