@@ -2,8 +2,19 @@
 
 pub type Numbering<K: Key + Copy + Owned> {
   pub readonly numbers: Map<K, Size>,
-  keys: List<K?>,
+  pub readonly keys: List<K?>,
   unused: Set<Size>,
+}
+  // No two keys share a number, and no key has two.
+  claim every key, number in @numbers { number < @keys.size and @keys[number] == key }
+  claim every number, slot in @keys {
+    if slot is some(key) { @numbers.get(key) == number } else { @unused.has(number) }
+  }
+  claim every number in @unused { number < @keys.size and @keys[number] is none }
+
+// The key that has a number, if any does.
+pub spec fn Numbering.owner(self, number: Size) -> K? {
+  if number < @keys.size { @keys[number] } else { none }
 }
 
 pub fn Numbering.new() -> Numbering<K> { Numbering { numbers: Map(), keys: [], unused: Set() } }
@@ -11,11 +22,24 @@ pub fn Numbering.new() -> Numbering<K> { Numbering { numbers: Map(), keys: [], u
 pub fn Numbering.find(self, key: K) -> Size? { try @numbers.get(key) }
 
 pub fn Numbering.key(self, number: Size) -> K {
+  claim @owner(number) == result
+
   @keys[number] else panic("the number isn't in use")
 }
 
 // Returns a key's number, and gives it one if it has none. Fresh numbers count up from 0.
 pub fn Numbering.enter(edit self, key: K) -> Size {
+  claim @owner(result) == key and @find(key) == result
+  claim (old self).owner(result) == if (old self).find(key) is none { none } else { some(key) }
+  claim every other: Size { other == result or @owner(other) == (old self).owner(other) }
+  claim every other: K { other == key or @find(other) == (old self).find(other) }
+  claim result <= old @keys.size and @keys.size == max(old @keys.size, result + 1)
+
+  // A fresh number is only used when none is free.
+  claim if result == old @keys.size {
+    every slot in old @keys { slot is not none }
+  }
+
   if @find(key) is some(known) { return known }
   if @unused.is_empty() {
     @unused.add(@keys.size)
@@ -30,6 +54,11 @@ pub fn Numbering.enter(edit self, key: K) -> Size {
 }
 
 pub fn Numbering.release(edit self, number: Size) {
+  claim number < old @keys.size and @keys == (old @keys).with_item_at(number, none)
+  claim every key: K {
+    @find(key) == if (old self).owner(number) == key { none } else { (old self).find(key) }
+  }
+
   key = @keys[number].take() else panic("the number isn't in use")
   @numbers.swap_remove(key)
   @unused.add(number)
