@@ -83,11 +83,12 @@ test "absent workers are forgotten when no task lists them, however long the lis
   for n in 1..100 {
     absent = List.filled_by(10, at => 10 * n + at)
     _ = roster.set_eligible(0, absent + [0])
-    expect roster.worker_ids.numbers.keys().sorted() == [0] + absent
+    expect roster.registry.worker_ids.numbers.keys().sorted() == [0] + absent
   }
 
   _ = roster.remove_task(0)
-  expect roster.worker_ids.numbers.keys() == [0] and roster.balancer.board.worker_count() == 21
+  expect roster.registry.worker_ids.numbers.keys() == [0]
+    and roster.registry.balancer.board.worker_count() == 21
 }
 
 test "a steady turnover of tasks and workers needs no more memory" {
@@ -100,7 +101,7 @@ test "a steady turnover of tasks and workers needs no more memory" {
     if n % 2 == 1 { _ = roster.remove_worker(n) }
   }
 
-  board = roster.balancer.board
+  board = roster.registry.balancer.board
   expect board.task_count() == 1 and board.worker_count() == 2 and board.skills.all.size == 1
 }
 
