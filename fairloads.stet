@@ -3,7 +3,7 @@
 
 pub module
 
-part roster/bottlenecks, roster/registry
+part roster/bottlenecks, roster/registry, roster/terms
 
 import ./engine/balancer { Balancer }
 import ./engine/batch { Listing, sort_by_demand }
@@ -19,6 +19,10 @@ import ./engine/numbering { Numbering }
 pub type Roster<Task: Key + Copy + Owned, Worker: Key + Copy + Owned> {
   registry: Registry<Task, Worker>,
 }
+  // A change that's refused changes nothing.
+  claim every pub method {
+    if fails { identical(self, old self) }
+  }
 
 // A task that changed hands. `from` is none if it's new or was waiting, and `to` is none if it was
 // removed or now waits. A change returns at most one for each task.
@@ -64,14 +68,30 @@ Refusal<Task, Worker> is Shown {
 
 // Starts a roster that has these workers and no tasks. A repeated worker counts once.
 pub fn Roster.new(workers: [Worker] = []) -> Roster<Task, Worker> {
+  claim every task: Task { not result.has_task(task) }
+  claim every worker: Worker { result.has_worker(worker) == workers.has(worker) }
+
   var registry = Registry<Task, Worker>.new()
-  for id in registry.enter_workers(workers) { registry.balancer.arrive(id) }
+  ids = registry.enter_workers(workers)
+  for at, id in ids {
+    invariant every worker: Worker {
+      registry.is_present(worker)
+        == (registry.worker_ids.find(worker) is some(known) and ids[..at].has(known))
+    }
+
+    registry.arrive(id)
+  }
+
   Roster { registry }
 }
 
 // Adds a task, with the workers who may do it. Their order and any repeats don't matter.
 pub fn Roster.add_task(edit self, task: Task, eligible: [Worker]) -> List<Handoff<Task, Worker>>
     fails Refusal<Task, Worker> {
+  claim if (old self).has_task(task) { fails :duplicate_task(task) } else { succeeds }
+  claim if succeeds { @lists_just(task, eligible) }
+  claim @keeps_tasks(old self, [task]) and @keeps_workers(old self, none)
+
   if @has_task(task) { fail :duplicate_task(task) }
   @registry.list_workers(@registry.enter_task(task), eligible)
   @registry.take_handoffs()
@@ -80,8 +100,27 @@ pub fn Roster.add_task(edit self, task: Task, eligible: [Worker]) -> List<Handof
 // Adds several tasks as one change, so that none is handed to one worker and then on to another.
 pub fn Roster.add_tasks(edit self, tasks: [(Task, List<Worker>)]) -> List<Handoff<Task, Worker>>
     fails Refusal<Task, Worker> {
+  claim succeeds
+    == (tasks.all_distinct(pair => pair.0) and tasks.all(pair => not (old self).has_task(pair.0)))
+  claim if fails refusal {
+    any at, (task, _) in tasks {
+      refusal == :duplicate_task(task)
+        and ((old self).has_task(task) or tasks[..at].any(pair => pair.0 == task))
+    }
+  }
+
+  claim if succeeds {
+    every (task, eligible) in tasks { @lists_just(task, eligible) }
+  }
+
+  claim @keeps_tasks(old self, tasks.map(pair => pair.0)) and @keeps_workers(old self, none)
+
   var seen = Set<Task>()
-  for (task, _) in tasks {
+  for at, (task, _) in tasks {
+    invariant every other: Task { seen.has(other) == tasks[..at].any(pair => pair.0 == other) }
+    invariant tasks[..at].all_distinct(pair => pair.0)
+    invariant tasks[..at].all(pair => not @has_task(pair.0))
+
     if @has_task(task) or not seen.add(task) { fail :duplicate_task(task) }
   }
 
@@ -91,15 +130,23 @@ pub fn Roster.add_tasks(edit self, tasks: [(Task, List<Worker>)]) -> List<Handof
 
 pub fn Roster.remove_task(edit self, task: Task) -> List<Handoff<Task, Worker>>
     fails Refusal<Task, Worker> {
+  claim if (old self).has_task(task) { succeeds } else { fails :unknown_task(task) }
+  claim not @has_task(task)
+  claim @keeps_tasks(old self, [task]) and @keeps_workers(old self, none)
+
   id = @registry.task_ids.find(task) else fail :unknown_task(task)
   handoffs = @set_eligible(task, [])
-  @registry.task_ids.release(id)
+  @registry.release_task(id)
   handoffs
 }
 
 // Replaces the workers who may do a task.
 pub fn Roster.set_eligible(edit self, task: Task, eligible: [Worker]) -> List<Handoff<Task, Worker>>
     fails Refusal<Task, Worker> {
+  claim if (old self).has_task(task) { succeeds } else { fails :unknown_task(task) }
+  claim if succeeds { @lists_just(task, eligible) }
+  claim @keeps_tasks(old self, [task]) and @keeps_workers(old self, none)
+
   id = @registry.task_ids.find(task) else fail :unknown_task(task)
   listed_before = copy @registry.board().skills.eligible(id)
   @registry.list_workers(id, eligible)
@@ -115,23 +162,54 @@ pub fn Roster.add_worker(
   worker: Worker,
   also_eligible_for: [Task] = [],
 ) -> List<Handoff<Task, Worker>> fails Refusal<Task, Worker> {
+  claim if (old self).has_worker(worker) {
+    fails :duplicate_worker(worker)
+  } else if also_eligible_for.first_where(task => not (old self).has_task(task)) is some(task) {
+    fails :unknown_task(task)
+  } else {
+    succeeds
+  }
+
+  claim if succeeds {
+    @has_worker(worker) and every task: Task {
+      @has_task(task) == (old self).has_task(task) and every other: Worker {
+        @lists(task, other)
+          == ((old self).lists(task, other) or (other == worker and also_eligible_for.has(task)))
+      }
+    }
+  }
+
+  claim @keeps_workers(old self, worker)
+
   if @has_worker(worker) { fail :duplicate_worker(worker) }
   var tasks = Set<TaskId>()
-  for task in also_eligible_for {
+  for at, task in also_eligible_for {
+    invariant every done in also_eligible_for[..at] {
+      @registry.task_ids.find(done) is some(known) and tasks.has(known)
+    }
+
+    invariant every known in tasks {
+      @registry.task_ids.owner(known) is some(done) and also_eligible_for.has(done)
+    }
+
     tasks.add(@registry.task_ids.find(task) else fail :unknown_task(task))
   }
 
   id = @registry.enter_worker(worker)
-  for task in tasks { @registry.also_list(task, id) }
-  @registry.balancer.arrive(id)
+  @registry.also_list(tasks.keys(), id)
+  @registry.arrive(id)
   @registry.take_handoffs()
 }
 
 // Removes a worker. Tasks go on listing them, so they're eligible as before if they're added again.
 pub fn Roster.remove_worker(edit self, worker: Worker) -> List<Handoff<Task, Worker>>
     fails Refusal<Task, Worker> {
+  claim if (old self).has_worker(worker) { succeeds } else { fails :unknown_worker(worker) }
+  claim not @has_worker(worker)
+  claim @keeps_tasks(old self, []) and @keeps_workers(old self, worker)
+
   id = @registry.find_present(worker) else fail :unknown_worker(worker)
-  @registry.balancer.leave(id)
+  @registry.leave(id)
   handoffs = @registry.take_handoffs()
   @registry.release_if_unneeded(id)
   handoffs

@@ -9,6 +9,8 @@ pub data Listing { task: TaskId, workers: List<WorkerId> }
 // Puts first the tasks whose workers are all in high demand. Otherwise a worker whom few tasks list
 // keeps falling behind, and it takes a long search to find each task that they could have.
 pub fn sort_by_demand(edit batch: List<Listing>, board: Board) {
+  claim is_permutation(batch, old batch)
+
   var demand = Map<WorkerId, F64>()
   for listing in batch {
     present = listing.workers.filter(worker => board.is_present(worker))
@@ -16,7 +18,9 @@ pub fn sort_by_demand(edit batch: List<Listing>, board: Board) {
   }
 
   var ranked = List<(F64, Listing)>()
-  for listing in take replace(edit batch, []) {
+  for at, listing in take replace(edit batch, []) {
+    invariant ranked.map(entry => entry.1) == (old batch)[..at]
+
     var least = F64.infinity()
     for worker in listing.workers {
       if demand.get(worker) is some(amount) and amount < least { least = amount }
@@ -25,8 +29,15 @@ pub fn sort_by_demand(edit batch: List<Listing>, board: Board) {
     ranked.push((least, listing))
   }
 
+  spec unsorted = ranked
   ranked.sort_by(entry => -entry.0)
-  for (_, listing) in take ranked { batch.push(listing) }
+  proof permutation_map(ranked, unsorted, entry => entry.1)
+  spec listings = ranked.map(entry => entry.1)
+  for at, (_, listing) in take ranked {
+    invariant batch == listings[..at]
+
+    batch.push(listing)
+  }
 }
 
 test "tasks that a spare worker could take go last" {

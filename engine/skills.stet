@@ -109,6 +109,13 @@ fn Skills.forget(edit self, skill: SkillId) {
   @unused.add(skill)
 }
 
+pub spec fn Skills.lists(self, task: TaskId, worker: WorkerId) -> Bool {
+  task < @of_task.size
+    and @of_task[task] is some(skill)
+    and skill < @all.size
+    and @all[skill].workers.has(worker)
+}
+
 // Every task but the one that changed has the same skill as before, with the same workers.
 pub spec fn Skills.keeps_others(self, before: Skills, changed: TaskId?) -> Bool {
   @of_task.size == before.of_task.size

@@ -10,6 +10,20 @@ type Registry<Task: Key + Copy + Owned, Worker: Key + Copy + Owned> {
   worker_ids: Numbering<Worker>,
   balancer: Balancer,
 }
+  claim @task_ids.keys.size == @balancer.board.holdings.places.size
+  claim @worker_ids.keys.size == @balancer.board.levels.size
+  // A number that's free has nothing on the board, so its next owner inherits nothing.
+  claim every id: TaskId {
+    if @task_ids.owner(id) is none {
+      every worker: WorkerId { not @balancer.board.skills.lists(id, worker) }
+    }
+  }
+  claim every id: WorkerId {
+    if @worker_ids.owner(id) is none {
+      @balancer.board.level(id) is none
+        and every task: TaskId { not @balancer.board.skills.lists(task, id) }
+    }
+  }
 
 fn Registry.new() -> Registry<Task, Worker> {
   Registry { task_ids: Numbering.new(), worker_ids: Numbering.new(), balancer: Balancer.new() }
@@ -29,60 +43,189 @@ fn Registry.worker_keys(self, ids: [WorkerId]) -> List<Worker> {
 }
 
 fn Registry.enter_task(edit self, task: Task) -> TaskId {
+  claim @task_ids.find(task) == result and @keeps_inputs(old self, none)
+  claim every other: Task {
+    other == task or @task_ids.find(other) == (old @task_ids).find(other)
+  }
+
   id = @task_ids.enter(task)
-  if id == @board().task_count() { @balancer.push_task() }
+  if id == @balancer.board.task_count() { @balancer.push_task() }
   id
 }
 
 fn Registry.enter_worker(edit self, worker: Worker) -> WorkerId {
+  claim @worker_ids.find(worker) == result and @keeps_worker_ids(old self)
+  claim @keeps_inputs(old self, none)
+
   id = @worker_ids.enter(worker)
-  if id == @board().worker_count() { @balancer.push_worker() }
+  if id == @balancer.board.worker_count() { @balancer.push_worker() }
   id
 }
 
 fn Registry.enter_workers(edit self, workers: [Worker]) -> List<WorkerId> {
+  claim @stand_for(result, workers) and @keeps_worker_ids(old self)
+  claim @keeps_inputs(old self, none)
+
   var ids = List<WorkerId>()
-  for worker in workers { ids.push(@enter_worker(worker)) }
+  for at, worker in workers {
+    invariant @stand_for(ids, workers[..at]) and @keeps_worker_ids(old self)
+    invariant @keeps_inputs(old self, none)
+
+    ids.push(@enter_worker(worker))
+  }
+
   in_standard_order(ids)
 }
 
 // Sorts workers and drops repeats, so that the same workers always make the same skill.
 fn in_standard_order(take workers: List<WorkerId>) -> List<WorkerId> {
+  claim every id: WorkerId { result.has(id) == workers.has(id) }
+
   workers.sort()
   workers.dedup()
   workers
 }
 
-fn Registry.list_workers(edit self, task: TaskId, eligible: [Worker]) {
-  workers = @enter_workers(eligible)
+fn Registry.set_list(edit self, task: TaskId, workers: [WorkerId]) {
+  proved require @task_ids.owner(task) is not none
+  proved require every id in workers { @worker_ids.owner(id) is not none }
+  claim @keeps_inputs(old self, @task_ids.owner(task))
+  claim every id: WorkerId { @balancer.board.skills.lists(task, id) == workers.has(id) }
+
   @balancer.set_eligible(task, workers)
+}
+
+fn Registry.list_workers(edit self, task: TaskId, eligible: [Worker]) {
+  proved require @task_ids.owner(task) is not none
+  claim @keeps_inputs(old self, @task_ids.owner(task)) and @keeps_worker_ids(old self)
+  claim if @task_ids.owner(task) is some(name) {
+    every worker: Worker { @lists(name, worker) == eligible.has(worker) }
+  }
+
+  workers = @enter_workers(eligible)
+  @set_list(task, workers)
 }
 
 // Enters new tasks, and gives them out in the order that's fastest.
 fn Registry.add_batch(edit self, tasks: [(Task, List<Worker>)]) {
+  proved require tasks.all_distinct(pair => pair.0)
+  claim @keeps_workers(old self, none)
+  claim every (task, eligible) in tasks {
+    @task_ids.find(task) is not none
+      and every worker: Worker { @lists(task, worker) == eligible.has(worker) }
+  }
+
+  claim every task: Task {
+    if not tasks.any(pair => pair.0 == task) {
+      @task_ids.find(task) == (old @task_ids).find(task)
+        and every worker: Worker { @lists(task, worker) == (old self).lists(task, worker) }
+    }
+  }
+
+  var batch = @enter_batch(tasks)
+  spec listings = batch
+  sort_by_demand(edit batch, @board())
+  prove batch.all_distinct(listing => listing.task) by {
+    permutation_distinct(batch, listings, listing => listing.task)
+  }
+
+  @set_lists(batch)
+}
+
+fn Registry.enter_batch(edit self, tasks: [(Task, List<Worker>)]) -> List<Listing> {
+  claim @are_listings_of(result, tasks) and @keeps_inputs(old self, none)
+  claim every task: Task {
+    tasks.any(pair => pair.0 == task) or @task_ids.find(task) == (old @task_ids).find(task)
+  }
+
   var batch = List<Listing>()
-  for (task, eligible) in tasks {
+  for at, (task, eligible) in tasks {
+    invariant @are_listings_of(batch, tasks[..at]) and @keeps_inputs(old self, none)
+    invariant every other: Task {
+      tasks[..at].any(pair => pair.0 == other)
+        or @task_ids.find(other) == (old @task_ids).find(other)
+    }
+
     batch.push(Listing { task: @enter_task(task), workers: @enter_workers(eligible) })
   }
 
-  sort_by_demand(edit batch, @board())
-  for listing in batch { @balancer.set_eligible(listing.task, listing.workers) }
+  batch
 }
 
-// Adds a worker to a task's list.
-fn Registry.also_list(edit self, task: TaskId, worker: WorkerId) {
-  workers = in_standard_order(@board().skills.eligible(task) + [worker])
-  @balancer.set_eligible(task, workers)
+fn Registry.set_lists(edit self, batch: [Listing]) {
+  proved require batch.all_distinct(listing => listing.task)
+  proved require every listing in batch {
+    @task_ids.owner(listing.task) is not none
+      and every id in listing.workers { @worker_ids.owner(id) is not none }
+  }
+
+  claim @has_set_lists(old self, batch)
+
+  for at, listing in batch {
+    invariant @has_set_lists(old self, batch[..at])
+
+    @set_list(listing.task, listing.workers)
+  }
+}
+
+// Adds a worker to the list of each of these tasks.
+fn Registry.also_list(edit self, tasks: [TaskId], worker: WorkerId) {
+  proved require @worker_ids.owner(worker) is not none
+  proved require every task in tasks { @task_ids.owner(task) is not none }
+  claim @has_also_listed(old self, tasks, worker)
+
+  for at, task in tasks {
+    invariant @has_also_listed(old self, tasks[..at], worker)
+
+    @set_list(task, in_standard_order(@board().skills.eligible(task) + [worker]))
+  }
+}
+
+fn Registry.arrive(edit self, id: WorkerId) {
+  proved require @worker_ids.owner(id) is not none
+  claim @worker_ids.owner(id) is some(worker) and @is_present(worker)
+  claim @keeps_workers(old self, @worker_ids.owner(id)) and @keeps_lists(old self, none)
+
+  @balancer.arrive(id)
+}
+
+fn Registry.leave(edit self, id: WorkerId) {
+  proved require @worker_ids.owner(id) is not none
+  claim @worker_ids.owner(id) is some(worker) and not @is_present(worker)
+  claim @keeps_workers(old self, @worker_ids.owner(id)) and @keeps_lists(old self, none)
+
+  @balancer.leave(id)
+}
+
+// Forgets a task that lists nobody.
+fn Registry.release_task(edit self, id: TaskId) {
+  proved require @task_ids.owner(id) is some(task)
+    and every worker: Worker { not @lists(task, worker) }
+  claim @keeps_inputs(old self, none)
+  claim every task: Task {
+    @task_ids.find(task)
+      == if (old @task_ids).owner(id) == task { none } else { (old @task_ids).find(task) }
+  }
+
+  prove every worker: WorkerId { not @balancer.board.skills.lists(id, worker) } by {
+    cases @worker_ids.owner(worker) is none
+  }
+
+  @task_ids.release(id)
 }
 
 // Forgets a worker who is absent and whom no task lists. Any handoffs have to be taken first, since
 // they may name that worker.
 fn Registry.release_if_unneeded(edit self, worker: WorkerId) {
+  claim @keeps_inputs(old self, none)
+
   is_listed = not @board().skills.of_worker[worker].is_empty()
   if not is_listed and not @board().is_present(worker) { @worker_ids.release(worker) }
 }
 
 fn Registry.take_handoffs(edit self) -> List<Handoff<Task, Worker>> {
+  claim @keeps_inputs(old self, none)
+
   moves = @balancer.take_moves()
   moves.map(move => Handoff {
     task: @task_ids.key(move.task),

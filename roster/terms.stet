@@ -1,0 +1,114 @@
+// The terms that claims about a Roster use.
+
+part of fairloads
+
+// Whether a task is in the roster and lists a worker, who may be absent. `eligible` returns these.
+pub spec fn Roster.lists(self, task: Task, worker: Worker) -> Bool { @registry.lists(task, worker) }
+
+// A task is in the roster, and lists these workers and no others.
+pub spec fn Roster.lists_just(self, task: Task, workers: [Worker]) -> Bool {
+  @has_task(task) and every worker: Worker { @lists(task, worker) == workers.has(worker) }
+}
+
+// No task but these has come or gone, or has a different list.
+pub spec fn Roster.keeps_tasks(self, before: Roster<Task, Worker>, changed: [Task]) -> Bool {
+  every task: Task {
+    if not changed.has(task) {
+      @has_task(task) == before.has_task(task)
+        and every worker: Worker { @lists(task, worker) == before.lists(task, worker) }
+    }
+  }
+}
+
+// No worker but this one has come or gone.
+pub spec fn Roster.keeps_workers(self, before: Roster<Task, Worker>, changed: Worker?) -> Bool {
+  every worker: Worker {
+    worker == changed or @has_worker(worker) == before.has_worker(worker)
+  }
+}
+
+// The rest is about the Registry inside it.
+
+spec fn Registry.is_present(self, worker: Worker) -> Bool {
+  @worker_ids.find(worker) is some(id) and @balancer.board.level(id) is not none
+}
+
+spec fn Registry.lists(self, task: Task, worker: Worker) -> Bool {
+  @task_ids.find(task) is some(task_id)
+    and @worker_ids.find(worker) is some(worker_id)
+    and @balancer.board.skills.lists(task_id, worker_id)
+}
+
+// These numbers are all in use, and belong to just these workers.
+spec fn Registry.stand_for(self, ids: [WorkerId], workers: [Worker]) -> Bool {
+  (every id in ids {
+    @worker_ids.owner(id) is some(worker) and workers.has(worker)
+  }) and every worker in workers { @worker_ids.find(worker) is some(id) and ids.has(id) }
+}
+
+// Every worker who had a number has the same one.
+spec fn Registry.keeps_worker_ids(self, before: Registry<Task, Worker>) -> Bool {
+  (every worker: Worker {
+    if before.worker_ids.find(worker) is some(id) { @worker_ids.find(worker) == id }
+  })
+    and every id: WorkerId {
+      if before.worker_ids.owner(id) is some(worker) { @worker_ids.owner(id) == worker }
+    }
+}
+
+// No task but this one has a different list.
+spec fn Registry.keeps_lists(self, before: Registry<Task, Worker>, changed: Task?) -> Bool {
+  every task: Task {
+    every worker: Worker {
+      task == changed or @lists(task, worker) == before.lists(task, worker)
+    }
+  }
+}
+
+// No worker but this one has come or gone.
+spec fn Registry.keeps_workers(self, before: Registry<Task, Worker>, changed: Worker?) -> Bool {
+  every worker: Worker {
+    worker == changed or @is_present(worker) == before.is_present(worker)
+  }
+}
+
+spec fn Registry.keeps_inputs(self, before: Registry<Task, Worker>, changed: Task?) -> Bool {
+  @keeps_lists(before, changed) and @keeps_workers(before, none)
+}
+
+spec fn Registry.are_listings_of(self, batch: [Listing], tasks: [(Task, List<Worker>)]) -> Bool {
+  batch.size == tasks.size and every at, listing in batch {
+    @task_ids.find(tasks[at].0) == listing.task and @stand_for(listing.workers, tasks[at].1)
+  }
+}
+
+// These tasks have these lists, and nothing else that the caller chose has changed.
+spec fn Registry.has_set_lists(self, before: Registry<Task, Worker>, batch: [Listing]) -> Bool {
+  @keeps_workers(before, none)
+    and (every listing in batch {
+      every id: WorkerId {
+        @balancer.board.skills.lists(listing.task, id) == listing.workers.has(id)
+      }
+    })
+    and every task: Task {
+      if not batch.any(listing => @task_ids.find(task) == listing.task) {
+        every worker: Worker { @lists(task, worker) == before.lists(task, worker) }
+      }
+    }
+}
+
+// These tasks list one more worker, and nothing else that the caller chose has changed.
+spec fn Registry.has_also_listed(
+  self,
+  before: Registry<Task, Worker>,
+  tasks: [TaskId],
+  added: WorkerId,
+) -> Bool {
+  @keeps_workers(before, none) and every task: Task {
+    every worker: Worker {
+      is_added =
+        @worker_ids.find(worker) == added and @task_ids.find(task) is some(id) and tasks.has(id)
+      @lists(task, worker) == (before.lists(task, worker) or is_added)
+    }
+  }
+}
