@@ -3,12 +3,13 @@
 
 pub module
 
-part roster/bottlenecks, roster/registry, roster/terms
+part roster/bottlenecks, roster/counting, roster/registry, roster/terms
 
 import ./engine/balancer { Balancer }
 import ./engine/batch { Listing, sort_by_demand }
 import ./engine/board { Board }
 import ./engine/groups { Group, overloaded_groups }
+import ./engine/holdings { Place }
 import ./engine/ids { SkillId, TaskId, WorkerId }
 import ./engine/numbering { Numbering }
 
@@ -223,26 +224,41 @@ pub fn Roster.has_worker(self, worker: Worker) -> Bool {
 
 // Who holds a task, or none if it's waiting or isn't in the roster.
 pub fn Roster.worker_of(self, task: Task) -> Worker? {
+  claim result == @holder(task)
+
   id = try @registry.task_ids.find(task)
   @registry.worker_ids.key(try @registry.board().holdings.holder(id))
 }
 
 // The tasks that a worker holds, or none if they aren't in the roster.
 pub fn Roster.tasks_of(self, worker: Worker) -> List<Task>? {
+  claim (result is not none) == @has_worker(worker)
+  claim if result is some(tasks) {
+    every task: Task { tasks.has(task) == (@holder(task) == worker) }
+  }
+
   id = try @registry.find_present(worker)
   @registry.task_keys(@registry.board().holdings.tasks_of(id))
 }
 
 // The workers that a task lists, including absent ones, or none if it isn't in the roster.
 pub fn Roster.eligible(self, task: Task) -> List<Worker>? {
+  claim if result is some(workers) { @lists_just(task, workers) } else { not @has_task(task) }
+
   id = try @registry.task_ids.find(task)
   @registry.worker_keys(@registry.board().skills.eligible(id))
 }
 
 // Who holds each task. It leaves out those that are waiting.
 pub fn Roster.assignment(self) -> Map<Task, Worker> {
+  claim every task: Task { result.get(task) == @holder(task) }
+
   var holders = Map<Task, Worker>()
   for task, id in @registry.task_ids.numbers {
+    invariant every other: Task {
+      holders.get(other) == if _rest.has(other) { none } else { @holder(other) }
+    }
+
     if @registry.board().holdings.holder(id) is some(holder) {
       holders[task] = @registry.worker_ids.key(holder)
     }
@@ -253,13 +269,29 @@ pub fn Roster.assignment(self) -> Map<Task, Worker> {
 
 // The tasks that no worker in the roster may do.
 pub fn Roster.waiting(self) -> List<Task> {
+  claim every task: Task {
+    result.has(task) == (@has_task(task) and @holder(task) is none)
+  }
+
   @registry.task_ids.numbers.filter((_, id) => @registry.board().holdings.holder(id) is none).keys()
 }
 
 // How many tasks each worker in the roster holds.
 pub fn Roster.loads(self) -> Map<Worker, Size> {
+  claim every worker: Worker { result.has(worker) == @has_worker(worker) }
+  claim every worker, load in result { load == @load(worker) } by { @loads_agree(worker) }
+
   var loads = Map<Worker, Size>()
   for worker, id in @registry.worker_ids.numbers {
+    invariant every other: Worker {
+      loads.has(other) == (@has_worker(other) and not _rest.has(other))
+    }
+
+    invariant every other, load in loads {
+      @registry.worker_ids.find(other) is some(known)
+        and load == @registry.balancer.board.load(known)
+    }
+
     if @registry.board().is_present(id) { loads[worker] = @registry.board().holdings.loads[id] }
   }
 

@@ -36,9 +36,21 @@ fn Registry.find_present(self, worker: Worker) -> WorkerId? {
   if @board().is_present(id) { id } else { none }
 }
 
-fn Registry.task_keys(self, ids: [TaskId]) -> List<Task> { ids.map(id => @task_ids.key(id)) }
+fn Registry.task_keys(self, ids: [TaskId]) -> List<Task> {
+  claim result.size == ids.size and every at, id in ids { @task_ids.owner(id) == result[at] }
+  claim every task: Task {
+    result.has(task) == (@task_ids.find(task) is some(id) and ids.has(id))
+  }
+
+  ids.map(id => @task_ids.key(id))
+}
 
 fn Registry.worker_keys(self, ids: [WorkerId]) -> List<Worker> {
+  claim result.size == ids.size and every at, id in ids { @worker_ids.owner(id) == result[at] }
+  claim every worker: Worker {
+    result.has(worker) == (@worker_ids.find(worker) is some(id) and ids.has(id))
+  }
+
   ids.map(id => @worker_ids.key(id))
 }
 

@@ -5,6 +5,22 @@ part of fairloads
 // Whether a task is in the roster and lists a worker, who may be absent. `eligible` returns these.
 pub spec fn Roster.lists(self, task: Task, worker: Worker) -> Bool { @registry.lists(task, worker) }
 
+// Who holds a task. `worker_of` returns this.
+pub spec fn Roster.holder(self, task: Task) -> Worker? { @registry.holder(task) }
+
+// Each task in the roster, once.
+pub spec fn Roster.tasks(self) -> [Task] {
+  claim every task: Task { result.has(task) == @has_task(task) }
+  claim result.all_distinct(task => task) by { slots_are_distinct(@registry.task_ids.keys) }
+
+  @registry.task_ids.keys.filter_map(slot => slot)
+}
+
+// How many tasks a worker holds.
+pub spec fn Roster.load(self, worker: Worker) -> Int {
+  @tasks().count(task => @holder(task) == worker)
+}
+
 // A task is in the roster, and lists these workers and no others.
 pub spec fn Roster.lists_just(self, task: Task, workers: [Worker]) -> Bool {
   @has_task(task) and every worker: Worker { @lists(task, worker) == workers.has(worker) }
@@ -37,6 +53,19 @@ spec fn Registry.lists(self, task: Task, worker: Worker) -> Bool {
   @task_ids.find(task) is some(task_id)
     and @worker_ids.find(worker) is some(worker_id)
     and @balancer.board.skills.lists(task_id, worker_id)
+}
+
+spec fn Registry.holder(self, task: Task) -> Worker? {
+  @worker_at(@balancer.board.holdings.places, task)
+}
+
+// Who holds a task, according to a list of places.
+spec fn Registry.worker_at(self, places: [Place?], task: Task) -> Worker? {
+  if @task_ids.find(task) is some(id) and id < places.size and places[id] is some(place) {
+    @worker_ids.owner(place.worker)
+  } else {
+    none
+  }
 }
 
 // These numbers are all in use, and belong to just these workers.
