@@ -20,6 +20,8 @@ import ./engine/numbering { Numbering }
 pub type Roster<Task: Key + Copy + Owned, Worker: Key + Copy + Owned> {
   registry: Registry<Task, Worker>,
 }
+  // No handoff is left over for the next change to return.
+  claim @registry.is_reported()
   // A change that's refused changes nothing.
   claim every pub method {
     if fails { identical(self, old self) }
@@ -92,6 +94,7 @@ pub fn Roster.add_task(edit self, task: Task, eligible: [Worker]) -> List<Handof
   claim if (old self).has_task(task) { fails :duplicate_task(task) } else { succeeds }
   claim if succeeds { @lists_just(task, eligible) }
   claim @keeps_tasks(old self, [task]) and @keeps_workers(old self, none)
+  claim if succeeds { @differs_by(old self, result) }
 
   if @has_task(task) { fail :duplicate_task(task) }
   @registry.list_workers(@registry.enter_task(task), eligible)
@@ -115,6 +118,7 @@ pub fn Roster.add_tasks(edit self, tasks: [(Task, List<Worker>)]) -> List<Handof
   }
 
   claim @keeps_tasks(old self, tasks.map(pair => pair.0)) and @keeps_workers(old self, none)
+  claim if succeeds { @differs_by(old self, result) }
 
   var seen = Set<Task>()
   for at, (task, _) in tasks {
@@ -134,6 +138,7 @@ pub fn Roster.remove_task(edit self, task: Task) -> List<Handoff<Task, Worker>>
   claim if (old self).has_task(task) { succeeds } else { fails :unknown_task(task) }
   claim not @has_task(task)
   claim @keeps_tasks(old self, [task]) and @keeps_workers(old self, none)
+  claim if succeeds { @differs_by(old self, result) }
 
   id = @registry.task_ids.find(task) else fail :unknown_task(task)
   handoffs = @set_eligible(task, [])
@@ -147,6 +152,7 @@ pub fn Roster.set_eligible(edit self, task: Task, eligible: [Worker]) -> List<Ha
   claim if (old self).has_task(task) { succeeds } else { fails :unknown_task(task) }
   claim if succeeds { @lists_just(task, eligible) }
   claim @keeps_tasks(old self, [task]) and @keeps_workers(old self, none)
+  claim if succeeds { @differs_by(old self, result) }
 
   id = @registry.task_ids.find(task) else fail :unknown_task(task)
   listed_before = copy @registry.board().skills.eligible(id)
@@ -181,6 +187,7 @@ pub fn Roster.add_worker(
   }
 
   claim @keeps_workers(old self, worker)
+  claim if succeeds { @differs_by(old self, result) }
 
   if @has_worker(worker) { fail :duplicate_worker(worker) }
   var tasks = Set<TaskId>()
@@ -208,6 +215,7 @@ pub fn Roster.remove_worker(edit self, worker: Worker) -> List<Handoff<Task, Wor
   claim if (old self).has_worker(worker) { succeeds } else { fails :unknown_worker(worker) }
   claim not @has_worker(worker)
   claim @keeps_tasks(old self, []) and @keeps_workers(old self, worker)
+  claim if succeeds { @differs_by(old self, result) }
 
   id = @registry.find_present(worker) else fail :unknown_worker(worker)
   @registry.leave(id)

@@ -15,7 +15,7 @@ pub type Holdings {
   // For each task that was touched since the last `take_moves`, who held it then.
   first_holders: Map<TaskId, WorkerId?> = Map(),
   // The places as they were then.
-  reported: ProofOnly<List<Place?>> = proof_only([]),
+  pub readonly reported: ProofOnly<List<Place?>> = proof_only([]),
 }
   claim @piles.size == @loads.size
   // A task is in the pile that its place names, and in no other.

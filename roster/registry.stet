@@ -24,6 +24,13 @@ type Registry<Task: Key + Copy + Owned, Worker: Key + Copy + Owned> {
         and every task: TaskId { not @balancer.board.skills.lists(task, id) }
     }
   }
+  // Nor does a handoff that has yet to be taken name it.
+  claim every id, held in @balancer.board.holdings.reported {
+    if held is some(place) {
+      @task_ids.owner(id) is not none and @worker_ids.owner(place.worker) is not none
+    }
+  }
+  claim every method except [take_handoffs] { @keeps_reported(old self) }
 
 fn Registry.new() -> Registry<Task, Worker> {
   Registry { task_ids: Numbering.new(), worker_ids: Numbering.new(), balancer: Balancer.new() }
@@ -81,7 +88,7 @@ fn Registry.enter_workers(edit self, workers: [Worker]) -> List<WorkerId> {
   var ids = List<WorkerId>()
   for at, worker in workers {
     invariant @stand_for(ids, workers[..at]) and @keeps_worker_ids(old self)
-    invariant @keeps_inputs(old self, none)
+    invariant @keeps_inputs(old self, none) and @keeps_reported(old self)
 
     ids.push(@enter_worker(worker))
   }
@@ -153,6 +160,7 @@ fn Registry.enter_batch(edit self, tasks: [(Task, List<Worker>)]) -> List<Listin
   var batch = List<Listing>()
   for at, (task, eligible) in tasks {
     invariant @are_listings_of(batch, tasks[..at]) and @keeps_inputs(old self, none)
+    invariant @keeps_reported(old self)
     invariant every other: Task {
       tasks[..at].any(pair => pair.0 == other)
         or @task_ids.find(other) == (old @task_ids).find(other)
@@ -211,6 +219,7 @@ fn Registry.leave(edit self, id: WorkerId) {
 
 // Forgets a task that lists nobody.
 fn Registry.release_task(edit self, id: TaskId) {
+  proved require @is_reported()
   proved require @task_ids.owner(id) is some(task)
     and every worker: Worker { not @lists(task, worker) }
   claim @keeps_inputs(old self, none)
@@ -229,6 +238,7 @@ fn Registry.release_task(edit self, id: TaskId) {
 // Forgets a worker who is absent and whom no task lists. Any handoffs have to be taken first, since
 // they may name that worker.
 fn Registry.release_if_unneeded(edit self, worker: WorkerId) {
+  proved require @is_reported()
   claim @keeps_inputs(old self, none)
 
   is_listed = not @board().skills.of_worker[worker].is_empty()
@@ -236,7 +246,19 @@ fn Registry.release_if_unneeded(edit self, worker: WorkerId) {
 }
 
 fn Registry.take_handoffs(edit self) -> List<Handoff<Task, Worker>> {
-  claim @keeps_inputs(old self, none)
+  claim @keeps_inputs(old self, none) and @is_reported()
+  claim @balancer.board.holdings.places == old @balancer.board.holdings.places
+  claim result.all_distinct(handoff => handoff.task)
+  claim every handoff in result {
+    handoff.from == (old self).reported_holder(handoff.task)
+      and handoff.to == @holder(handoff.task)
+      and handoff.from != handoff.to
+  }
+
+  claim every task: Task {
+    @holder(task) == (old self).reported_holder(task)
+      or any handoff in result { handoff.task == task }
+  }
 
   moves = @balancer.take_moves()
   moves.map(move => Handoff {

@@ -43,6 +43,23 @@ pub spec fn Roster.keeps_workers(self, before: Roster<Task, Worker>, changed: Wo
   }
 }
 
+// The handoffs have just the tasks that have changed hands, each once and with the right workers.
+pub spec fn Roster.differs_by(
+  self,
+  before: Roster<Task, Worker>,
+  handoffs: [Handoff<Task, Worker>],
+) -> Bool {
+  handoffs.all_distinct(handoff => handoff.task)
+    and (every handoff in handoffs {
+      handoff.from == before.holder(handoff.task)
+        and handoff.to == @holder(handoff.task)
+        and handoff.from != handoff.to
+    })
+    and every task: Task {
+      @holder(task) == before.holder(task) or any handoff in handoffs { handoff.task == task }
+    }
+}
+
 // The rest is about the Registry inside it.
 
 spec fn Registry.is_present(self, worker: Worker) -> Bool {
@@ -57,6 +74,19 @@ spec fn Registry.lists(self, task: Task, worker: Worker) -> Bool {
 
 spec fn Registry.holder(self, task: Task) -> Worker? {
   @worker_at(@balancer.board.holdings.places, task)
+}
+
+// Who held a task when the handoffs were last taken.
+spec fn Registry.reported_holder(self, task: Task) -> Worker? {
+  @worker_at(@balancer.board.holdings.reported, task)
+}
+
+spec fn Registry.is_reported(self) -> Bool {
+  @balancer.board.holdings.reported == @balancer.board.holdings.places
+}
+
+spec fn Registry.keeps_reported(self, before: Registry<Task, Worker>) -> Bool {
+  every task: Task { @reported_holder(task) == before.reported_holder(task) }
 }
 
 // Who holds a task, according to a list of places.
