@@ -3,11 +3,12 @@
 
 pub module
 
-part roster/bottlenecks, roster/counting, roster/registry, roster/terms
+part roster/bottlenecks, roster/lemmas, roster/registry, roster/rules, roster/terms
 
 import ./engine/balancer { Balancer }
 import ./engine/batch { Listing, sort_by_demand }
 import ./engine/board { Board }
+import ./engine/fairness
 import ./engine/groups { Group, overloaded_groups }
 import ./engine/holdings { Place }
 import ./engine/ids { SkillId, TaskId, WorkerId }

@@ -21,6 +21,32 @@ pub spec fn Roster.load(self, worker: Worker) -> Int {
   @tasks().count(task => @holder(task) == worker)
 }
 
+pub spec fn Roster.may_do(self, worker: Worker, task: Task) -> Bool {
+  @has_worker(worker) and @lists(task, worker)
+}
+
+// A task may go to someone who may do it, or to nobody if there's no such worker.
+pub spec fn Roster.may_go_to(self, task: Task, holder: Worker?) -> Bool {
+  match holder {
+    some(worker) => @may_do(worker, task)
+    none => every worker: Worker { not @may_do(worker, task) }
+  }
+}
+
+pub spec fn Roster.can_hand_off(self, from: Worker, to: Worker) -> Bool {
+  any task: Task { @holder(task) == from and @may_do(to, task) }
+}
+
+// Whether the tasks could be given out in this other way.
+pub spec fn Roster.could_assign(self, other: Map<Task, Worker>) -> Bool {
+  every task: Task { @may_go_to(task, other.get(task)) }
+}
+
+// How many tasks a worker would hold in another assignment.
+pub spec fn Roster.load_under(self, other: Map<Task, Worker>, worker: Worker) -> Int {
+  @tasks().count(task => other.get(task) == worker)
+}
+
 // A task is in the roster, and lists these workers and no others.
 pub spec fn Roster.lists_just(self, task: Task, workers: [Worker]) -> Bool {
   @has_task(task) and every worker: Worker { @lists(task, worker) == workers.has(worker) }

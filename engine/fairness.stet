@@ -1,9 +1,9 @@
-// The three rules of SPEC.md, proved for every state that a Balancer can be in. This file is only
-// here for its proofs.
+// The three rules of SPEC.md, proved for every state that a Balancer can be in. roster/rules.stet
+// carries them over to a caller's names.
 
-import ./engine/balancer { Balancer }
-import ./engine/board { Board }
-import ./engine/ids { TaskId, WorkerId }
+import ./balancer { Balancer }
+import ./board { Board }
+import ./ids { TaskId, WorkerId }
 
 // Every task with an eligible worker goes to exactly one of them.
 pub proof fn tasks_go_to_eligible_workers(balancer: Balancer) {
@@ -52,14 +52,16 @@ pub proof fn busiest_is_lowest_possible(
 }
 
 // Who holds each task.
-spec fn holders(board: Board) -> [WorkerId?] { board.holdings.places.map(place => place?.worker) }
+pub spec fn holders(board: Board) -> [WorkerId?] {
+  board.holdings.places.map(place => place?.worker)
+}
 
-spec fn count(assignment: [WorkerId?], worker: Int) -> Int {
+pub spec fn count(assignment: [WorkerId?], worker: Int) -> Int {
   assignment.count(holder => holder is some(id) and id == worker)
 }
 
 // It gives each task to a worker who may do it, unless there's none.
-spec fn is_assignment(board: Board, assignment: [WorkerId?]) -> Bool {
+pub spec fn is_assignment(board: Board, assignment: [WorkerId?]) -> Bool {
   assignment.size == board.skills.of_task.size and every task, holder in assignment {
     match holder {
       some(worker) => board.may_do(worker, task)
@@ -68,7 +70,7 @@ spec fn is_assignment(board: Board, assignment: [WorkerId?]) -> Bool {
   }
 }
 
-spec fn can_hand_off(board: Board, from: WorkerId, to: WorkerId) -> Bool {
+pub spec fn can_hand_off(board: Board, from: WorkerId, to: WorkerId) -> Bool {
   any task, place in board.holdings.places { place?.worker == from and board.may_do(to, task) }
 }
 
@@ -85,7 +87,7 @@ spec fn is_high(board: Board, holder: WorkerId?, limit: Int, end: Int) -> Bool {
   holder is some(worker) and worker < end and height(board, worker) > limit
 }
 
-proof fn load_is_count(balancer: Balancer, worker: WorkerId) {
+pub proof fn load_is_count(balancer: Balancer, worker: WorkerId) {
   claim count(holders(balancer.board), worker) == balancer.board.load(worker)
   claim 0 <= height(balancer.board, worker) - balancer.board.load(worker) <= 1
 }

@@ -1,0 +1,106 @@
+// Lemmas that say the same thing in the engine's numbers and in a caller's names.
+
+part of fairloads
+
+proof fn slots_are_distinct<T: Exact + Equal>(slots: [T?]) {
+  require every later in 0..slots.size {
+    every at in 0..later { slots[at] is none or slots[at] != slots[later] }
+  }
+
+  claim slots.filter_map(slot => slot).all_distinct(item => item)
+
+  if slots.size > 0 { slots_are_distinct(slots[..slots.size - 1]) }
+}
+
+proof fn count_slots<T: Exact>(slots: [T?], test: fn(T) -> Bool) {
+  claim slots.filter_map(slot => slot).count(test)
+    == slots.count(slot => slot is some(item) and test(item))
+}
+
+proof fn count_in_step<A: Exact, B: Exact>(
+  a: [A],
+  b: [B],
+  in_a: fn(A) -> Bool,
+  in_b: fn(B) -> Bool,
+) {
+  require a.size == b.size
+  require every at in 0..a.size { in_a(a[at]) == in_b(b[at]) }
+  claim a.count(in_a) == b.count(in_b)
+
+  if a.size > 0 { count_in_step(a[..a.size - 1], b[..b.size - 1], in_a, in_b) }
+}
+
+// The engine's load for a worker's number is that worker's load.
+proof fn Roster.loads_agree(self, worker: Worker) {
+  claim @load(worker)
+    == if @registry.worker_ids.find(worker) is some(id) {
+      @registry.balancer.board.load(id)
+    } else {
+      0
+    }
+
+  count_slots(@registry.task_ids.keys, task => @holder(task) == worker)
+  if @registry.worker_ids.find(worker) is some(id) {
+    count_in_step(
+      @registry.task_ids.keys,
+      @registry.balancer.board.holdings.places,
+      slot => slot is some(task) and @holder(task) == worker,
+      held => held is some(place) and place.worker == id,
+    )
+  } else {
+    prove every task: Task { @holder(task) != worker }
+    count_range(@tasks(), task => @holder(task) == worker)
+  }
+}
+
+proof fn Roster.can_hand_off_by_number(self, from: Worker, to: Worker) {
+  require @can_hand_off(from, to)
+  claim @registry.worker_ids.find(from) is some(giver)
+    and @registry.worker_ids.find(to) is some(taker)
+    and fairness.can_hand_off(@registry.balancer.board, giver, taker)
+}
+
+// An assignment as the engine would write it.
+spec fn Roster.numbered(self, other: Map<Task, Worker>) -> [WorkerId?] {
+  @registry.task_ids.keys.map(slot => @numbered_holder(other, slot))
+}
+
+spec fn Roster.numbered_holder(self, other: Map<Task, Worker>, slot: Task?) -> WorkerId? {
+  if slot is some(task) and other.get(task) is some(worker) {
+    @registry.worker_ids.find(worker)
+  } else {
+    none
+  }
+}
+
+proof fn Roster.numbered_is_assignment(self, other: Map<Task, Worker>) {
+  require @could_assign(other)
+  claim fairness.is_assignment(@registry.balancer.board, @numbered(other))
+
+  prove every id, slot in @registry.task_ids.keys {
+    every worker_id: WorkerId {
+      if @registry.balancer.board.may_do(worker_id, id) {
+        slot is some(task)
+          and @registry.worker_ids.owner(worker_id) is some(worker)
+          and @may_do(worker, task)
+      }
+    }
+  }
+}
+
+proof fn Roster.numbered_loads_agree(self, other: Map<Task, Worker>, id: WorkerId) {
+  claim fairness.count(@numbered(other), id)
+    == if @registry.worker_ids.owner(id) is some(worker) { @load_under(other, worker) } else { 0 }
+
+  if @registry.worker_ids.owner(id) is some(worker) {
+    count_slots(@registry.task_ids.keys, task => other.get(task) == worker)
+    count_in_step(
+      @registry.task_ids.keys,
+      @numbered(other),
+      slot => slot is some(task) and other.get(task) == worker,
+      holder => holder is some(number) and number == id,
+    )
+  } else {
+    count_range(@numbered(other), holder => holder is some(number) and number == id)
+  }
+}
