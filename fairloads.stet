@@ -23,6 +23,10 @@ pub type Roster<Task: Key + Copy + Owned, Worker: Key + Copy + Owned> {
 }
   // No handoff is left over for the next change to return.
   claim @registry.is_reported()
+  // A worker is only kept in memory while they're present, or some task lists them.
+  claim every worker: Worker {
+    if @registry.remembers(worker) { @registry.needs(worker) }
+  }
   // A change that's refused changes nothing.
   claim every pub method {
     if fails { identical(self, old self) }
@@ -159,7 +163,7 @@ pub fn Roster.set_eligible(edit self, task: Task, eligible: [Worker]) -> List<Ha
   listed_before = copy @registry.board().skills.eligible(id)
   @registry.list_workers(id, eligible)
   handoffs = @registry.take_handoffs()
-  for worker in listed_before { @registry.release_if_unneeded(worker) }
+  @registry.release_unneeded(listed_before)
   handoffs
 }
 

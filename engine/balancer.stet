@@ -7,6 +7,7 @@ import ./search { Goal, Search }
 
 pub type Balancer { pub readonly board: Board = Board {}, search: Search = Search.new() }
   claim @board.is_balanced()
+  claim @board.skills.is_tidy()
 
 pub fn Balancer.new() -> Balancer { Balancer {} }
 

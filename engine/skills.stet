@@ -51,6 +51,7 @@ pub fn Skills.eligible(self, task: TaskId) -> [WorkerId] {
 pub fn Skills.set_eligible(edit self, task: TaskId, workers: [WorkerId]) {
   claim task < @of_task.size and @eligible(task) == workers
   claim @keeps_others(old self, task)
+  claim if (old self).is_tidy() { @is_tidy() }
 
   @clear_task(task)
   if workers.is_empty() { return }
@@ -63,6 +64,7 @@ pub fn Skills.set_eligible(edit self, task: TaskId, workers: [WorkerId]) {
 fn Skills.clear_task(edit self, task: TaskId) {
   claim task < @of_task.size and @of_task[task] is none
   claim @keeps_others(old self, task)
+  claim if (old self).is_tidy() { @is_tidy() }
 
   skill = @of_task[task] else return
   @of_task[task] = none
@@ -73,6 +75,9 @@ fn Skills.clear_task(edit self, task: TaskId) {
 fn Skills.define(edit self, workers: [WorkerId]) -> SkillId {
   claim result < @all.size and @all[result].workers == workers and not @unused.has(result)
   claim @keeps_others(old self, none)
+  claim every id, skill in @all {
+    id == result or (id < old @all.size and identical(skill, (old @all)[id]))
+  }
 
   if @unused.is_empty() {
     @unused.add(@all.size)
@@ -91,6 +96,7 @@ fn Skills.define(edit self, workers: [WorkerId]) -> SkillId {
 fn Skills.forget(edit self, skill: SkillId) {
   proved require skill < @all.size and @all[skill].tasks.is_empty()
   claim @keeps_others(old self, none)
+  claim identical(@all, (old @all).with_item_at(skill, Skill {}))
 
   workers = replace(edit @all[skill], Skill {}).workers
   for at, worker in workers {
@@ -107,6 +113,11 @@ fn Skills.forget(edit self, skill: SkillId) {
 
   @by_workers.swap_remove(workers)
   @unused.add(skill)
+}
+
+// Workers only have a skill while some task needs it.
+pub spec fn Skills.is_tidy(self) -> Bool {
+  every skill in @all { skill.workers.is_empty() or not skill.tasks.is_empty() }
 }
 
 pub spec fn Skills.lists(self, task: TaskId, worker: WorkerId) -> Bool {

@@ -104,3 +104,16 @@ proof fn Roster.numbered_loads_agree(self, other: Map<Task, Worker>, id: WorkerI
     count_range(@numbered(other), holder => holder is some(number) and number == id)
   }
 }
+
+proof fn Registry.is_needed_for_a_skill(self, id: WorkerId) {
+  require id < @balancer.board.skills.of_worker.size
+  require not @balancer.board.skills.of_worker[id].is_empty()
+  claim @worker_ids.owner(id) is some(worker) and @needs(worker)
+
+  skills = @balancer.board.skills
+  task = skills.all[skills.of_worker[id].key_at(0)].tasks.key_at(0)
+  prove skills.lists(task, id)
+  prove @task_ids.owner(task) is some(name)
+    and @worker_ids.owner(id) is some(worker)
+    and @lists(name, worker)
+}

@@ -74,7 +74,7 @@ fn Registry.enter_task(edit self, task: Task) -> TaskId {
 
 fn Registry.enter_worker(edit self, worker: Worker) -> WorkerId {
   claim @worker_ids.find(worker) == result and @keeps_worker_ids(old self)
-  claim @keeps_inputs(old self, none)
+  claim @keeps_inputs(old self, none) and @adds_only(old self, [worker])
 
   id = @worker_ids.enter(worker)
   if id == @balancer.board.worker_count() { @balancer.push_worker() }
@@ -83,12 +83,13 @@ fn Registry.enter_worker(edit self, worker: Worker) -> WorkerId {
 
 fn Registry.enter_workers(edit self, workers: [Worker]) -> List<WorkerId> {
   claim @stand_for(result, workers) and @keeps_worker_ids(old self)
-  claim @keeps_inputs(old self, none)
+  claim @keeps_inputs(old self, none) and @adds_only(old self, workers)
 
   var ids = List<WorkerId>()
   for at, worker in workers {
     invariant @stand_for(ids, workers[..at]) and @keeps_worker_ids(old self)
     invariant @keeps_inputs(old self, none) and @keeps_reported(old self)
+    invariant @adds_only(old self, workers)
 
     ids.push(@enter_worker(worker))
   }
@@ -117,6 +118,7 @@ fn Registry.set_list(edit self, task: TaskId, workers: [WorkerId]) {
 fn Registry.list_workers(edit self, task: TaskId, eligible: [Worker]) {
   proved require @task_ids.owner(task) is not none
   claim @keeps_inputs(old self, @task_ids.owner(task)) and @keeps_worker_ids(old self)
+  claim @adds_only(old self, eligible)
   claim if @task_ids.owner(task) is some(name) {
     every worker: Worker { @lists(name, worker) == eligible.has(worker) }
   }
@@ -128,7 +130,7 @@ fn Registry.list_workers(edit self, task: TaskId, eligible: [Worker]) {
 // Enters new tasks, and gives them out in the order that's fastest.
 fn Registry.add_batch(edit self, tasks: [(Task, List<Worker>)]) {
   proved require tasks.all_distinct(pair => pair.0)
-  claim @keeps_workers(old self, none)
+  claim @keeps_workers(old self, none) and @adds_only_listed(old self, tasks)
   claim every (task, eligible) in tasks {
     @task_ids.find(task) is not none
       and every worker: Worker { @lists(task, worker) == eligible.has(worker) }
@@ -153,6 +155,7 @@ fn Registry.add_batch(edit self, tasks: [(Task, List<Worker>)]) {
 
 fn Registry.enter_batch(edit self, tasks: [(Task, List<Worker>)]) -> List<Listing> {
   claim @are_listings_of(result, tasks) and @keeps_inputs(old self, none)
+  claim @adds_only_listed(old self, tasks)
   claim every task: Task {
     tasks.any(pair => pair.0 == task) or @task_ids.find(task) == (old @task_ids).find(task)
   }
@@ -160,7 +163,7 @@ fn Registry.enter_batch(edit self, tasks: [(Task, List<Worker>)]) -> List<Listin
   var batch = List<Listing>()
   for at, (task, eligible) in tasks {
     invariant @are_listings_of(batch, tasks[..at]) and @keeps_inputs(old self, none)
-    invariant @keeps_reported(old self)
+    invariant @keeps_reported(old self) and @adds_only_listed(old self, tasks)
     invariant every other: Task {
       tasks[..at].any(pair => pair.0 == other)
         or @task_ids.find(other) == (old @task_ids).find(other)
@@ -237,12 +240,28 @@ fn Registry.release_task(edit self, id: TaskId) {
 
 // Forgets a worker who is absent and whom no task lists. Any handoffs have to be taken first, since
 // they may name that worker.
-fn Registry.release_if_unneeded(edit self, worker: WorkerId) {
+fn Registry.release_if_unneeded(edit self, id: WorkerId) {
   proved require @is_reported()
   claim @keeps_inputs(old self, none)
+  claim every worker: Worker {
+    is_released = (old @worker_ids).find(worker) == id and not (old self).needs(worker)
+    @worker_ids.find(worker) == if is_released { none } else { (old @worker_ids).find(worker) }
+  }
 
-  is_listed = not @board().skills.of_worker[worker].is_empty()
-  if not is_listed and not @board().is_present(worker) { @worker_ids.release(worker) }
+  is_listed = not @board().skills.of_worker[id].is_empty()
+  proof if is_listed { @is_needed_for_a_skill(id) }
+  if not is_listed and not @board().is_present(id) { @worker_ids.release(id) }
+}
+
+fn Registry.release_unneeded(edit self, ids: [WorkerId]) {
+  proved require @is_reported()
+  claim @has_released(old self, ids)
+
+  for at, id in ids {
+    invariant @has_released(old self, ids[..at])
+
+    @release_if_unneeded(id)
+  }
 }
 
 fn Registry.take_handoffs(edit self) -> List<Handoff<Task, Worker>> {

@@ -98,6 +98,31 @@ spec fn Registry.lists(self, task: Task, worker: Worker) -> Bool {
     and @balancer.board.skills.lists(task_id, worker_id)
 }
 
+spec fn Registry.remembers(self, worker: Worker) -> Bool { @worker_ids.find(worker) is not none }
+
+spec fn Registry.needs(self, worker: Worker) -> Bool {
+  @is_present(worker) or any task: Task { @lists(task, worker) }
+}
+
+// It remembers no workers but these that it didn't before.
+spec fn Registry.adds_only(self, before: Registry<Task, Worker>, added: [Worker]) -> Bool {
+  every worker: Worker {
+    if @remembers(worker) { before.remembers(worker) or added.has(worker) }
+  }
+}
+
+spec fn Registry.adds_only_listed(
+  self,
+  before: Registry<Task, Worker>,
+  tasks: [(Task, List<Worker>)],
+) -> Bool {
+  every worker: Worker {
+    if @remembers(worker) {
+      before.remembers(worker) or tasks.any(pair => pair.1.has(worker))
+    }
+  }
+}
+
 spec fn Registry.holder(self, task: Task) -> Worker? {
   @worker_at(@balancer.board.holdings.places, task)
 }
@@ -195,5 +220,14 @@ spec fn Registry.has_also_listed(
         @worker_ids.find(worker) == added and @task_ids.find(task) is some(id) and tasks.has(id)
       @lists(task, worker) == (before.lists(task, worker) or is_added)
     }
+  }
+}
+
+// It has forgotten those of these workers that it didn't need, and no others.
+spec fn Registry.has_released(self, before: Registry<Task, Worker>, ids: [WorkerId]) -> Bool {
+  @keeps_inputs(before, none) and @keeps_reported(before) and every worker: Worker {
+    is_released =
+      before.worker_ids.find(worker) is some(id) and ids.has(id) and not before.needs(worker)
+    @worker_ids.find(worker) == if is_released { none } else { before.worker_ids.find(worker) }
   }
 }
