@@ -3,13 +3,17 @@
 
 pub module
 
-part roster/bottlenecks, roster/lemmas, roster/registry, roster/rules, roster/terms
+part roster/terms, roster/rules, roster/registry, roster/lemmas
+part roster/bottlenecks, roster/bottleneck_terms, roster/bottleneck_lemmas
 
 import ./engine/balancer { Balancer }
 import ./engine/batch { Listing, sort_by_demand }
 import ./engine/board { Board }
+import ./engine/counting {
+  count_in_step, count_slots, is_among, shares_add_up, slots_are_distinct, sum_is_less,
+}
 import ./engine/fairness
-import ./engine/groups { Group, overloaded_groups }
+import ./engine/groups { Group, are_overloaded_groups, is_overload, overloaded_groups }
 import ./engine/holdings { Place }
 import ./engine/ids { SkillId, TaskId, WorkerId }
 import ./engine/numbering { Numbering }
@@ -314,5 +318,10 @@ pub fn Roster.loads(self) -> Map<Worker, Size> {
 // The groups in which someone holds at least two tasks more than the least loaded worker, busiest
 // first. So there are none exactly when all loads are within one of each other.
 pub fn Roster.bottlenecks(self) -> List<Bottleneck<Task, Worker>> {
-  overloaded_groups(@registry.board()).map(group => @registry.describe_group(group))
+  claim @has_bottlenecks(result)
+
+  groups = overloaded_groups(@registry.board())
+  described = groups.map(group => @registry.describe_group(group))
+  proof @described_are_bottlenecks(described, groups)
+  described
 }

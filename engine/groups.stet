@@ -17,15 +17,7 @@ pub data Group { peak: Size, workers: List<WorkerId> = [], skills: Set<SkillId> 
 // Returns the groups whose peak is at least two above the lightest load, highest first.
 pub fn overloaded_groups(board: Board) -> List<Group> {
   proved require board.is_balanced()
-  claim every group in result { group.is_level(board) and group.has_its_skills(board) }
-  claim every group in result { group.is_confined(board, result) }
-  claim every group in result { is_overload(board, group.peak) }
-  claim are_apart(result)
-  claim every worker: WorkerId {
-    if board.level(worker) is not none and is_overload(board, board.load(worker)) {
-      any group in result { group.workers.has(worker) }
-    }
-  }
+  claim are_overloaded_groups(board, result)
 
   loads = board.holdings.loads
   present = busiest_first(board)

@@ -2,6 +2,21 @@
 
 part of groups
 
+pub spec fn are_overloaded_groups(board: Board, groups: [Group]) -> Bool {
+  (every group in groups {
+    group.is_level(board)
+      and group.has_its_skills(board)
+      and group.is_confined(board, groups)
+      and is_overload(board, group.peak)
+  })
+    and are_apart(groups)
+    and every worker: WorkerId {
+      if board.level(worker) is not none and is_overload(board, board.load(worker)) {
+        any group in groups { group.workers.has(worker) }
+      }
+    }
+}
+
 // Each of a group's workers holds its peak or one fewer, and at least one holds the peak.
 pub spec fn Group.is_level(self, board: Board) -> Bool {
   @workers.all_distinct(worker => worker)

@@ -3,11 +3,16 @@
 part of fairloads
 
 fn Registry.describe_group(self, group: Group) -> Bottleneck<Task, Worker> {
+  proved require group.is_level(@balancer.board)
+  claim @describes(result, group)
+
   members = Set.of(group.workers)
   var skills = group.skills.map(skill => @describe_skill(skill, members))
   skills.sort_by(skill => -F64(skill.tasks.size) / F64(skill.workers.size))
+  ids = group.workers.sorted()
+  proof permutation_distinct(ids, group.workers, id => id)
   Bottleneck {
-    workers: @worker_keys(group.workers.sorted()),
+    workers: @worker_keys(ids),
     task_count: skills.sum(skill => skill.tasks.size),
     busiest_load: group.peak,
     skills,

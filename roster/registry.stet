@@ -58,6 +58,8 @@ fn Registry.worker_keys(self, ids: [WorkerId]) -> List<Worker> {
     result.has(worker) == (@worker_ids.find(worker) is some(id) and ids.has(id))
   }
 
+  claim if ids.all_distinct(id => id) { result.all_distinct(worker => worker) }
+
   ids.map(id => @worker_ids.key(id))
 }
 

@@ -18,6 +18,7 @@ pub spec fn Roster.tasks(self) -> [Task] {
 
 // How many tasks a worker holds.
 pub spec fn Roster.load(self, worker: Worker) -> Int {
+  opaque
   @tasks().count(task => @holder(task) == worker)
 }
 
@@ -34,16 +35,19 @@ pub spec fn Roster.may_go_to(self, task: Task, holder: Worker?) -> Bool {
 }
 
 pub spec fn Roster.can_hand_off(self, from: Worker, to: Worker) -> Bool {
+  opaque
   any task: Task { @holder(task) == from and @may_do(to, task) }
 }
 
 // Whether the tasks could be given out in this other way.
 pub spec fn Roster.could_assign(self, other: Map<Task, Worker>) -> Bool {
+  opaque
   every task: Task { @may_go_to(task, other.get(task)) }
 }
 
 // How many tasks a worker would hold in another assignment.
 pub spec fn Roster.load_under(self, other: Map<Task, Worker>, worker: Worker) -> Int {
+  opaque
   @tasks().count(task => other.get(task) == worker)
 }
 

@@ -1,0 +1,166 @@
+// The lemmas that prove the claims of `Roster.bottlenecks`.
+
+part of fairloads
+
+proof fn Roster.described_are_bottlenecks(
+  self,
+  described: [Bottleneck<Task, Worker>],
+  groups: [Group],
+) {
+  require are_overloaded_groups(@registry.balancer.board, groups)
+  require @registry.describes_all(described, groups)
+  claim @has_bottlenecks(described)
+
+  prove every at, group in described {
+    @is_level(group) and @is_overload(group.busiest_load) and @is_confined(group, described)
+  } by {
+    @described_is_level(group, groups[at])
+    @overloads_agree(group.busiest_load)
+    @described_is_confined(described, groups, at)
+  }
+
+  prove every group in described { @is_unavoidable(group, described) } by {
+    @confined_is_unavoidable(group, described)
+  }
+
+  prove every worker: Worker {
+    if @has_worker(worker) and @is_overload(@load(worker)) {
+      any group in described { group.workers.has(worker) }
+    }
+  } by {
+    @loads_agree(worker)
+    @overloads_agree(@load(worker))
+  }
+}
+
+proof fn Roster.all_loads_agree(self) {
+  claim every id: WorkerId {
+    if @registry.worker_ids.owner(id) is some(worker) {
+      @load(worker) == @registry.balancer.board.load(id)
+    }
+  } by {
+    if @registry.worker_ids.owner(id) is some(worker) { @loads_agree(worker) }
+  }
+}
+
+proof fn Roster.overloads_agree(self, load: Int) {
+  claim @is_overload(load) == is_overload(@registry.balancer.board, load)
+
+  @all_loads_agree()
+  prove every id: WorkerId {
+    if @registry.balancer.board.level(id) is not none {
+      @registry.worker_ids.owner(id) is some(worker) and @has_worker(worker)
+    }
+  }
+}
+
+proof fn Roster.described_is_level(self, bottleneck: Bottleneck<Task, Worker>, group: Group) {
+  require @registry.describes(bottleneck, group) and group.is_level(@registry.balancer.board)
+  claim @is_level(bottleneck)
+
+  @all_loads_agree()
+}
+
+proof fn Roster.described_is_confined(
+  self,
+  bottlenecks: [Bottleneck<Task, Worker>],
+  groups: [Group],
+  at: Size,
+) {
+  require @registry.describes_all(bottlenecks, groups) and at < groups.size
+  require groups[at].has_its_skills(@registry.balancer.board)
+  require groups[at].is_confined(@registry.balancer.board, groups)
+  claim @is_confined(bottlenecks[at], bottlenecks)
+
+  prove every from in bottlenecks[at].workers {
+    every to: Worker {
+      if @can_hand_off(from, to) { bottlenecks[at].is_shared_by(bottlenecks, to) }
+    }
+  } by {
+    @can_hand_off_by_number(from, to)
+    if @registry.worker_ids.find(to) is some(taker) {
+      prove any skill in groups[at].skills { @registry.balancer.board.knows(taker, skill) }
+      prove groups[at].workers.has(taker)
+        or any other in groups { other.peak > groups[at].peak and other.workers.has(taker) }
+    }
+  }
+}
+
+proof fn Roster.confined_is_unavoidable(
+  self,
+  group: Bottleneck<Task, Worker>,
+  groups: [Bottleneck<Task, Worker>],
+) {
+  require every each in groups { @is_level(each) and @is_confined(each, groups) }
+  require @is_level(group) and @is_confined(group, groups)
+  claim @is_unavoidable(group, groups)
+
+  sharers = @sharers(group, groups)
+  prove every worker in sharers { @load(worker) >= group.busiest_load - 1 }
+  prove every from in sharers {
+    every to: Worker {
+      if @can_hand_off(from, to) { group.is_shared_by(groups, to) }
+    }
+  }
+
+  prove every other: Map<Task, Worker> {
+    if @could_assign(other) {
+      any worker in sharers { @load_under(other, worker) >= group.busiest_load }
+    }
+  } by {
+    @closed_set_stays_busy(sharers, group.busiest_load, other)
+  }
+}
+
+// The workers of a bottleneck and of those that are busier.
+spec fn Roster.sharers(
+  self,
+  group: Bottleneck<Task, Worker>,
+  groups: [Bottleneck<Task, Worker>],
+) -> [Worker] {
+  opaque
+
+  claim every worker: Worker {
+    result.has(worker) == (@registry.remembers(worker) and group.is_shared_by(groups, worker))
+  }
+
+  claim result.all_distinct(worker => worker)
+
+  known = @registry.worker_ids.keys.filter_map(slot => slot)
+  proof slots_are_distinct(@registry.worker_ids.keys)
+  prove every worker: Worker { known.has(worker) == @registry.remembers(worker) }
+  known.filter(worker => group.is_shared_by(groups, worker))
+}
+
+// If some workers' tasks can go to nobody else, and they hold more than `peak - 1` each on average,
+// then one of them holds at least `peak` in any assignment.
+proof fn Roster.closed_set_stays_busy(
+  self,
+  workers: [Worker],
+  peak: Int,
+  other: Map<Task, Worker>,
+) {
+  require workers.all_distinct(worker => worker) and @could_assign(other)
+  require every from in workers {
+    every to: Worker {
+      if @can_hand_off(from, to) { workers.has(to) }
+    }
+  }
+
+  require every worker in workers { @load(worker) >= peak - 1 }
+  require any worker in workers { @load(worker) >= peak }
+  claim any worker in workers { @load_under(other, worker) >= peak }
+
+  prove every task: Task {
+    if is_among(@holder(task), workers) { is_among(other.get(task), workers) }
+  } by {
+    @tasks_go_to_eligible_workers(task)
+  }
+
+  shares_add_up(@tasks(), workers, task => @holder(task))
+  shares_add_up(@tasks(), workers, task => other.get(task))
+  prove workers.sum(worker => @load(worker)) <= workers.sum(worker => @load_under(other, worker))
+  if every worker in workers { @load_under(other, worker) < peak } {
+    sum_is_less(workers, worker => @load_under(other, worker), worker => @load(worker))
+  }
+}
