@@ -13,7 +13,10 @@ import ./engine/counting {
   count_in_step, count_slots, is_among, shares_add_up, slots_are_distinct, sum_is_less,
 }
 import ./engine/fairness
-import ./engine/groups { Group, are_overloaded_groups, is_overload, overloaded_groups }
+import ./engine/groups {
+  Group, are_overloaded_groups, holders_are_lowest, holds_all_of_its_skills, is_overload,
+  overloaded_groups,
+}
 import ./engine/holdings { Place }
 import ./engine/ids { SkillId, TaskId, WorkerId }
 import ./engine/numbering { Numbering }

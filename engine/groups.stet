@@ -9,7 +9,8 @@ part groups_terms
 
 import graph { UnionFind }
 import ./board { Board }
-import ./ids { SkillId, WorkerId }
+import ./counting { is_among, shares_add_up }
+import ./ids { SkillId, TaskId, WorkerId }
 
 // The workers hold all of the skills' tasks, and no others.
 pub data Group { peak: Size, workers: List<WorkerId> = [], skills: Set<SkillId> = Set() }
@@ -38,6 +39,14 @@ pub fn overloaded_groups(board: Board) -> List<Group> {
   }
 
   survey.into_groups(board)
+}
+
+pub fn Group.task_count(self, board: Board) -> Size {
+  proved require board.is_ordered() and @is_level(board)
+  claim result == board.holdings.places.count(held => is_among(held?.worker, @workers))
+
+  proof loads_add_up(board, @workers)
+  @workers.sum(worker => board.holdings.loads[worker])
 }
 
 // The workers who are present.

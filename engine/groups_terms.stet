@@ -179,7 +179,28 @@ spec fn Survey.is_sorted_into(self, board: Board, groups: Map<WorkerId, Group>, 
     }
 }
 
-proof fn holders_are_lowest(board: Board, skill: SkillId) {
+// A group holds just the tasks of its skills.
+pub proof fn holds_all_of_its_skills(board: Board, groups: [Group], at: Size, task: TaskId) {
+  require board.is_balanced() and are_overloaded_groups(board, groups)
+  require at < groups.size and task < board.holdings.places.size
+  claim is_among(board.holdings.places[task]?.worker, groups[at].workers)
+    == (board.skills.of_task[task] is some(skill) and groups[at].skills.has(skill))
+
+  group = groups[at]
+  if board.skills.of_task[task] is some(skill) and group.skills.has(skill) {
+    holders_are_lowest(board, skill)
+    prove any member in group.workers { board.may_do(member, task) and board.holds(member, skill) }
+    prove board.is_settled(task)
+    if board.holdings.places[task] is some(place) {
+      // If a busier group held it, then the two could pass tasks both ways.
+      prove every other in groups {
+        if other.workers.has(place.worker) { other.skills.has(skill) and other.peak <= group.peak }
+      }
+    }
+  }
+}
+
+pub proof fn holders_are_lowest(board: Board, skill: SkillId) {
   require board.is_ordered()
   claim every holder: WorkerId {
     if board.holds(holder, skill) { board.is_lowest(holder, skill) }
@@ -230,4 +251,16 @@ proof fn Survey.group_is_confined(
       }
     }
   }
+}
+
+proof fn loads_add_up(board: Board, workers: [WorkerId]) {
+  require workers.all_distinct(worker => worker)
+  claim workers.sum(worker => board.load(worker))
+    == board.holdings.places.count(held => is_among(held?.worker, workers))
+
+  prove every worker in workers {
+    board.load(worker) == board.holdings.places.count(held => held?.worker == worker)
+  }
+
+  shares_add_up(board.holdings.places, workers, held => held?.worker)
 }

@@ -19,6 +19,13 @@ proof fn Roster.described_are_bottlenecks(
     @described_is_confined(described, groups, at)
   }
 
+  prove every at, group in described {
+    @has_its_tasks(group) and @has_true_skills(group, described)
+  } by {
+    @described_has_its_tasks(group, groups, at)
+    @described_has_true_skills(described, groups, at)
+  }
+
   prove every group in described { @is_unavoidable(group, described) } by {
     @confined_is_unavoidable(group, described)
   }
@@ -84,6 +91,112 @@ proof fn Roster.described_is_confined(
         or any other in groups { other.peak > groups[at].peak and other.workers.has(taker) }
     }
   }
+}
+
+proof fn Roster.described_has_its_tasks(
+  self,
+  bottleneck: Bottleneck<Task, Worker>,
+  groups: [Group],
+  at: Size,
+) {
+  require are_overloaded_groups(@registry.balancer.board, groups) and at < groups.size
+  require @registry.describes(bottleneck, groups[at])
+  require @registry.describes_tasks(bottleneck, groups[at])
+  claim @has_its_tasks(bottleneck)
+
+  (board, group) = (@registry.balancer.board, groups[at])
+  unfold @registry.describes_tasks(bottleneck, group)
+  unfold @has_its_tasks(bottleneck)
+  count_slots(@registry.task_ids.keys, task => is_among(@holder(task), bottleneck.workers))
+  count_in_step(
+    @registry.task_ids.keys,
+    board.holdings.places,
+    slot => slot is some(task) and is_among(@holder(task), bottleneck.workers),
+    held => is_among(held?.worker, group.workers),
+  )
+
+  prove every task: Task {
+    is_among(@holder(task), bottleneck.workers)
+      == any skill in bottleneck.skills { skill.tasks.has(task) }
+  } by {
+    if @registry.task_ids.find(task) is some(id) {
+      holds_all_of_its_skills(board, groups, at, id)
+      prove is_among(@holder(task), bottleneck.workers)
+        == is_among(board.holdings.places[id]?.worker, group.workers)
+    }
+
+    @registry.skills_have_task(bottleneck, group, task)
+  }
+}
+
+proof fn Registry.skills_have_task(
+  self,
+  bottleneck: Bottleneck<Task, Worker>,
+  group: Group,
+  task: Task,
+) {
+  require @describes_tasks(bottleneck, group)
+  claim (any skill in bottleneck.skills { skill.tasks.has(task) })
+    == (@task_ids.find(task) is some(id)
+      and @balancer.board.skills.of_task[id] is some(needed)
+      and group.skills.has(needed))
+
+  unfold @describes_tasks(bottleneck, group)
+  prove every skill in bottleneck.skills {
+    every id in group.skills {
+      if @describes_skill_of(skill, id, group) {
+        skill.tasks.has(task)
+          == (@task_ids.find(task) is some(known) and @balancer.board.skills.of_task[known] == id)
+      }
+    }
+  }
+}
+
+proof fn Roster.described_has_true_skills(
+  self,
+  bottlenecks: [Bottleneck<Task, Worker>],
+  groups: [Group],
+  at: Size,
+) {
+  require @registry.describes_all(bottlenecks, groups) and at < groups.size
+  require groups[at].has_its_skills(@registry.balancer.board)
+  require groups[at].is_confined(@registry.balancer.board, groups)
+  claim @has_true_skills(bottlenecks[at], bottlenecks)
+
+  (bottleneck, group) = (bottlenecks[at], groups[at])
+  unfold @registry.describes_tasks(bottleneck, group)
+  unfold @has_true_skills(bottleneck, bottlenecks)
+  prove every skill in bottleneck.skills {
+    every id in group.skills {
+      if @registry.describes_skill_of(skill, id, group) {
+        @is_listed_by_its_tasks(skill)
+          and (every worker in skill.workers { bottleneck.workers.has(worker) })
+          and (every worker in skill.busier_workers {
+            bottleneck.is_outdone_by(bottlenecks, worker)
+          })
+          and every worker in skill.absent_workers { not @has_worker(worker) }
+      }
+    }
+  } by {
+    unfold @registry.describes_skill_of(skill, id, group)
+    @described_skill_is_listed(skill, id)
+    prove every worker in skill.busier_workers {
+      @registry.worker_ids.find(worker) is some(known)
+        and any other in groups { other.peak > group.peak and other.workers.has(known) }
+    }
+  }
+}
+
+proof fn Roster.described_skill_is_listed(self, skill: ScarceSkill<Task, Worker>, id: SkillId) {
+  require @registry.describes_skill(skill, id)
+  require any worker: WorkerId { @registry.balancer.board.holds(worker, id) }
+  claim @is_listed_by_its_tasks(skill)
+
+  skills = @registry.balancer.board.skills
+  holders_are_lowest(@registry.balancer.board, id)
+  first = skills.all[id].tasks.key_at(0)
+  prove skills.lists(first, skills.all[id].workers[0])
+  prove @registry.task_ids.owner(first) is some(task) and skill.tasks.has(task)
 }
 
 proof fn Roster.confined_is_unavoidable(

@@ -9,6 +9,8 @@ pub spec fn Roster.has_bottlenecks(self, groups: [Bottleneck<Task, Worker>]) -> 
       and @is_overload(group.busiest_load)
       and @is_confined(group, groups)
       and @is_unavoidable(group, groups)
+      and @has_its_tasks(group)
+      and @has_true_skills(group, groups)
   })
     and (every worker: Worker {
       if @has_worker(worker) and @is_overload(@load(worker)) {
@@ -85,6 +87,40 @@ pub spec fn Roster.is_unavoidable(
   }
 }
 
+// Its count and its skills cover the tasks that its workers hold, and no others.
+pub spec fn Roster.has_its_tasks(self, group: Bottleneck<Task, Worker>) -> Bool {
+  opaque
+  group.task_count == @tasks().count(task => is_among(@holder(task), group.workers))
+    and every task: Task {
+      is_among(@holder(task), group.workers) == any skill in group.skills { skill.tasks.has(task) }
+    }
+}
+
+// Each skill has the workers whom its tasks list, each under the right heading.
+pub spec fn Roster.has_true_skills(
+  self,
+  group: Bottleneck<Task, Worker>,
+  groups: [Bottleneck<Task, Worker>],
+) -> Bool {
+  opaque
+  every skill in group.skills {
+    @is_listed_by_its_tasks(skill)
+      and (every worker in skill.workers { group.workers.has(worker) })
+      and (every worker in skill.busier_workers { group.is_outdone_by(groups, worker) })
+      and every worker in skill.absent_workers { not @has_worker(worker) }
+  }
+}
+
+pub spec fn Roster.is_listed_by_its_tasks(self, skill: ScarceSkill<Task, Worker>) -> Bool {
+  not skill.tasks.is_empty() and every task in skill.tasks {
+    every worker: Worker { @lists(task, worker) == skill.has(worker) }
+  }
+}
+
+pub spec fn ScarceSkill.has<Task, Worker: Equal>(self, worker: Worker) -> Bool {
+  @workers.has(worker) or @busier_workers.has(worker) or @absent_workers.has(worker)
+}
+
 // The rest is for the steps of the proofs.
 
 spec fn Registry.describes(self, bottleneck: Bottleneck<Task, Worker>, group: Group) -> Bool {
@@ -98,6 +134,49 @@ spec fn Registry.describes_all(
   bottlenecks: [Bottleneck<Task, Worker>],
   groups: [Group],
 ) -> Bool {
-  bottlenecks.size == groups.size
-    and every at, group in groups { @describes(bottlenecks[at], group) }
+  bottlenecks.size == groups.size and every at, group in groups {
+    @describes(bottlenecks[at], group) and @describes_tasks(bottlenecks[at], group)
+  }
+}
+
+spec fn Registry.describes_tasks(self, bottleneck: Bottleneck<Task, Worker>, group: Group) -> Bool {
+  opaque
+  bottleneck.task_count
+      == @balancer.board.holdings.places.count(held => is_among(held?.worker, group.workers))
+    and (every skill in bottleneck.skills {
+      any id in group.skills { @describes_skill_of(skill, id, group) }
+    })
+    and every id in group.skills {
+      any skill in bottleneck.skills { @describes_skill_of(skill, id, group) }
+    }
+}
+
+spec fn Registry.describes_skill_of(
+  self,
+  skill: ScarceSkill<Task, Worker>,
+  id: SkillId,
+  group: Group,
+) -> Bool {
+  opaque
+  @describes_skill(skill, id) and every worker: Worker {
+    if @worker_ids.find(worker) is some(known) and @balancer.board.knows(known, id) {
+      skill.workers.has(worker) == group.workers.has(known)
+    }
+  }
+}
+
+spec fn Registry.describes_skill(self, skill: ScarceSkill<Task, Worker>, id: SkillId) -> Bool {
+  id < @balancer.board.skills.all.size
+    and (every task: Task {
+      skill.tasks.has(task)
+        == (@task_ids.find(task) is some(known) and @balancer.board.skills.all[id].tasks.has(known))
+    })
+    and (every worker: Worker {
+      skill.has(worker)
+        == (@worker_ids.find(worker) is some(known) and @balancer.board.knows(known, id))
+    })
+    and (every worker in skill.busier_workers {
+      @is_present(worker) and not skill.workers.has(worker)
+    })
+    and every worker in skill.absent_workers { not @is_present(worker) }
 }

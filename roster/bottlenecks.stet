@@ -4,22 +4,38 @@ part of fairloads
 
 fn Registry.describe_group(self, group: Group) -> Bottleneck<Task, Worker> {
   proved require group.is_level(@balancer.board)
-  claim @describes(result, group)
+  claim @describes(result, group) and @describes_tasks(result, group)
 
   members = Set.of(group.workers)
-  var skills = group.skills.map(skill => @describe_skill(skill, members))
+  var skills = List<ScarceSkill<Task, Worker>>()
+  for at in 0..group.skills.size {
+    invariant skills.size == at
+    invariant every done, skill in skills {
+      @describes_skill_of(skill, group.skills.key_at(done), group)
+    }
+
+    skills.push(@describe_skill(group.skills.key_at(at), members))
+  }
+
   skills.sort_by(skill => -F64(skill.tasks.size) / F64(skill.workers.size))
   ids = group.workers.sorted()
   proof permutation_distinct(ids, group.workers, id => id)
   Bottleneck {
     workers: @worker_keys(ids),
-    task_count: skills.sum(skill => skill.tasks.size),
+    task_count: group.task_count(@board()),
     busiest_load: group.peak,
     skills,
   }
 }
 
 fn Registry.describe_skill(self, id: SkillId, members: Set<WorkerId>) -> ScarceSkill<Task, Worker> {
+  claim @describes_skill(result, id)
+  claim every worker: Worker {
+    if @worker_ids.find(worker) is some(known) and @balancer.board.knows(known, id) {
+      result.workers.has(worker) == members.has(known)
+    }
+  }
+
   board = @board()
   skill = board.skills.all[id]
   outsiders = skill.workers.filter(worker => not members.has(worker))
