@@ -3,6 +3,8 @@
 
 pub module
 
+must terminate
+
 part roster/terms, roster/rules, roster/registry, roster/lemmas
 part roster/bottlenecks, roster/bottleneck_terms, roster/bottleneck_lemmas
 

@@ -114,7 +114,14 @@ fn make_room(
   }
 
   // This runs at most twice, since a raise gives room to the workers that the search starts from.
+  spec var floor = 0
   loop {
+    invariant every worker: WorkerId {
+      if board.knows(worker, skill) and board.level(worker) is some(other) { other >= floor }
+    }
+
+    decreases max(0, board.holdings.places.size + 1 - floor)
+
     level = try board.lowest_level(skill)
     if favorite is some(worker)
         and board.levels[worker] == level
@@ -126,6 +133,7 @@ fn make_room(
     goal = Goal { direction: :push, level }
     if search.find_push(board, level, skill) { return pass_along(edit board, search, goal) }
     shift_levels(edit board, search, goal)
+    spec floor = level + 1
   }
 }
 
@@ -138,6 +146,7 @@ fn refill(edit board: Board, edit search: Search, worker: WorkerId) {
 
   while board.levels[worker] is some(level) and board.holdings.loads[worker] < level - 1 {
     invariant board.is_ordered() and board.rearranges(old board) and keeps_gaps(board, old board)
+    decreases board.gap(worker)
 
     goal = Goal { direction: :pull, level }
     if search.find_pull(board, level, worker) {
@@ -146,6 +155,8 @@ fn refill(edit board: Board, edit search: Search, worker: WorkerId) {
       shift_levels(edit board, search, goal)
     } else {
       // Nobody at this level has a task for them, and the next who does may be far below.
+      prove every other: WorkerId { search.has_reached(other) == (other == worker) }
+      prove board.is_high_enough(worker, level - 1)
       board.reset_level(worker)
     }
   }
@@ -186,6 +197,8 @@ fn pass_along(edit board: Board, search: Search, goal: Goal) -> WorkerId {
       }
     }
 
+    decreases at
+
     (near, far) = (steps[link.parent].worker, steps[at].worker)
     match goal.direction {
       :push => board.pass(link.skill, near, far)
@@ -217,6 +230,15 @@ spec fn has_moved_one(
 fn shift_levels(edit board: Board, search: Search, goal: Goal) {
   proved require is_sound(board) and search.is_stuck(board, goal)
   claim board.is_ordered() and board.rearranges(old board) and keeps_gaps(board, old board)
+  claim every worker: WorkerId {
+    board.load(worker) == (old board).load(worker)
+      and if search.has_reached(worker) {
+        board.level(worker) is some(level)
+          and level == goal.level + if goal.direction is :push { 1 } else { -1 }
+      } else {
+        board.level(worker) == (old board).level(worker)
+      }
+  }
 
   level: Size = if goal.direction is :push { goal.level + 1 } else { goal.level - 1 }
   for at, step in search.steps {

@@ -52,7 +52,7 @@ pub fn Board.lowest_level(self, skill: SkillId) -> Size? {
   }
 
   claim if result is not none {
-    any worker in @skills.all[skill].workers { @level(worker) is not none }
+    any worker in @skills.all[skill].workers { @level(worker) == result }
   }
 
   var lowest: Size? = none
@@ -69,6 +69,11 @@ pub fn Board.reset_level(edit self, worker: WorkerId) {
   proved require @is_ordered() and @gap(worker) >= 0
   claim @is_ordered() and @level(worker) is not none and @gap(worker) >= 0
   claim if (old self).level(worker) is not none { @gap(worker) <= (old self).gap(worker) }
+  claim if (old self).level(worker) is some(level)
+      and (old self).is_high_enough(worker, level - 1) {
+    @gap(worker) < (old self).gap(worker)
+  }
+
   claim every other: WorkerId { other == worker or @level(other) == (old self).level(other) }
 
   prove every holder: WorkerId {
@@ -77,6 +82,7 @@ pub fn Board.reset_level(edit self, worker: WorkerId) {
     }
   }
 
+  prove if @level(worker) is some(now) { @is_high_enough(worker, now) }
   @levels[worker] = @least_level_for(worker)
 }
 
@@ -84,13 +90,18 @@ pub fn Board.reset_level(edit self, worker: WorkerId) {
 // a task that they could take.
 fn Board.least_level_for(self, worker: WorkerId) -> Size {
   claim @is_high_enough(worker, result)
-  claim if @level(worker) is some(now) and @is_high_enough(worker, now) { result <= now }
+  claim every enough: Int {
+    if @is_high_enough(worker, enough) { result <= enough }
+  }
 
   var least = @holdings.loads[worker]
   known = @skills.of_worker[worker]
   for at in 0..known.size {
     invariant least >= @load(worker)
-    invariant if @level(worker) is some(now) and @is_high_enough(worker, now) { least <= now }
+    invariant every enough: Int {
+      if @is_high_enough(worker, enough) { least <= enough }
+    }
+
     invariant every done in 0..at {
       every other: WorkerId { @level_forced_by(worker, known.key_at(done), other) <= least }
     }
@@ -99,7 +110,10 @@ fn Board.least_level_for(self, worker: WorkerId) -> Size {
     spec least_before = least
     for position, other in @skills.all[skill].workers {
       invariant least >= least_before
-      invariant if @level(worker) is some(now) and @is_high_enough(worker, now) { least <= now }
+      invariant every enough: Int {
+        if @is_high_enough(worker, enough) { least <= enough }
+      }
+
       invariant every done in @skills.all[skill].workers[..position] {
         @level_forced_by(worker, skill, done) <= least
       }

@@ -90,7 +90,7 @@ pub spec fn Board.rearranges(self, before: Board) -> Bool {
   @has_same_inputs(before) and every task: TaskId { @is_held(task) == before.is_held(task) }
 }
 
-spec fn Board.is_high_enough(self, worker: WorkerId, level: Int) -> Bool {
+pub spec fn Board.is_high_enough(self, worker: WorkerId, level: Int) -> Bool {
   level >= @load(worker) and every skill: SkillId {
     every other: WorkerId {
       if @knows(worker, skill) { @level_forced_by(worker, skill, other) <= level }

@@ -87,6 +87,7 @@ fn Survey.spread_from(edit self, board: Board, start: WorkerId) {
     invariant @is_under_way(board, peak) and @keeps_peaks(old self, peak) and @peaks.has(start)
     invariant every worker in @pending { @peaks.get(worker) == peak }
     invariant every worker, _ in @peaks { @pending.has(worker) or @has_left(board, worker) }
+    decreases @pending.size + (1 << 32) - @peaks.size
 
     spec before = self
     prove every worker, _ in @peaks {

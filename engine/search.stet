@@ -114,6 +114,9 @@ fn Search.spread(edit self, board: Board, goal: Goal) -> Bool {
   var at: Size = 0, patience = board.worker_count() / workers_per_skill
   while at < @steps.size {
     invariant every done in 0..at { @has_left(board, goal, @steps[done].worker) }
+    decreases board.levels.size - at
+
+    proof pigeonhole_in_range(@steps, step => step.worker, 0, board.levels.size)
 
     // A search that fails would visit every skill, and most fail because nobody at this level could
     // end a chain. So look for such a worker, once the search may cost more than that would.
