@@ -16,7 +16,7 @@ import ./engine/counting {
 }
 import ./engine/fairness
 import ./engine/groups {
-  Group, are_overloaded_groups, holders_are_lowest, holds_all_of_its_skills, is_overload,
+  Group, are_apart, are_overloaded_groups, holders_are_lowest, holds_all_of_its_skills, is_overload,
   overloaded_groups,
 }
 import ./engine/holdings { Place }
@@ -256,7 +256,8 @@ pub fn Roster.worker_of(self, task: Task) -> Worker? {
 pub fn Roster.tasks_of(self, worker: Worker) -> List<Task>? {
   claim (result is not none) == @has_worker(worker)
   claim if result is some(tasks) {
-    every task: Task { tasks.has(task) == (@holder(task) == worker) }
+    tasks.all_distinct(task => task)
+      and every task: Task { tasks.has(task) == (@holder(task) == worker) }
   }
 
   id = try @registry.find_present(worker)
@@ -265,7 +266,11 @@ pub fn Roster.tasks_of(self, worker: Worker) -> List<Task>? {
 
 // The workers that a task lists, including absent ones, or none if it isn't in the roster.
 pub fn Roster.eligible(self, task: Task) -> List<Worker>? {
-  claim if result is some(workers) { @lists_just(task, workers) } else { not @has_task(task) }
+  claim if result is some(workers) {
+    @lists_just(task, workers) and workers.all_distinct(worker => worker)
+  } else {
+    not @has_task(task)
+  }
 
   id = try @registry.task_ids.find(task)
   @registry.worker_keys(@registry.board().skills.eligible(id))
@@ -294,6 +299,8 @@ pub fn Roster.waiting(self) -> List<Task> {
   claim every task: Task {
     result.has(task) == (@has_task(task) and @holder(task) is none)
   }
+
+  claim result.all_distinct(task => task)
 
   @registry.task_ids.numbers.filter((_, id) => @registry.board().holdings.holder(id) is none).keys()
 }

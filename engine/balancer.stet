@@ -23,6 +23,7 @@ pub fn Balancer.take_moves(edit self) -> List<Move> { @board.holdings.take_moves
 // Replaces the list of workers who may do a task. An empty list stands for a task that isn't there,
 // so this also adds and removes tasks.
 pub fn Balancer.set_eligible(edit self, task: TaskId, workers: [WorkerId]) {
+  proved require workers.all_distinct(worker => worker)
   claim task < @board.skills.of_task.size and @board.skills.eligible(task) == workers
   claim @board.skills.keeps_others(old @board.skills, task)
     and @board.has_same_workers(old @board, none)

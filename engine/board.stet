@@ -128,9 +128,13 @@ fn Board.least_level_for(self, worker: WorkerId) -> Size {
 
 // The tasks that list a worker, and that nobody present can do.
 pub fn Board.waiting_for(self, worker: WorkerId) -> List<TaskId> {
+  proved require @is_ordered()
   claim every task, needed in @skills.of_task {
     if needed is some(skill) and @knows(worker, skill) and @is_unstaffed(skill) { result.has(task) }
   }
+
+  claim every task in result { task < @holdings.places.size and not @is_held(task) }
+  claim result.all_distinct(task => task)
 
   var waiting = List<TaskId>()
   known = @skills.of_worker[worker]
@@ -139,6 +143,15 @@ pub fn Board.waiting_for(self, worker: WorkerId) -> List<TaskId> {
       if @is_unstaffed(known.key_at(done)) {
         every task in @skills.all[known.key_at(done)].tasks { waiting.has(task) }
       }
+    }
+
+    invariant waiting.all_distinct(task => task)
+    invariant every task in waiting {
+      task < @holdings.places.size
+        and not @is_held(task)
+        and @skills.of_task[task] is some(needed)
+        and known.position(needed) is some(done)
+        and done < at
     }
 
     skill = known.key_at(at)

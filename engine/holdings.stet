@@ -78,12 +78,19 @@ pub fn Holdings.tasks_of(self, worker: WorkerId) -> List<TaskId> {
     if held is some(place) and place.worker == worker { result.has(task) }
   }
 
+  claim result.all_distinct(task => task)
+
   var tasks = List<TaskId>()
   piles = @piles[worker]
   for at in 0..piles.size {
     invariant every task in tasks { task < @places.size and @places[task]?.worker == worker }
     invariant every done in 0..at {
       every task in piles.value_at(done) { tasks.has(task) }
+    }
+
+    invariant tasks.all_distinct(task => task)
+    invariant every task in tasks {
+      @places[task] is some(place) and piles.position(place.skill) is some(done) and done < at
     }
 
     tasks.append(piles.value_at(at).keys())

@@ -27,6 +27,7 @@ pub type Skills {
   claim every id, skill in @all {
     every worker in skill.workers { worker < @of_worker.size and @of_worker[worker].has(id) }
   }
+  claim every skill in @all { skill.workers.all_distinct(worker => worker) }
   claim every workers, id in @by_workers {
     id < @all.size and @all[id].workers == workers and not @unused.has(id)
   }
@@ -49,6 +50,7 @@ pub fn Skills.eligible(self, task: TaskId) -> [WorkerId] {
 
 // Replaces a task's list. Two lists only share a skill if they're in the same order.
 pub fn Skills.set_eligible(edit self, task: TaskId, workers: [WorkerId]) {
+  proved require workers.all_distinct(worker => worker)
   claim task < @of_task.size and @eligible(task) == workers
   claim @keeps_others(old self, task)
   claim if (old self).is_tidy() { @is_tidy() }
@@ -73,6 +75,7 @@ fn Skills.clear_task(edit self, task: TaskId) {
 }
 
 fn Skills.define(edit self, workers: [WorkerId]) -> SkillId {
+  proved require workers.all_distinct(worker => worker)
   claim result < @all.size and @all[result].workers == workers and not @unused.has(result)
   claim @keeps_others(old self, none)
   claim every id, skill in @all {

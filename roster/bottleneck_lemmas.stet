@@ -38,6 +38,21 @@ proof fn Roster.described_are_bottlenecks(
     @loads_agree(worker)
     @overloads_agree(@load(worker))
   }
+
+  @registry.described_are_apart(described, groups)
+}
+
+proof fn Registry.described_are_apart(
+  self,
+  described: [Bottleneck<Task, Worker>],
+  groups: [Group],
+) {
+  require @describes_all(described, groups) and are_apart(groups)
+  claim every later in 0..described.size {
+    every at in 0..later {
+      every worker in described[at].workers { not described[later].workers.has(worker) }
+    }
+  }
 }
 
 proof fn Roster.all_loads_agree(self) {

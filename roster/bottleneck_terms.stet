@@ -26,11 +26,13 @@ pub spec fn Roster.has_bottlenecks(self, groups: [Bottleneck<Task, Worker>]) -> 
 
 // Whether a load is at least two more than that of some worker in the roster.
 pub spec fn Roster.is_overload(self, load: Int) -> Bool {
+  opaque
   any worker: Worker { @has_worker(worker) and @load(worker) + 2 <= load }
 }
 
 // Each of its workers holds its busiest load or one fewer, and at least one holds that many.
 pub spec fn Roster.is_level(self, group: Bottleneck<Task, Worker>) -> Bool {
+  opaque
   group.workers.all_distinct(worker => worker)
     and (every worker in group.workers {
       @has_worker(worker) and group.busiest_load - 1 <= @load(worker) <= group.busiest_load

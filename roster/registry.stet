@@ -49,6 +49,8 @@ fn Registry.task_keys(self, ids: [TaskId]) -> List<Task> {
     result.has(task) == (@task_ids.find(task) is some(id) and ids.has(id))
   }
 
+  claim if ids.all_distinct(id => id) { result.all_distinct(task => task) }
+
   ids.map(id => @task_ids.key(id))
 }
 
@@ -84,7 +86,8 @@ fn Registry.enter_worker(edit self, worker: Worker) -> WorkerId {
 }
 
 fn Registry.enter_workers(edit self, workers: [Worker]) -> List<WorkerId> {
-  claim @stand_for(result, workers) and @keeps_worker_ids(old self)
+  claim @stand_for(result, workers) and result.all_distinct(id => id)
+  claim @keeps_worker_ids(old self)
   claim @keeps_inputs(old self, none) and @adds_only(old self, workers)
 
   var ids = List<WorkerId>()
@@ -102,6 +105,7 @@ fn Registry.enter_workers(edit self, workers: [Worker]) -> List<WorkerId> {
 // Sorts workers and drops repeats, so that the same workers always make the same skill.
 fn in_standard_order(take workers: List<WorkerId>) -> List<WorkerId> {
   claim every id: WorkerId { result.has(id) == workers.has(id) }
+  claim result.all_distinct(id => id)
 
   workers.sort()
   workers.dedup()
@@ -109,6 +113,7 @@ fn in_standard_order(take workers: List<WorkerId>) -> List<WorkerId> {
 }
 
 fn Registry.set_list(edit self, task: TaskId, workers: [WorkerId]) {
+  proved require workers.all_distinct(id => id)
   proved require @task_ids.owner(task) is not none
   proved require every id in workers { @worker_ids.owner(id) is not none }
   claim @keeps_inputs(old self, @task_ids.owner(task))
@@ -153,6 +158,17 @@ fn Registry.add_batch(edit self, tasks: [(Task, List<Worker>)]) {
   }
 
   @set_lists(batch)
+
+  // The sort kept every listing.
+  prove every listing in listings {
+    every id: WorkerId {
+      @balancer.board.skills.lists(listing.task, id) == listing.workers.has(id)
+    }
+  }
+
+  prove every at, (task, eligible) in tasks {
+    @task_ids.find(task) == listings[at].task and @stand_for(listings[at].workers, eligible)
+  }
 }
 
 fn Registry.enter_batch(edit self, tasks: [(Task, List<Worker>)]) -> List<Listing> {
@@ -181,6 +197,7 @@ fn Registry.set_lists(edit self, batch: [Listing]) {
   proved require batch.all_distinct(listing => listing.task)
   proved require every listing in batch {
     @task_ids.owner(listing.task) is not none
+      and listing.workers.all_distinct(id => id)
       and every id in listing.workers { @worker_ids.owner(id) is not none }
   }
 

@@ -192,7 +192,9 @@ spec fn Registry.keeps_inputs(self, before: Registry<Task, Worker>, changed: Tas
 
 spec fn Registry.are_listings_of(self, batch: [Listing], tasks: [(Task, List<Worker>)]) -> Bool {
   batch.size == tasks.size and every at, listing in batch {
-    @task_ids.find(tasks[at].0) == listing.task and @stand_for(listing.workers, tasks[at].1)
+    @task_ids.find(tasks[at].0) == listing.task
+      and @stand_for(listing.workers, tasks[at].1)
+      and listing.workers.all_distinct(id => id)
   }
 }
 
