@@ -3,6 +3,7 @@
 
 pub module
 
+must not panic
 must terminate
 
 part roster/terms, roster/rules, roster/registry, roster/lemmas
@@ -12,7 +13,8 @@ import ./engine/balancer { Balancer }
 import ./engine/batch { Listing, sort_by_demand }
 import ./engine/board { Board }
 import ./engine/counting {
-  count_in_step, count_slots, is_among, shares_add_up, slots_are_distinct, sum_is_less,
+  count_in_step, count_is_less, count_slots, is_among, shares_add_up, slots_are_distinct,
+  sum_is_less,
 }
 import ./engine/fairness
 import ./engine/groups {
@@ -302,7 +304,17 @@ pub fn Roster.waiting(self) -> List<Task> {
 
   claim result.all_distinct(task => task)
 
-  @registry.task_ids.numbers.filter((_, id) => @registry.board().holdings.holder(id) is none).keys()
+  var tasks = List<Task>()
+  for task, id in @registry.task_ids.numbers {
+    invariant tasks.all_distinct(other => other)
+    invariant every other: Task {
+      tasks.has(other) == (@has_task(other) and @holder(other) is none and not _rest.has(other))
+    }
+
+    if @registry.board().holdings.holder(id) is none { tasks.push(task) }
+  }
+
+  tasks
 }
 
 // How many tasks each worker in the roster holds.

@@ -23,6 +23,8 @@ pub fn Balancer.take_moves(edit self) -> List<Move> { @board.holdings.take_moves
 // Replaces the list of workers who may do a task. An empty list stands for a task that isn't there,
 // so this also adds and removes tasks.
 pub fn Balancer.set_eligible(edit self, task: TaskId, workers: [WorkerId]) {
+  proved require task < @board.holdings.places.size
+  proved require every worker in workers { worker < @board.levels.size }
   proved require workers.all_distinct(worker => worker)
   claim task < @board.skills.of_task.size and @board.skills.eligible(task) == workers
   claim @board.skills.keeps_others(old @board.skills, task)
@@ -53,6 +55,7 @@ pub fn Balancer.arrive(edit self, worker: WorkerId) {
 
 // Makes a worker absent, and shares out their tasks.
 pub fn Balancer.leave(edit self, worker: WorkerId) {
+  proved require worker < @board.levels.size
   claim @board.level(worker) is none and @board.has_same_workers(old @board, worker)
   claim identical(@board.skills, old @board.skills)
 
@@ -72,22 +75,35 @@ spec fn is_sound(board: Board) -> Bool {
 }
 
 fn place_all(edit board: Board, edit search: Search, tasks: [TaskId]) {
-  proved require is_sound(board)
+  proved require is_sound(board) and tasks.all_distinct(task => task)
+  proved require every task in tasks {
+    task < board.holdings.places.size and not board.is_held(task)
+  }
+
   claim board.is_ordered() and keeps_gaps(board, old board) and board.has_same_inputs(old board)
   claim every task: TaskId {
     if tasks.has(task) or (old board).is_settled(task) { board.is_settled(task) }
   }
 
-  for task in tasks { place(edit board, edit search, task, none) }
+  for at, task in tasks {
+    invariant every later in at..tasks.size { not board.is_held(tasks[later]) }
+
+    place(edit board, edit search, task, none)
+  }
 }
 
 // Gives out a task that nobody holds, if any of its workers is present. It goes to the favorite
 // whenever that's fair.
 fn place(edit board: Board, edit search: Search, task: TaskId, favorite: WorkerId?) {
-  proved require is_sound(board)
+  proved require is_sound(board) and task < board.holdings.places.size and not board.is_held(task)
+  proved require if favorite is some(worker) { worker < board.levels.size }
   claim board.is_ordered() and keeps_gaps(board, old board) and board.has_same_inputs(old board)
   claim every other: TaskId {
     if other == task or (old board).is_settled(other) { board.is_settled(other) }
+  }
+
+  claim every other: TaskId {
+    other == task or board.is_held(other) == (old board).is_held(other)
   }
 
   skill = board.skills.of_task[task] else return
@@ -102,7 +118,8 @@ fn make_room(
   skill: SkillId,
   favorite: WorkerId?,
 ) -> WorkerId? {
-  proved require is_sound(board)
+  proved require is_sound(board) and skill < board.skills.all.size
+  proved require if favorite is some(worker) { worker < board.levels.size }
   claim board.is_ordered() and board.rearranges(old board)
   claim if result is some(worker) {
     board.is_lowest(worker, skill)
@@ -141,7 +158,7 @@ fn make_room(
 // Brings a worker's load back within one of their level, by pulling tasks while anyone can spare
 // one, and lowering the level when nobody can.
 fn refill(edit board: Board, edit search: Search, worker: WorkerId) {
-  proved require is_sound(board)
+  proved require is_sound(board) and worker < board.levels.size
   claim board.is_ordered() and board.rearranges(old board) and keeps_gaps(board, old board)
   claim board.gap(worker) <= 1
 
@@ -166,7 +183,7 @@ fn refill(edit board: Board, edit search: Search, worker: WorkerId) {
 // Lowers a worker's level if it's higher than it has to be. Otherwise they could lose a task to
 // someone of a lower level who holds only one fewer, which would gain nothing.
 fn tighten(edit board: Board, edit search: Search, worker: WorkerId) {
-  proved require is_sound(board)
+  proved require is_sound(board) and worker < board.levels.size
   claim board.is_ordered() and board.rearranges(old board) and keeps_gaps(board, old board)
 
   level = board.levels[worker] else return
@@ -229,7 +246,7 @@ spec fn has_moved_one(
 // After a search that failed, raises the workers that a push reached, who are all full, or lowers
 // those that a pull reached, who all have room.
 fn shift_levels(edit board: Board, search: Search, goal: Goal) {
-  proved require is_sound(board) and search.is_stuck(board, goal)
+  proved require is_sound(board) and search.is_stuck(board, goal) and not search.steps.is_empty()
   claim board.is_ordered() and board.rearranges(old board) and keeps_gaps(board, old board)
   claim every worker: WorkerId {
     board.load(worker) == (old board).load(worker)

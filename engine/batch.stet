@@ -9,6 +9,10 @@ pub data Listing { task: TaskId, workers: List<WorkerId> }
 // Puts first the tasks whose workers are all in high demand. Otherwise a worker whom few tasks list
 // keeps falling behind, and it takes a long search to find each task that they could have.
 pub fn sort_by_demand(edit batch: List<Listing>, board: Board) {
+  proved require every listing in batch {
+    every worker in listing.workers { worker < board.levels.size }
+  }
+
   claim is_permutation(batch, old batch)
 
   var demand = Map<WorkerId, F64>()

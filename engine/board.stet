@@ -22,7 +22,11 @@ pub fn Board.task_count(self) -> Size { @holdings.places.size }
 
 pub fn Board.worker_count(self) -> Size { @levels.size }
 
-pub fn Board.is_present(self, worker: WorkerId) -> Bool { @levels[worker] is not none }
+pub fn Board.is_present(self, worker: WorkerId) -> Bool {
+  require worker < @levels.size
+
+  @levels[worker] is not none
+}
 
 // Makes room for the next task, which lists nobody yet.
 pub fn Board.push_task(edit self) {
@@ -39,12 +43,15 @@ pub fn Board.push_worker(edit self) {
 
 // Whether a worker's level is higher than that of one of the others.
 pub fn Board.is_above_any(self, worker: WorkerId, others: [WorkerId]) -> Bool {
+  proved require worker < @levels.size and every other in others { other < @levels.size }
+
   level = @levels[worker] else return false
   others.any(other => @levels[other] is some(other_level) and other_level < level)
 }
 
 // The level at which a skill's tasks belong, or none if all of its workers are absent.
 pub fn Board.lowest_level(self, skill: SkillId) -> Size? {
+  proved require @has_equal_sizes() and skill < @skills.all.size
   claim every worker: WorkerId {
     if @knows(worker, skill) and @level(worker) is some(level) {
       result is some(least) and least <= level
@@ -66,7 +73,7 @@ pub fn Board.lowest_level(self, skill: SkillId) -> Size? {
 
 // Gives a worker the lowest level that they can have, which makes them present if they weren't.
 pub fn Board.reset_level(edit self, worker: WorkerId) {
-  proved require @is_ordered() and @gap(worker) >= 0
+  proved require @is_ordered() and worker < @levels.size and @gap(worker) >= 0
   claim @is_ordered() and @level(worker) is not none and @gap(worker) >= 0
   claim if (old self).level(worker) is not none { @gap(worker) <= (old self).gap(worker) }
   claim if (old self).level(worker) is some(level)
@@ -89,6 +96,7 @@ pub fn Board.reset_level(edit self, worker: WorkerId) {
 // The lowest level that a worker can have: no lower than their load, or than anyone else who holds
 // a task that they could take.
 fn Board.least_level_for(self, worker: WorkerId) -> Size {
+  proved require @has_equal_sizes() and worker < @levels.size
   claim @is_high_enough(worker, result)
   claim every enough: Int {
     if @is_high_enough(worker, enough) { result <= enough }
@@ -128,7 +136,7 @@ fn Board.least_level_for(self, worker: WorkerId) -> Size {
 
 // The tasks that list a worker, and that nobody present can do.
 pub fn Board.waiting_for(self, worker: WorkerId) -> List<TaskId> {
-  proved require @is_ordered()
+  proved require @is_ordered() and worker < @levels.size
   claim every task, needed in @skills.of_task {
     if needed is some(skill) and @knows(worker, skill) and @is_unstaffed(skill) { result.has(task) }
   }

@@ -38,16 +38,20 @@ pub spec fn Board.is_lowest(self, worker: WorkerId, skill: SkillId) -> Bool {
   }
 }
 
-// The parts agree, and each task that's held is with one of its lowest workers.
-pub spec fn Board.is_ordered(self) -> Bool {
+// The parts have room for the same tasks and workers.
+pub spec fn Board.has_equal_sizes(self) -> Bool {
   @skills.of_task.size == @holdings.places.size
     and @skills.of_worker.size == @levels.size
     and @holdings.loads.size == @levels.size
-    and every task, held in @holdings.places {
-      if held is some(place) {
-        @skills.of_task[task] == place.skill and @is_lowest(place.worker, place.skill)
-      }
+}
+
+// The parts agree, and each task that's held is with one of its lowest workers.
+pub spec fn Board.is_ordered(self) -> Bool {
+  @has_equal_sizes() and every task, held in @holdings.places {
+    if held is some(place) {
+      @skills.of_task[task] == place.skill and @is_lowest(place.worker, place.skill)
     }
+  }
 }
 
 pub spec fn Board.is_held(self, task: TaskId) -> Bool {

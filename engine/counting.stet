@@ -69,3 +69,11 @@ pub proof fn sum_is_less<T: Exact>(items: [T], smaller: fn(T) -> Int, larger: fn
 
   if items.size > 0 { sum_is_less(items[..items.size - 1], smaller, larger) }
 }
+
+pub proof fn count_is_less<T: Exact>(items: [T], narrow: fn(T) -> Bool, wide: fn(T) -> Bool) {
+  require every item in items {
+    if narrow(item) { wide(item) }
+  }
+
+  claim items.count(narrow) <= items.count(wide)
+}

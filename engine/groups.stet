@@ -17,7 +17,7 @@ pub data Group { peak: Size, workers: List<WorkerId> = [], skills: Set<SkillId> 
 
 // Returns the groups whose peak is at least two above the lightest load, highest first.
 pub fn overloaded_groups(board: Board) -> List<Group> {
-  proved require board.is_balanced()
+  proved require can_survey(board)
   claim are_overloaded_groups(board, result)
 
   loads = board.holdings.loads
@@ -74,7 +74,7 @@ data Survey {
 // Makes a worker's load the peak of everyone whom their chains reach, unless they have one already.
 // So the busiest workers have to go first.
 fn Survey.spread_from(edit self, board: Board, start: WorkerId) {
-  proved require board.is_balanced() and board.level(start) is not none
+  proved require can_survey(board) and board.level(start) is not none
   proved require @is_complete(board) and @has_come_down_to(board, board.load(start))
   claim @is_complete(board) and @peaks.has(start)
   claim @keeps_peaks(old self, board.holdings.loads[start])
@@ -102,7 +102,7 @@ fn Survey.spread_from(edit self, board: Board, start: WorkerId) {
 }
 
 fn Survey.visit_worker(edit self, board: Board, giver: WorkerId, peak: Size) {
-  proved require board.is_balanced() and @is_under_way(board, peak) and @peaks.get(giver) == peak
+  proved require can_survey(board) and @is_under_way(board, peak) and @peaks.get(giver) == peak
   claim @is_under_way(board, peak) and @extends(old self, peak) and @has_left(board, giver)
 
   piles = board.holdings.piles[giver]
@@ -117,7 +117,7 @@ fn Survey.visit_worker(edit self, board: Board, giver: WorkerId, peak: Size) {
 }
 
 fn Survey.visit_skill(edit self, board: Board, giver: WorkerId, peak: Size, skill: SkillId) {
-  proved require board.is_balanced() and @is_under_way(board, peak) and @peaks.get(giver) == peak
+  proved require can_survey(board) and @is_under_way(board, peak) and @peaks.get(giver) == peak
   proved require board.holds(giver, skill) and not @seen_skills.has(skill)
   claim @is_under_way(board, peak) and @extends(old self, peak) and @seen_skills.has(skill)
 
@@ -143,7 +143,7 @@ fn Survey.visit_skill(edit self, board: Board, giver: WorkerId, peak: Size, skil
 
 // Gives a taker the peak, unless they have one, and joins them to the giver if theirs is the same.
 fn Survey.reach(edit self, board: Board, giver: WorkerId, peak: Size, taker: WorkerId) {
-  proved require @has_true_peaks(board) and @has_come_down_to(board, peak)
+  proved require can_survey(board) and @has_true_peaks(board) and @has_come_down_to(board, peak)
   proved require @peaks.get(giver) == peak and board.level(taker) is some(level) and level >= peak
   claim @has_true_peaks(board) and @extends(old self, peak) and @keeps_joins(old self)
   claim @allows(giver, taker)
@@ -157,7 +157,7 @@ fn Survey.reach(edit self, board: Board, giver: WorkerId, peak: Size, taker: Wor
 }
 
 fn Survey.into_groups(take self, board: Board) -> List<Group> {
-  proved require board.is_balanced() and @is_complete(board)
+  proved require can_survey(board) and @is_complete(board)
   claim every group in result { group.is_level(board) and group.has_its_skills(board) }
   claim every group in result { group.is_confined(board, result) }
   claim are_apart(result)
@@ -189,6 +189,7 @@ fn Survey.into_groups(take self, board: Board) -> List<Group> {
 }
 
 fn Group.add(edit self, board: Board, worker: WorkerId) {
+  proved require worker < board.holdings.piles.size
   claim @workers == old @workers + [worker]
   claim every skill: SkillId {
     @skills.has(skill) == ((old @skills).has(skill) or board.holds(worker, skill))

@@ -2,6 +2,11 @@
 
 part of groups
 
+// A UnionFind only takes numbers of 32 bits.
+pub spec fn can_survey(board: Board) -> Bool {
+  board.is_balanced() and board.levels.size <= 1 << 32
+}
+
 pub spec fn are_overloaded_groups(board: Board, groups: [Group]) -> Bool {
   (every group in groups {
     group.is_level(board)
@@ -27,6 +32,7 @@ pub spec fn Group.is_level(self, board: Board) -> Bool {
 }
 
 pub spec fn Group.has_its_skills(self, board: Board) -> Bool {
+  opaque
   every skill: SkillId {
     @skills.has(skill) == any worker in @workers { board.holds(worker, skill) }
   }
@@ -34,6 +40,7 @@ pub spec fn Group.has_its_skills(self, board: Board) -> Bool {
 
 // Only a group's own workers, or those of one with a higher peak, could take one of its tasks.
 pub spec fn Group.is_confined(self, board: Board, groups: [Group]) -> Bool {
+  opaque
   every skill in @skills {
     every taker: WorkerId {
       if board.knows(taker, skill) and board.level(taker) is not none {

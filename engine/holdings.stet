@@ -66,13 +66,20 @@ pub fn Holdings.push_worker(edit self) {
   @loads.push(0)
 }
 
-pub fn Holdings.holder(self, task: TaskId) -> WorkerId? { @places[task]?.worker }
+pub fn Holdings.holder(self, task: TaskId) -> WorkerId? {
+  proved require task < @places.size
+
+  @places[task]?.worker
+}
 
 pub fn Holdings.has_pile(self, worker: WorkerId, skill: SkillId) -> Bool {
+  proved require worker < @piles.size
+
   @piles[worker].has(skill)
 }
 
 pub fn Holdings.tasks_of(self, worker: WorkerId) -> List<TaskId> {
+  proved require worker < @piles.size
   claim every task in result { task < @places.size and @places[task]?.worker == worker }
   claim every task, held in @places {
     if held is some(place) and place.worker == worker { result.has(task) }
@@ -102,6 +109,7 @@ pub fn Holdings.tasks_of(self, worker: WorkerId) -> List<TaskId> {
 // The task on top of a pile. That's usually the last to arrive, so passing it on spares the tasks
 // that a worker has had for longer.
 pub fn Holdings.top(self, place: Place) -> TaskId {
+  proved require place.worker < @piles.size and @piles[place.worker].has(place.skill)
   claim result < @places.size and @places[result] == place
 
   pile = @piles[place.worker][place.skill]
@@ -110,6 +118,7 @@ pub fn Holdings.top(self, place: Place) -> TaskId {
 
 // Takes a task from whoever holds it.
 pub fn Holdings.lift(edit self, task: TaskId) {
+  proved require task < @places.size
   claim task < old @places.size and @places == (old @places).with_item_at(task, none)
   claim @loads.size == old @loads.size
   claim every worker, load in @loads {
@@ -130,8 +139,10 @@ pub fn Holdings.lift(edit self, task: TaskId) {
 
 // Takes all of a worker's tasks from them, and returns those.
 pub fn Holdings.lift_all(edit self, worker: WorkerId) -> List<TaskId> {
+  proved require worker < @piles.size
   claim @has_lifted(old self, worker, result)
   claim every held in @places { held?.worker != worker }
+  claim result.all_distinct(task => task) and every task in result { task < @places.size }
 
   tasks = @tasks_of(worker)
   for task in tasks { @lift(task) }
@@ -152,6 +163,7 @@ pub spec fn Holdings.has_lifted(self, before: Holdings, worker: WorkerId, tasks:
 // Gives a worker a task that nobody holds.
 pub fn Holdings.put(edit self, task: TaskId, place: Place) {
   require @places[task] is none
+  proved require place.worker < @piles.size
   claim @places == (old @places).with_item_at(task, some(place))
   claim @loads.size == old @loads.size
   claim every worker, load in @loads { load == (old @loads)[worker] + Int(place.worker == worker) }

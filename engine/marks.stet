@@ -19,6 +19,7 @@ pub fn Marks.add(edit self, number: Size) {
 pub fn Marks.clear(edit self) {
   claim every number: Size { not @has(number) }
 
+  if @round == Int.max_value() { (@stamps, @round) = ([], 0) }
   @round += 1
 }
 
@@ -28,4 +29,12 @@ test "marks last until they're cleared" {
   expect marks.has(5) and not marks.has(4) and not marks.has(6)
   marks.clear()
   expect not marks.has(5)
+}
+
+test "marks still work after the last round" {
+  var marks = Marks { round: Int.max_value() }
+  marks.add(5)
+  marks.clear()
+  marks.add(2)
+  expect marks.has(2) and not marks.has(5) and not marks.has(0)
 }

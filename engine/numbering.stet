@@ -11,6 +11,8 @@ pub type Numbering<K: Key + Copy + Owned> {
     if slot is some(key) { @numbers.get(key) == number } else { @unused.has(number) }
   }
   claim every number in @unused { number < @keys.size and @keys[number] is none }
+  // A Map can't hold more than this.
+  claim @keys.size == @numbers.size + @unused.size and @keys.size < 1 << 32
 
 // The key that has a number, if any does.
 pub spec fn Numbering.owner(self, number: Size) -> K? {
@@ -22,9 +24,10 @@ pub fn Numbering.new() -> Numbering<K> { Numbering { numbers: Map(), keys: [], u
 pub fn Numbering.find(self, key: K) -> Size? { try @numbers.get(key) }
 
 pub fn Numbering.key(self, number: Size) -> K {
+  proved require @owner(number) is not none
   claim @owner(number) == result
 
-  @keys[number] else panic("the number isn't in use")
+  @keys[number] else never
 }
 
 // Returns a key's number, and gives it one if it has none. Fresh numbers count up from 0.
@@ -54,12 +57,13 @@ pub fn Numbering.enter(edit self, key: K) -> Size {
 }
 
 pub fn Numbering.release(edit self, number: Size) {
+  proved require @owner(number) is not none
   claim number < old @keys.size and @keys == (old @keys).with_item_at(number, none)
   claim every key: K {
     @find(key) == if (old self).owner(number) == key { none } else { (old self).find(key) }
   }
 
-  key = @keys[number].take() else panic("the number isn't in use")
+  key = @keys[number].take() else never
   @numbers.swap_remove(key)
   @unused.add(number)
 }

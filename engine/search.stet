@@ -43,6 +43,7 @@ pub fn Search.new() -> Search { Search {} }
 
 // Looks for a chain from one of a skill's workers to a worker who has room.
 pub fn Search.find_push(edit self, board: Board, level: Size, skill: SkillId) -> Bool {
+  proved require board.is_ordered() and skill < board.skills.all.size
   claim @has_finished(board, Goal { direction: :push, level }, result)
   claim if result {
     every step in @steps {
@@ -59,6 +60,7 @@ pub fn Search.find_push(edit self, board: Board, level: Size, skill: SkillId) ->
 
 // Looks for a chain to a worker from another who is full.
 pub fn Search.find_pull(edit self, board: Board, level: Size, worker: WorkerId) -> Bool {
+  proved require board.is_ordered()
   proved require board.level(worker) == level and board.load(worker) < level
   claim @has_finished(board, Goal { direction: :pull, level }, result)
   claim if result {
@@ -104,7 +106,7 @@ fn Search.reach_level(edit self, board: Board, level: Size) {
 // Visits each step in turn. This and the functions below it return true as soon as they reach the
 // end of a chain.
 fn Search.spread(edit self, board: Board, goal: Goal) -> Bool {
-  proved require @is_under_way(board, goal)
+  proved require board.is_ordered() and @is_under_way(board, goal)
   claim @has_finished(board, goal, result)
   claim if result { @continues(old self) }
   claim every worker: WorkerId {
@@ -138,7 +140,7 @@ fn Search.spread(edit self, board: Board, goal: Goal) -> Bool {
 // Tries the skills of a step's worker, going backward from some point and then around.
 fn Search.visit_step(edit self, board: Board, goal: Goal, parent: Size) -> Bool {
   proved require parent < @steps.size
-  proved require @is_under_way(board, goal)
+  proved require board.is_ordered() and @is_under_way(board, goal)
   claim @continues(old self) and @has_outcome(board, goal, result)
   claim if not result { @has_left(board, goal, @steps[parent].worker) }
 
@@ -164,8 +166,9 @@ fn Search.visit_skills(
   from: Size,
   to: Size,
 ) -> Bool {
-  proved require parent < @steps.size and from <= to
-  proved require @is_under_way(board, goal)
+  proved require parent < @steps.size
+  proved require board.is_ordered() and @is_under_way(board, goal)
+  proved require from <= to <= goal.skill_count(board, @steps[parent].worker)
   claim @continues(old self) and @has_outcome(board, goal, result)
   claim if not result { @has_tried(board, goal, @steps[parent].worker, from, to) }
 
@@ -179,7 +182,8 @@ fn Search.visit_skills(
 }
 
 fn Search.visit_skill(edit self, board: Board, goal: Goal, skill: SkillId, link: Link?) -> Bool {
-  proved require @is_under_way(board, goal)
+  proved require board.is_ordered() and @is_under_way(board, goal)
+  proved require skill < board.skills.all.size
   proved require if link is some(way) {
     way.skill == skill
       and way.parent < @steps.size
@@ -216,6 +220,8 @@ fn Search.visit_skill(edit self, board: Board, goal: Goal, skill: SkillId, link:
 
 // A push goes on by the skills that a worker holds, and a pull by those that they could take.
 fn Goal.skill_count(self, board: Board, worker: WorkerId) -> Size {
+  proved require board.has_equal_sizes() and worker < board.levels.size
+
   match @direction {
     :push => board.holdings.piles[worker].size
     :pull => board.skills.of_worker[worker].size
@@ -223,6 +229,9 @@ fn Goal.skill_count(self, board: Board, worker: WorkerId) -> Size {
 }
 
 fn Goal.skill_at(self, board: Board, worker: WorkerId, at: Size) -> SkillId {
+  proved require board.has_equal_sizes() and worker < board.levels.size
+  proved require at < @skill_count(board, worker)
+
   match @direction {
     :push => board.holdings.piles[worker].key_at(at)
     :pull => board.skills.of_worker[worker].key_at(at)
@@ -237,6 +246,7 @@ fn Goal.is_met_by(self, load: Size) -> Bool {
 }
 
 fn Goal.has_end(self, board: Board) -> Bool {
+  proved require board.has_equal_sizes()
   claim every worker: WorkerId {
     if board.level(worker) == @level and @can_end_at(board, worker) { result }
   }

@@ -45,11 +45,14 @@ pub fn Skills.push_worker(edit self) { @of_worker.push(Set()) }
 
 // The workers that a task lists, whether or not they're present.
 pub fn Skills.eligible(self, task: TaskId) -> [WorkerId] {
+  proved require task < @of_task.size
+
   if @of_task[task] is some(skill) { @all[skill].workers } else { [] }
 }
 
 // Replaces a task's list. Two lists only share a skill if they're in the same order.
 pub fn Skills.set_eligible(edit self, task: TaskId, workers: [WorkerId]) {
+  proved require task < @of_task.size and every worker in workers { worker < @of_worker.size }
   proved require workers.all_distinct(worker => worker)
   claim task < @of_task.size and @eligible(task) == workers
   claim @keeps_others(old self, task)
@@ -64,6 +67,7 @@ pub fn Skills.set_eligible(edit self, task: TaskId, workers: [WorkerId]) {
 }
 
 fn Skills.clear_task(edit self, task: TaskId) {
+  proved require task < @of_task.size
   claim task < @of_task.size and @of_task[task] is none
   claim @keeps_others(old self, task)
   claim if (old self).is_tidy() { @is_tidy() }
@@ -75,6 +79,7 @@ fn Skills.clear_task(edit self, task: TaskId) {
 }
 
 fn Skills.define(edit self, workers: [WorkerId]) -> SkillId {
+  proved require every worker in workers { worker < @of_worker.size }
   proved require workers.all_distinct(worker => worker)
   claim result < @all.size and @all[result].workers == workers and not @unused.has(result)
   claim @keeps_others(old self, none)

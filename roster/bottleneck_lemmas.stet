@@ -12,18 +12,13 @@ proof fn Roster.described_are_bottlenecks(
   claim @has_bottlenecks(described)
 
   prove every at, group in described {
-    @is_level(group) and @is_overload(group.busiest_load) and @is_confined(group, described)
+    @is_level(group)
+      and @is_overload(group.busiest_load)
+      and @is_confined(group, described)
+      and @has_its_tasks(group)
+      and @has_true_skills(group, described)
   } by {
-    @described_is_level(group, groups[at])
-    @overloads_agree(group.busiest_load)
-    @described_is_confined(described, groups, at)
-  }
-
-  prove every at, group in described {
-    @has_its_tasks(group) and @has_true_skills(group, described)
-  } by {
-    @described_has_its_tasks(group, groups, at)
-    @described_has_true_skills(described, groups, at)
+    @described_is_bottleneck(described, groups, at)
   }
 
   prove every group in described { @is_unavoidable(group, described) } by {
@@ -40,6 +35,25 @@ proof fn Roster.described_are_bottlenecks(
   }
 
   @registry.described_are_apart(described, groups)
+}
+
+proof fn Roster.described_is_bottleneck(
+  self,
+  described: [Bottleneck<Task, Worker>],
+  groups: [Group],
+  at: Size,
+) {
+  require are_overloaded_groups(@registry.balancer.board, groups)
+  require @registry.describes_all(described, groups) and at < groups.size
+  claim @is_level(described[at]) and @is_overload(described[at].busiest_load)
+  claim @is_confined(described[at], described)
+  claim @has_its_tasks(described[at]) and @has_true_skills(described[at], described)
+
+  @described_is_level(described[at], groups[at])
+  @overloads_agree(described[at].busiest_load)
+  @described_is_confined(described, groups, at)
+  @described_has_its_tasks(described[at], groups, at)
+  @described_has_true_skills(described, groups, at)
 }
 
 proof fn Registry.described_are_apart(
@@ -285,10 +299,40 @@ proof fn Roster.closed_set_stays_busy(
     @tasks_go_to_eligible_workers(task)
   }
 
-  shares_add_up(@tasks(), workers, task => @holder(task))
-  shares_add_up(@tasks(), workers, task => other.get(task))
-  prove workers.sum(worker => @load(worker)) <= workers.sum(worker => @load_under(other, worker))
+  @loads_add_up(workers)
+  @loads_under_add_up(other, workers)
+  count_is_less(
+    @tasks(),
+    task => is_among(@holder(task), workers),
+    task => is_among(other.get(task), workers),
+  )
   if every worker in workers { @load_under(other, worker) < peak } {
     sum_is_less(workers, worker => @load_under(other, worker), worker => @load(worker))
   }
+}
+
+proof fn Roster.loads_add_up(self, workers: [Worker]) {
+  require workers.all_distinct(worker => worker)
+  claim workers.sum(worker => @load(worker))
+    == @tasks().count(task => is_among(@holder(task), workers))
+
+  shares_add_up(@tasks(), workers, task => @holder(task))
+  sum_same(
+    workers,
+    worker => @load(worker),
+    worker => @tasks().count(task => @holder(task) == worker),
+  )
+}
+
+proof fn Roster.loads_under_add_up(self, other: Map<Task, Worker>, workers: [Worker]) {
+  require workers.all_distinct(worker => worker)
+  claim workers.sum(worker => @load_under(other, worker))
+    == @tasks().count(task => is_among(other.get(task), workers))
+
+  shares_add_up(@tasks(), workers, task => other.get(task))
+  sum_same(
+    workers,
+    worker => @load_under(other, worker),
+    worker => @tasks().count(task => other.get(task) == worker),
+  )
 }

@@ -3,8 +3,14 @@
 part of fairloads
 
 fn Registry.describe_group(self, group: Group) -> Bottleneck<Task, Worker> {
-  proved require group.is_level(@balancer.board)
+  proved require group.is_level(@balancer.board) and group.has_its_skills(@balancer.board)
   claim @describes(result, group) and @describes_tasks(result, group)
+
+  prove every id in group.skills {
+    id < @balancer.board.skills.all.size and not @balancer.board.skills.all[id].workers.is_empty()
+  } by {
+    holders_are_lowest(@balancer.board, id)
+  }
 
   members = Set.of(group.workers)
   var skills = List<ScarceSkill<Task, Worker>>()
@@ -29,6 +35,8 @@ fn Registry.describe_group(self, group: Group) -> Bottleneck<Task, Worker> {
 }
 
 fn Registry.describe_skill(self, id: SkillId, members: Set<WorkerId>) -> ScarceSkill<Task, Worker> {
+  proved require id < @balancer.board.skills.all.size
+    and not @balancer.board.skills.all[id].workers.is_empty()
   claim @describes_skill(result, id)
   claim every worker: Worker {
     if @worker_ids.find(worker) is some(known) and @balancer.board.knows(known, id) {
@@ -38,6 +46,11 @@ fn Registry.describe_skill(self, id: SkillId, members: Set<WorkerId>) -> ScarceS
 
   board = @board()
   skill = board.skills.all[id]
+  prove every task in skill.tasks { board.skills.lists(task, skill.workers[0]) }
+  prove every task in skill.tasks { @task_ids.owner(task) is not none }
+  prove every worker in skill.workers { board.skills.lists(skill.tasks.key_at(0), worker) }
+  prove every worker in skill.workers { @worker_ids.owner(worker) is not none }
+
   outsiders = skill.workers.filter(worker => not members.has(worker))
   ScarceSkill {
     tasks: @task_keys(skill.tasks.keys()),

@@ -44,6 +44,7 @@ fn Registry.find_present(self, worker: Worker) -> WorkerId? {
 }
 
 fn Registry.task_keys(self, ids: [TaskId]) -> List<Task> {
+  proved require every id in ids { @task_ids.owner(id) is not none }
   claim result.size == ids.size and every at, id in ids { @task_ids.owner(id) == result[at] }
   claim every task: Task {
     result.has(task) == (@task_ids.find(task) is some(id) and ids.has(id))
@@ -55,6 +56,7 @@ fn Registry.task_keys(self, ids: [TaskId]) -> List<Task> {
 }
 
 fn Registry.worker_keys(self, ids: [WorkerId]) -> List<Worker> {
+  proved require every id in ids { @worker_ids.owner(id) is not none }
   claim result.size == ids.size and every at, id in ids { @worker_ids.owner(id) == result[at] }
   claim every worker: Worker {
     result.has(worker) == (@worker_ids.find(worker) is some(id) and ids.has(id))
@@ -224,6 +226,7 @@ fn Registry.also_list(edit self, tasks: [TaskId], worker: WorkerId) {
 }
 
 fn Registry.arrive(edit self, id: WorkerId) {
+  proved require @balancer.board.level(id) is none
   proved require @worker_ids.owner(id) is not none
   claim @worker_ids.owner(id) is some(worker) and @is_present(worker)
   claim @keeps_workers(old self, @worker_ids.owner(id)) and @keeps_lists(old self, none)
@@ -260,7 +263,7 @@ fn Registry.release_task(edit self, id: TaskId) {
 // Forgets a worker who is absent and whom no task lists. Any handoffs have to be taken first, since
 // they may name that worker.
 fn Registry.release_if_unneeded(edit self, id: WorkerId) {
-  proved require @is_reported()
+  proved require @is_reported() and @worker_ids.owner(id) is not none
   claim @keeps_inputs(old self, none)
   claim every worker: Worker {
     is_released = (old @worker_ids).find(worker) == id and not (old self).needs(worker)
@@ -273,12 +276,15 @@ fn Registry.release_if_unneeded(edit self, id: WorkerId) {
 }
 
 fn Registry.release_unneeded(edit self, ids: [WorkerId]) {
-  proved require @is_reported()
+  proved require @is_reported() and ids.all_distinct(id => id)
+  proved require every id in ids { @worker_ids.owner(id) is not none }
   claim @has_released(old self, ids)
 
   for at, id in ids {
     invariant @has_released(old self, ids[..at])
 
+    prove not ids[..at].has(id)
+    prove (old @worker_ids).owner(id) is some(worker) and @worker_ids.find(worker) == id
     @release_if_unneeded(id)
   }
 }
