@@ -131,14 +131,14 @@ fn make_room(
     0 <= board.gap(worker) - Int(result == worker) <= max(1, (old board).gap(worker))
   }
 
-  // This runs at most twice, since a raise gives room to the workers that the search starts from.
-  spec var floor = 0
-  loop {
-    invariant every worker: WorkerId {
-      if board.knows(worker, skill) and board.level(worker) is some(other) { other >= floor }
+  // A raise gives room to the workers that the search starts from, so the second try succeeds.
+  for tries in 0..2 {
+    invariant tries < 2
+    invariant if tries > 0 {
+      any worker in board.skills.all[skill].workers {
+        board.is_lowest(worker, skill) and board.gap(worker) > 0
+      }
     }
-
-    decreases max(0, board.holdings.places.size + 1 - floor)
 
     level = try board.lowest_level(skill)
     if favorite is some(worker)
@@ -151,8 +151,9 @@ fn make_room(
     goal = Goal { direction: :push, level }
     if search.find_push(board, level, skill) { return pass_along(edit board, search, goal) }
     shift_levels(edit board, search, goal)
-    spec floor = level + 1
   }
+
+  never
 }
 
 // Brings a worker's load back within one of their level, by pulling tasks while anyone can spare
@@ -162,9 +163,13 @@ fn refill(edit board: Board, edit search: Search, worker: WorkerId) {
   claim board.is_ordered() and board.rearranges(old board) and keeps_gaps(board, old board)
   claim board.gap(worker) <= 1
 
-  while board.levels[worker] is some(level) and board.holdings.loads[worker] < level - 1 {
+  gap = (board.levels[worker] else return) - board.holdings.loads[worker]
+  for done in 0..gap {
     invariant board.is_ordered() and board.rearranges(old board) and keeps_gaps(board, old board)
-    decreases board.gap(worker)
+    invariant board.gap(worker) <= gap - done
+
+    level = board.levels[worker] else never
+    if board.holdings.loads[worker] >= level - 1 { return }
 
     goal = Goal { direction: :pull, level }
     if search.find_pull(board, level, worker) {
@@ -201,7 +206,9 @@ fn pass_along(edit board: Board, search: Search, goal: Goal) -> WorkerId {
 
   steps = search.steps
   var at: Size = steps.size - 1
-  while steps[at].link is some(link) {
+  for done in 0..steps.size {
+    invariant at + done < steps.size
+
     // Everyone between this step and the end has taken one task and given one.
     invariant at < steps.size
       and has_moved_one(board, old board, goal, steps[at].worker, steps[steps.size - 1].worker)
@@ -215,8 +222,7 @@ fn pass_along(edit board: Board, search: Search, goal: Goal) -> WorkerId {
       }
     }
 
-    decreases at
-
+    link = steps[at].link else return steps[at].worker
     (near, far) = (steps[link.parent].worker, steps[at].worker)
     match goal.direction {
       :push => board.pass(link.skill, near, far)
@@ -226,7 +232,7 @@ fn pass_along(edit board: Board, search: Search, goal: Goal) -> WorkerId {
     at = link.parent
   }
 
-  steps[at].worker
+  never  // Each link leads to an earlier step.
 }
 
 // Only the loads at the two ends of a chain have changed.

@@ -83,12 +83,16 @@ fn Survey.spread_from(edit self, board: Board, start: WorkerId) {
   peak = board.holdings.loads[start]
   @peaks[start] = peak
   @pending.push(start)
-  while @pending.pop() is some(giver) {
+
+  // No worker is pending more than once.
+  for done in 0..board.worker_count() + 1 {
     invariant @is_under_way(board, peak) and @keeps_peaks(old self, peak) and @peaks.has(start)
     invariant every worker in @pending { @peaks.get(worker) == peak }
     invariant every worker, _ in @peaks { @pending.has(worker) or @has_left(board, worker) }
-    decreases @pending.size + (1 << 32) - @peaks.size
+    invariant done + @pending.size <= @peaks.size and done <= board.levels.size
 
+    proof pigeonhole_in_range(@peaks.keys(), worker => worker, 0, board.levels.size)
+    giver = @pending.pop() else return
     spec before = self
     prove every worker, _ in @peaks {
       worker == giver or @pending.has(worker) or @has_left(board, worker)
@@ -99,6 +103,8 @@ fn Survey.spread_from(edit self, board: Board, start: WorkerId) {
       if before.has_left(board, worker) { @has_left(board, worker) }
     }
   }
+
+  never
 }
 
 fn Survey.visit_worker(edit self, board: Board, giver: WorkerId, peak: Size) {

@@ -113,12 +113,14 @@ fn Search.spread(edit self, board: Board, goal: Goal) -> Bool {
     if (old self).has_reached(worker) { @has_reached(worker) }
   }
 
-  var at: Size = 0, patience = board.worker_count() / workers_per_skill
-  while at < @steps.size {
+  // No worker has more than one step.
+  var patience = board.worker_count() / workers_per_skill
+  for at in 0..board.worker_count() + 1 {
+    invariant at <= @steps.size and at <= board.levels.size
     invariant every done in 0..at { @has_left(board, goal, @steps[done].worker) }
-    decreases board.levels.size - at
 
     proof pigeonhole_in_range(@steps, step => step.worker, 0, board.levels.size)
+    if at == @steps.size { return false }
 
     // A search that fails would visit every skill, and most fail because nobody at this level could
     // end a chain. So look for such a worker, once the search may cost more than that would.
@@ -131,10 +133,9 @@ fn Search.spread(edit self, board: Board, goal: Goal) -> Bool {
     }
 
     if @visit_step(board, goal, at) { return true }
-    at += 1
   }
 
-  false
+  never
 }
 
 // Tries the skills of a step's worker, going backward from some point and then around.
