@@ -92,15 +92,7 @@ pub fn Roster.new(workers: [Worker] = []) -> Roster<Task, Worker> {
 
   var registry = Registry<Task, Worker>.new()
   ids = registry.enter_workers(workers)
-  for at, id in ids {
-    invariant every worker: Worker {
-      registry.is_present(worker)
-        == (registry.worker_ids.find(worker) is some(known) and ids[..at].has(known))
-    }
-
-    registry.arrive(id)
-  }
-
+  registry.arrive_all(ids)
   Roster { registry }
 }
 
@@ -206,21 +198,9 @@ pub fn Roster.add_worker(
   claim if succeeds { @differs_by(old self, result) }
 
   if @has_worker(worker) { fail :duplicate_worker(worker) }
-  var tasks = Set<TaskId>()
-  for at, task in also_eligible_for {
-    invariant every done in also_eligible_for[..at] {
-      @registry.task_ids.find(done) is some(known) and tasks.has(known)
-    }
-
-    invariant every known in tasks {
-      @registry.task_ids.owner(known) is some(done) and also_eligible_for.has(done)
-    }
-
-    tasks.add(@registry.task_ids.find(task) else fail :unknown_task(task))
-  }
-
+  tasks = @registry.find_tasks(also_eligible_for)
   id = @registry.enter_worker(worker)
-  @registry.also_list(tasks.keys(), id)
+  @registry.also_list(tasks, id)
   @registry.arrive(id)
   @registry.take_handoffs()
 }

@@ -35,9 +35,13 @@ pub fn Balancer.set_eligible(edit self, task: TaskId, workers: [WorkerId]) {
     tighten(edit @board, edit @search, worker)
   }
 
-  @board.holdings.lift(task)
-  @board.skills.set_eligible(task, workers)
+  prove @board.is_balanced()
+  @board.relist(task, workers)
   place(edit @board, edit @search, task, holder)
+
+  // Only the old holder can have fallen behind.
+  prove every worker: WorkerId { worker == holder or @board.gap(worker) <= 1 }
+  prove every other: TaskId { @board.is_settled(other) }
   if holder is some(worker) { refill(edit @board, edit @search, worker) }
 }
 
@@ -162,6 +166,9 @@ fn refill(edit board: Board, edit search: Search, worker: WorkerId) {
   proved require is_sound(board) and worker < board.levels.size
   claim board.is_ordered() and board.rearranges(old board) and keeps_gaps(board, old board)
   claim board.gap(worker) <= 1
+  claim every task: TaskId {
+    if (old board).is_settled(task) { board.is_settled(task) }
+  }
 
   gap = (board.levels[worker] else return) - board.holdings.loads[worker]
   for done in 0..gap {
@@ -178,9 +185,21 @@ fn refill(edit board: Board, edit search: Search, worker: WorkerId) {
       shift_levels(edit board, search, goal)
     } else {
       // Nobody at this level has a task for them, and the next who does may be far below.
-      prove every other: WorkerId { search.has_reached(other) == (other == worker) }
-      prove board.is_high_enough(worker, level - 1)
+      proof lone_worker_is_too_high(board, search, worker, level)
       board.reset_level(worker)
+    }
+  }
+}
+
+proof fn lone_worker_is_too_high(board: Board, search: Search, worker: WorkerId, level: Size) {
+  require board.is_ordered() and search.is_stuck(board, Goal { direction: :pull, level })
+  require search.has_reached(worker) and search.steps.size <= 1
+  claim board.is_high_enough(worker, level - 1)
+
+  prove every other: WorkerId { search.has_reached(other) == (other == worker) }
+  prove every other: WorkerId {
+    every skill: SkillId {
+      if board.holds(other, skill) { board.is_lowest(other, skill) }
     }
   }
 }
@@ -190,6 +209,8 @@ fn refill(edit board: Board, edit search: Search, worker: WorkerId) {
 fn tighten(edit board: Board, edit search: Search, worker: WorkerId) {
   proved require is_sound(board) and worker < board.levels.size
   claim board.is_ordered() and board.rearranges(old board) and keeps_gaps(board, old board)
+
+  claim if (old board).is_balanced() { board.is_balanced() }
 
   level = board.levels[worker] else return
   if board.holdings.loads[worker] < level and not search.find_pull(board, level, worker) {

@@ -83,6 +83,9 @@ fn Survey.spread_from(edit self, board: Board, start: WorkerId) {
   peak = board.holdings.loads[start]
   @peaks[start] = peak
   @pending.push(start)
+  prove @is_joined_to_load(board, start, peak)
+  prove @has_true_peaks(board)
+  prove every skill in @seen_skills { @has_covered(board, skill) }
 
   // No worker is pending more than once.
   for done in 0..board.worker_count() + 1 {
@@ -139,12 +142,22 @@ fn Survey.visit_skill(edit self, board: Board, giver: WorkerId, peak: Size, skil
   }
 
   prove every seen in @seen_skills { @has_covered(board, seen) }
+  prove every taker: WorkerId {
+    if board.knows(taker, skill) and board.level(taker) is not none { @allows(giver, taker) }
+  }
+
+  // Anyone with a higher peak has had all of their skills visited, so they hold none of this one.
+  prove every holder, other in @peaks { other == peak or not board.holds(holder, skill) }
   prove every holder: WorkerId {
     if board.holds(holder, skill) { @peaks.get(holder) == peak and @root(holder) == @root(giver) }
   }
 
   prove @has_covered(board, skill)
+  spec covered = self
   @seen_skills.add(skill)
+  prove every seen in @seen_skills { covered.has_covered(board, seen) }
+  prove @is_sound(board)
+  prove every worker, other in @peaks { other == peak or (old self).has_left(board, worker) }
 }
 
 // Gives a taker the peak, unless they have one, and joins them to the giver if theirs is the same.

@@ -83,6 +83,7 @@ spec fn Survey.has_true_peaks(self, board: Board) -> Bool {
 }
 
 spec fn Survey.is_joined_to_load(self, board: Board, worker: WorkerId, load: Int) -> Bool {
+  opaque
   any other, _ in @peaks { @root(other) == @root(worker) and board.load(other) == load }
 }
 
@@ -94,6 +95,7 @@ spec fn Survey.allows(self, giver: WorkerId, taker: WorkerId) -> Bool {
 }
 
 spec fn Survey.has_covered(self, board: Board, skill: SkillId) -> Bool {
+  opaque
   every giver: WorkerId {
     every taker: WorkerId {
       if board.holds(giver, skill)
@@ -196,14 +198,45 @@ pub proof fn holds_all_of_its_skills(board: Board, groups: [Group], at: Size, ta
   group = groups[at]
   if board.skills.of_task[task] is some(skill) and group.skills.has(skill) {
     holders_are_lowest(board, skill)
+    unfold group.has_its_skills(board)
     prove any member in group.workers { board.may_do(member, task) and board.holds(member, skill) }
     prove board.is_settled(task)
     if board.holdings.places[task] is some(place) {
+      prove board.holds(place.worker, skill)
+
       // If a busier group held it, then the two could pass tasks both ways.
-      prove every other in groups {
-        if other.workers.has(place.worker) { other.skills.has(skill) and other.peak <= group.peak }
+      prove every other_at in 0..groups.size {
+        if groups[other_at].workers.has(place.worker) { groups[other_at].peak <= group.peak }
+      } by {
+        shares_only_with_busier(board, groups, other_at, at, place.worker, skill)
       }
     }
+  }
+}
+
+// If one group's worker holds a skill that another group has too, then that one is no less busy.
+proof fn shares_only_with_busier(
+  board: Board,
+  groups: [Group],
+  first: Size,
+  second: Size,
+  holder: WorkerId,
+  skill: SkillId,
+) {
+  require board.is_ordered() and are_overloaded_groups(board, groups)
+  require first < groups.size and second < groups.size
+  require groups[first].workers.has(holder) and board.holds(holder, skill)
+  require groups[second].skills.has(skill)
+  claim groups[first].peak <= groups[second].peak
+
+  holders_are_lowest(board, skill)
+  unfold groups[first].has_its_skills(board)
+  unfold groups[second].has_its_skills(board)
+  unfold groups[first].is_confined(board, groups)
+  prove groups[first].skills.has(skill)
+  if groups[second].workers.first_where(worker => board.holds(worker, skill)) is some(member) {
+    prove every at in 0..second { not groups[at].workers.has(member) }
+    prove every at in second + 1..groups.size { not groups[at].workers.has(member) }
   }
 }
 
@@ -250,6 +283,8 @@ proof fn Survey.group_is_confined(
   }
 
   prove every worker in group.workers { @peaks.get(worker) == group.peak and @root(worker) == root }
+  unfold group.has_its_skills(board)
+  prove every worker in group.workers { @has_left(board, worker) }
   prove every skill in group.skills { @seen_skills.has(skill) }
   prove every skill in group.skills {
     every taker: WorkerId {

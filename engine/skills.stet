@@ -93,7 +93,18 @@ fn Skills.define(edit self, workers: [WorkerId]) -> SkillId {
   }
 
   skill = @unused.key_at(@unused.size - 1)
-  for worker in workers { @of_worker[worker].add(skill) }
+  for at, worker in workers {
+    invariant @of_worker.size == old @of_worker.size
+    invariant every other, known in @of_worker {
+      every id: SkillId {
+        known.has(id)
+          == ((old @of_worker)[other].has(id) or (id == skill and workers[..at].has(other)))
+      }
+    }
+
+    @of_worker[worker].add(skill)
+  }
+
   @unused.swap_remove(skill)
   @all[skill].workers = workers
   @by_workers[workers] = skill

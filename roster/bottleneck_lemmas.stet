@@ -11,14 +11,24 @@ proof fn Roster.described_are_bottlenecks(
   require @registry.describes_all(described, groups)
   claim @has_bottlenecks(described)
 
-  prove every at, group in described {
-    @is_level(group)
-      and @is_overload(group.busiest_load)
-      and @is_confined(group, described)
-      and @has_its_tasks(group)
-      and @has_true_skills(group, described)
-  } by {
-    @described_is_bottleneck(described, groups, at)
+  prove every at in 0..described.size { @is_level(described[at]) } by {
+    @described_is_level(described[at], groups[at])
+  }
+
+  prove every at in 0..described.size { @is_overload(described[at].busiest_load) } by {
+    @overloads_agree(described[at].busiest_load)
+  }
+
+  prove every at in 0..described.size { @is_confined(described[at], described) } by {
+    @described_is_confined(described, groups, at)
+  }
+
+  prove every at in 0..described.size { @has_its_tasks(described[at]) } by {
+    @described_has_its_tasks(described[at], groups, at)
+  }
+
+  prove every at in 0..described.size { @has_true_skills(described[at], described) } by {
+    @described_has_true_skills(described, groups, at)
   }
 
   prove every group in described { @is_unavoidable(group, described) } by {
@@ -35,25 +45,6 @@ proof fn Roster.described_are_bottlenecks(
   }
 
   @registry.described_are_apart(described, groups)
-}
-
-proof fn Roster.described_is_bottleneck(
-  self,
-  described: [Bottleneck<Task, Worker>],
-  groups: [Group],
-  at: Size,
-) {
-  require are_overloaded_groups(@registry.balancer.board, groups)
-  require @registry.describes_all(described, groups) and at < groups.size
-  claim @is_level(described[at]) and @is_overload(described[at].busiest_load)
-  claim @is_confined(described[at], described)
-  claim @has_its_tasks(described[at]) and @has_true_skills(described[at], described)
-
-  @described_is_level(described[at], groups[at])
-  @overloads_agree(described[at].busiest_load)
-  @described_is_confined(described, groups, at)
-  @described_has_its_tasks(described[at], groups, at)
-  @described_has_true_skills(described, groups, at)
 }
 
 proof fn Registry.described_are_apart(
@@ -134,6 +125,13 @@ proof fn Roster.described_has_its_tasks(
   claim @has_its_tasks(bottleneck)
 
   (board, group) = (@registry.balancer.board, groups[at])
+  prove every id in 0..board.holdings.places.size {
+    is_among(board.holdings.places[id]?.worker, group.workers)
+      == (board.skills.of_task[id] is some(skill) and group.skills.has(skill))
+  } by {
+    holds_all_of_its_skills(board, groups, at, id)
+  }
+
   unfold @registry.describes_tasks(bottleneck, group)
   unfold @has_its_tasks(bottleneck)
   count_slots(@registry.task_ids.keys, task => is_among(@holder(task), bottleneck.workers))
@@ -149,7 +147,6 @@ proof fn Roster.described_has_its_tasks(
       == any skill in bottleneck.skills { skill.tasks.has(task) }
   } by {
     if @registry.task_ids.find(task) is some(id) {
-      holds_all_of_its_skills(board, groups, at, id)
       prove is_among(@holder(task), bottleneck.workers)
         == is_among(board.holdings.places[id]?.worker, group.workers)
     }
@@ -208,11 +205,31 @@ proof fn Roster.described_has_true_skills(
     }
   } by {
     unfold @registry.describes_skill_of(skill, id, group)
+    unfold group.has_its_skills(@registry.balancer.board)
     @described_skill_is_listed(skill, id)
-    prove every worker in skill.busier_workers {
-      @registry.worker_ids.find(worker) is some(known)
-        and any other in groups { other.peak > group.peak and other.workers.has(known) }
-    }
+    @described_skill_is_shared(bottlenecks, groups, at, skill, id)
+  }
+}
+
+proof fn Roster.described_skill_is_shared(
+  self,
+  bottlenecks: [Bottleneck<Task, Worker>],
+  groups: [Group],
+  at: Size,
+  skill: ScarceSkill<Task, Worker>,
+  id: SkillId,
+) {
+  require @registry.describes_all(bottlenecks, groups) and at < groups.size
+  require groups[at].is_confined(@registry.balancer.board, groups) and groups[at].skills.has(id)
+  require @registry.describes_skill_of(skill, id, groups[at])
+  claim every worker in skill.workers { bottlenecks[at].workers.has(worker) }
+  claim every worker in skill.busier_workers { bottlenecks[at].is_outdone_by(bottlenecks, worker) }
+
+  unfold @registry.describes_skill_of(skill, id, groups[at])
+  unfold groups[at].is_confined(@registry.balancer.board, groups)
+  prove every worker in skill.busier_workers {
+    @registry.worker_ids.find(worker) is some(known)
+      and any other in groups { other.peak > groups[at].peak and other.workers.has(known) }
   }
 }
 

@@ -46,16 +46,34 @@ fn Registry.describe_skill(self, id: SkillId, members: Set<WorkerId>) -> ScarceS
 
   board = @board()
   skill = board.skills.all[id]
-  prove every task in skill.tasks { board.skills.lists(task, skill.workers[0]) }
-  prove every task in skill.tasks { @task_ids.owner(task) is not none }
-  prove every worker in skill.workers { board.skills.lists(skill.tasks.key_at(0), worker) }
-  prove every worker in skill.workers { @worker_ids.owner(worker) is not none }
-
-  outsiders = skill.workers.filter(worker => not members.has(worker))
+  proof @skill_has_names(id)
+  (insiders, busier, absent) = divide(board, skill.workers, members)
   ScarceSkill {
     tasks: @task_keys(skill.tasks.keys()),
-    workers: @worker_keys(skill.workers.filter(worker => members.has(worker))),
-    busier_workers: @worker_keys(outsiders.filter(worker => board.is_present(worker))),
-    absent_workers: @worker_keys(outsiders.filter(worker => not board.is_present(worker))),
+    workers: @worker_keys(insiders),
+    busier_workers: @worker_keys(busier),
+    absent_workers: @worker_keys(absent),
   }
+}
+
+// Sorts workers into a group's members, the others who are present, and those who are absent.
+fn divide(
+  board: Board,
+  workers: [WorkerId],
+  members: Set<WorkerId>,
+) -> (List<WorkerId>, List<WorkerId>, List<WorkerId>) {
+  proved require every worker in workers { worker < board.levels.size }
+  claim every worker: WorkerId {
+    is_outsider = workers.has(worker) and not members.has(worker)
+    result.0.has(worker) == (workers.has(worker) and members.has(worker))
+      and result.1.has(worker) == (is_outsider and board.level(worker) is not none)
+      and result.2.has(worker) == (is_outsider and board.level(worker) is none)
+  }
+
+  outsiders = workers.filter(worker => not members.has(worker))
+  (
+    workers.filter(worker => members.has(worker)),
+    outsiders.filter(worker => board.is_present(worker)),
+    outsiders.filter(worker => not board.is_present(worker)),
+  )
 }

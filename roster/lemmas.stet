@@ -89,3 +89,39 @@ proof fn Registry.is_needed_for_a_skill(self, id: WorkerId) {
     and @worker_ids.owner(id) is some(worker)
     and @lists(name, worker)
 }
+
+proof fn Registry.skill_has_names(self, id: SkillId) {
+  require id < @balancer.board.skills.all.size
+  require not @balancer.board.skills.all[id].workers.is_empty()
+  claim every task in @balancer.board.skills.all[id].tasks { @task_ids.owner(task) is not none }
+  claim every worker in @balancer.board.skills.all[id].workers {
+    @worker_ids.owner(worker) is not none
+  }
+
+  (skills, skill) = (@balancer.board.skills, @balancer.board.skills.all[id])
+  prove every task in skill.tasks { skills.lists(task, skill.workers[0]) }
+  prove every worker in skill.workers { skills.lists(skill.tasks.key_at(0), worker) }
+}
+
+proof fn Registry.has_set_named_lists(
+  self,
+  before: Registry<Task, Worker>,
+  batch: [Listing],
+  tasks: [(Task, List<Worker>)],
+) {
+  require @are_listings_of(batch, tasks) and @has_set_lists(before, batch)
+  claim every (task, eligible) in tasks {
+    @task_ids.find(task) is not none
+      and every worker: Worker { @lists(task, worker) == eligible.has(worker) }
+  }
+
+  claim every task: Task {
+    if not tasks.any(pair => pair.0 == task) {
+      every worker: Worker { @lists(task, worker) == before.lists(task, worker) }
+    }
+  }
+
+  prove every at, (task, eligible) in tasks {
+    @task_ids.find(task) == batch[at].task and @stand_for(batch[at].workers, eligible)
+  }
+}

@@ -33,6 +33,10 @@ type Registry<Task: Key + Copy + Owned, Worker: Key + Copy + Owned> {
   claim every method except [take_handoffs] { @keeps_reported(old self) }
 
 fn Registry.new() -> Registry<Task, Worker> {
+  claim every task: Task { result.task_ids.find(task) is none }
+  claim every worker: Worker { not result.remembers(worker) }
+  claim result.is_reported()
+
   Registry { task_ids: Numbering.new(), worker_ids: Numbering.new(), balancer: Balancer.new() }
 }
 
@@ -41,6 +45,33 @@ fn Registry.board(self) -> read Board { @balancer.board }
 fn Registry.find_present(self, worker: Worker) -> WorkerId? {
   id = try @worker_ids.find(worker)
   if @board().is_present(id) { id } else { none }
+}
+
+// Each task's number, once.
+fn Registry.find_tasks(self, tasks: [Task]) -> List<TaskId> fails Refusal<Task, Worker> {
+  claim if tasks.first_where(task => @task_ids.find(task) is none) is some(task) {
+    fails :unknown_task(task)
+  } else {
+    succeeds
+  }
+
+  claim if succeeds {
+    (every id in result { @task_ids.owner(id) is not none }) and every task: Task {
+      tasks.has(task) == (@task_ids.find(task) is some(id) and result.has(id))
+    }
+  }
+
+  var ids = Set<TaskId>()
+  for at, task in tasks {
+    invariant every id in ids { @task_ids.owner(id) is not none }
+    invariant every other: Task {
+      tasks[..at].has(other) == (@task_ids.find(other) is some(id) and ids.has(id))
+    }
+
+    ids.add(@task_ids.find(task) else fail :unknown_task(task))
+  }
+
+  ids.keys()
 }
 
 fn Registry.task_keys(self, ids: [TaskId]) -> List<Task> {
@@ -159,18 +190,10 @@ fn Registry.add_batch(edit self, tasks: [(Task, List<Worker>)]) {
     permutation_distinct(batch, listings, listing => listing.task)
   }
 
+  spec entered = self
   @set_lists(batch)
-
-  // The sort kept every listing.
-  prove every listing in listings {
-    every id: WorkerId {
-      @balancer.board.skills.lists(listing.task, id) == listing.workers.has(id)
-    }
-  }
-
-  prove every at, (task, eligible) in tasks {
-    @task_ids.find(task) == listings[at].task and @stand_for(listings[at].workers, eligible)
-  }
+  prove @has_set_lists(entered, listings)
+  proof @has_set_named_lists(entered, listings, tasks)
 }
 
 fn Registry.enter_batch(edit self, tasks: [(Task, List<Worker>)]) -> List<Listing> {
@@ -189,7 +212,9 @@ fn Registry.enter_batch(edit self, tasks: [(Task, List<Worker>)]) -> List<Listin
         or @task_ids.find(other) == (old @task_ids).find(other)
     }
 
-    batch.push(Listing { task: @enter_task(task), workers: @enter_workers(eligible) })
+    listing = Listing { task: @enter_task(task), workers: @enter_workers(eligible) }
+    prove every done, earlier in batch { @stand_for(earlier.workers, tasks[done].1) }
+    batch.push(listing)
   }
 
   batch
@@ -221,8 +246,20 @@ fn Registry.also_list(edit self, tasks: [TaskId], worker: WorkerId) {
   for at, task in tasks {
     invariant @has_also_listed(old self, tasks[..at], worker)
 
-    @set_list(task, in_standard_order(@board().skills.eligible(task) + [worker]))
+    @list_one_more(task, worker)
   }
+}
+
+fn Registry.list_one_more(edit self, task: TaskId, worker: WorkerId) {
+  proved require @task_ids.owner(task) is not none and @worker_ids.owner(worker) is not none
+  claim @has_also_listed(old self, [task], worker)
+
+  workers = in_standard_order(@board().skills.eligible(task) + [worker])
+  prove every id: WorkerId {
+    workers.has(id) == (@balancer.board.skills.lists(task, id) or id == worker)
+  }
+
+  @set_list(task, workers)
 }
 
 fn Registry.arrive(edit self, id: WorkerId) {
@@ -232,6 +269,31 @@ fn Registry.arrive(edit self, id: WorkerId) {
   claim @keeps_workers(old self, @worker_ids.owner(id)) and @keeps_lists(old self, none)
 
   @balancer.arrive(id)
+}
+
+fn Registry.arrive_all(edit self, ids: [WorkerId]) {
+  proved require ids.all_distinct(id => id)
+  proved require every id in ids {
+    @worker_ids.owner(id) is not none and @balancer.board.level(id) is none
+  }
+
+  claim every id: WorkerId {
+    (@balancer.board.level(id) is not none)
+      == (ids.has(id) or (old @balancer).board.level(id) is not none)
+  }
+
+  claim identical(@balancer.board.skills, old @balancer.board.skills)
+
+  for at, id in ids {
+    invariant identical(@balancer.board.skills, old @balancer.board.skills)
+    invariant every other: WorkerId {
+      (@balancer.board.level(other) is not none)
+        == (ids[..at].has(other) or (old @balancer).board.level(other) is not none)
+    }
+
+    prove not ids[..at].has(id)
+    @balancer.arrive(id)
+  }
 }
 
 fn Registry.leave(edit self, id: WorkerId) {
