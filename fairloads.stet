@@ -4,7 +4,6 @@
 pub module
 
 must not panic
-must terminate
 
 part roster/terms, roster/rules, roster/registry, roster/lemmas
 part roster/bottlenecks, roster/bottleneck_terms, roster/bottleneck_lemmas
@@ -87,6 +86,7 @@ Refusal<Task, Worker> is Shown {
 
 // Starts a roster that has these workers and no tasks. A repeated worker counts once.
 pub fn Roster.new(workers: [Worker] = []) -> Roster<Task, Worker> {
+  claim terminates
   claim every task: Task { not result.has_task(task) }
   claim every worker: Worker { result.has_worker(worker) == workers.has(worker) }
 
@@ -99,6 +99,7 @@ pub fn Roster.new(workers: [Worker] = []) -> Roster<Task, Worker> {
 // Adds a task, with the workers who may do it. Their order and any repeats don't matter.
 pub fn Roster.add_task(edit self, task: Task, eligible: [Worker]) -> List<Handoff<Task, Worker>>
     fails Refusal<Task, Worker> {
+  claim terminates
   claim if (old self).has_task(task) { fails :duplicate_task(task) } else { succeeds }
   claim if succeeds { @lists_just(task, eligible) }
   claim @keeps_tasks(old self, [task]) and @keeps_workers(old self, none)
@@ -112,6 +113,7 @@ pub fn Roster.add_task(edit self, task: Task, eligible: [Worker]) -> List<Handof
 // Adds several tasks as one change, so that none is handed to one worker and then on to another.
 pub fn Roster.add_tasks(edit self, tasks: [(Task, List<Worker>)]) -> List<Handoff<Task, Worker>>
     fails Refusal<Task, Worker> {
+  claim terminates
   claim succeeds
     == (tasks.all_distinct(pair => pair.0) and tasks.all(pair => not (old self).has_task(pair.0)))
   claim if fails refusal {
@@ -143,6 +145,7 @@ pub fn Roster.add_tasks(edit self, tasks: [(Task, List<Worker>)]) -> List<Handof
 
 pub fn Roster.remove_task(edit self, task: Task) -> List<Handoff<Task, Worker>>
     fails Refusal<Task, Worker> {
+  claim terminates
   claim if (old self).has_task(task) { succeeds } else { fails :unknown_task(task) }
   claim not @has_task(task)
   claim @keeps_tasks(old self, [task]) and @keeps_workers(old self, none)
@@ -157,6 +160,7 @@ pub fn Roster.remove_task(edit self, task: Task) -> List<Handoff<Task, Worker>>
 // Replaces the workers who may do a task.
 pub fn Roster.set_eligible(edit self, task: Task, eligible: [Worker]) -> List<Handoff<Task, Worker>>
     fails Refusal<Task, Worker> {
+  claim terminates
   claim if (old self).has_task(task) { succeeds } else { fails :unknown_task(task) }
   claim if succeeds { @lists_just(task, eligible) }
   claim @keeps_tasks(old self, [task]) and @keeps_workers(old self, none)
@@ -177,6 +181,7 @@ pub fn Roster.add_worker(
   worker: Worker,
   also_eligible_for: [Task] = [],
 ) -> List<Handoff<Task, Worker>> fails Refusal<Task, Worker> {
+  claim terminates
   claim if (old self).has_worker(worker) {
     fails :duplicate_worker(worker)
   } else if also_eligible_for.first_where(task => not (old self).has_task(task)) is some(task) {
@@ -208,6 +213,7 @@ pub fn Roster.add_worker(
 // Removes a worker. Tasks go on listing them, so they're eligible as before if they're added again.
 pub fn Roster.remove_worker(edit self, worker: Worker) -> List<Handoff<Task, Worker>>
     fails Refusal<Task, Worker> {
+  claim terminates
   claim if (old self).has_worker(worker) { succeeds } else { fails :unknown_worker(worker) }
   claim not @has_worker(worker)
   claim @keeps_tasks(old self, []) and @keeps_workers(old self, worker)
@@ -228,6 +234,7 @@ pub fn Roster.has_worker(self, worker: Worker) -> Bool {
 
 // Who holds a task, or none if it's waiting or isn't in the roster.
 pub fn Roster.worker_of(self, task: Task) -> Worker? {
+  claim terminates
   claim result == @holder(task)
 
   id = try @registry.task_ids.find(task)
@@ -236,6 +243,7 @@ pub fn Roster.worker_of(self, task: Task) -> Worker? {
 
 // The tasks that a worker holds, or none if they aren't in the roster.
 pub fn Roster.tasks_of(self, worker: Worker) -> List<Task>? {
+  claim terminates
   claim (result is not none) == @has_worker(worker)
   claim if result is some(tasks) {
     tasks.all_distinct(task => task)
@@ -248,6 +256,7 @@ pub fn Roster.tasks_of(self, worker: Worker) -> List<Task>? {
 
 // The workers that a task lists, including absent ones, or none if it isn't in the roster.
 pub fn Roster.eligible(self, task: Task) -> List<Worker>? {
+  claim terminates
   claim if result is some(workers) {
     @lists_just(task, workers) and workers.all_distinct(worker => worker)
   } else {
@@ -260,6 +269,7 @@ pub fn Roster.eligible(self, task: Task) -> List<Worker>? {
 
 // Who holds each task. It leaves out those that are waiting.
 pub fn Roster.assignment(self) -> Map<Task, Worker> {
+  claim terminates
   claim every task: Task { result.get(task) == @holder(task) }
 
   var holders = Map<Task, Worker>()
@@ -278,6 +288,7 @@ pub fn Roster.assignment(self) -> Map<Task, Worker> {
 
 // The tasks that no worker in the roster may do.
 pub fn Roster.waiting(self) -> List<Task> {
+  claim terminates
   claim every task: Task {
     result.has(task) == (@has_task(task) and @holder(task) is none)
   }
@@ -299,6 +310,7 @@ pub fn Roster.waiting(self) -> List<Task> {
 
 // How many tasks each worker in the roster holds.
 pub fn Roster.loads(self) -> Map<Worker, Size> {
+  claim terminates
   claim every worker: Worker { result.has(worker) == @has_worker(worker) }
   claim every worker, load in result { load == @load(worker) } by { @loads_agree(worker) }
 
@@ -313,7 +325,7 @@ pub fn Roster.loads(self) -> Map<Worker, Size> {
         and load == @registry.balancer.board.load(known)
     }
 
-    if @registry.board().is_present(id) { loads[worker] = @registry.board().holdings.loads[id] }
+    if @registry.board().is_present(id) { loads[worker] = @registry.board().holdings.load(id) }
   }
 
   loads
@@ -322,6 +334,7 @@ pub fn Roster.loads(self) -> Map<Worker, Size> {
 // The groups in which someone holds at least two tasks more than the least loaded worker, busiest
 // first. So there are none exactly when all loads are within one of each other.
 pub fn Roster.bottlenecks(self) -> List<Bottleneck<Task, Worker>> {
+  claim terminates
   claim @has_bottlenecks(result)
 
   groups = overloaded_groups(@registry.board())

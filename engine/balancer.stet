@@ -47,7 +47,7 @@ pub fn Balancer.set_eligible(edit self, task: TaskId, workers: [WorkerId]) {
 
 // Brings in an absent worker, who takes the tasks that were waiting and then relieves the others.
 pub fn Balancer.arrive(edit self, worker: WorkerId) {
-  require @board.levels[worker] is none
+  proved require worker < @board.levels.size and @board.levels[worker] is none
   claim @board.level(worker) is not none and @board.has_same_workers(old @board, worker)
   claim identical(@board.skills, old @board.skills)
 
@@ -148,7 +148,7 @@ fn make_room(
     if favorite is some(worker)
         and board.levels[worker] == level
         and board.holdings.loads[worker] < level
-        and board.skills.all[skill].workers.has(worker) {
+        and board.skills.get(skill).workers.has(worker) {
       return worker
     }
 

@@ -23,7 +23,7 @@ pub fn Board.task_count(self) -> Size { @holdings.places.size }
 pub fn Board.worker_count(self) -> Size { @levels.size }
 
 pub fn Board.is_present(self, worker: WorkerId) -> Bool {
-  require worker < @levels.size
+  proved require worker < @levels.size
 
   @levels[worker] is not none
 }

@@ -72,6 +72,12 @@ pub fn Holdings.holder(self, task: TaskId) -> WorkerId? {
   @places[task]?.worker
 }
 
+pub fn Holdings.load(self, worker: WorkerId) -> Size {
+  proved require worker < @loads.size
+
+  @loads[worker]
+}
+
 pub fn Holdings.has_pile(self, worker: WorkerId, skill: SkillId) -> Bool {
   proved require worker < @piles.size
 

@@ -27,7 +27,7 @@ pub fn Numbering.key(self, number: Size) -> K {
   proved require @owner(number) is not none
   claim @owner(number) == result
 
-  @keys[number] else never
+  (@keys.get(number) else never_reached()) else never_reached()
 }
 
 // Returns a key's number, and gives it one if it has none. Fresh numbers count up from 0.
@@ -51,7 +51,8 @@ pub fn Numbering.enter(edit self, key: K) -> Size {
 
   number = @unused.key_at(@unused.size - 1)
   @unused.swap_remove(number)
-  @keys[number] = key
+  edit slot = @keys.get(number) else never_reached()
+  slot = key
   @numbers[key] = number
   number
 }
@@ -63,9 +64,18 @@ pub fn Numbering.release(edit self, number: Size) {
     @find(key) == if (old self).owner(number) == key { none } else { (old self).find(key) }
   }
 
-  key = @keys[number].take() else never
+  edit slot = @keys.get(number) else never_reached()
+  key = slot.take() else never_reached()
   @numbers.swap_remove(key)
   @unused.add(number)
+}
+
+// This stands in for a guard, which generic code can't have if only claims rule it out: an
+// importer's release would refuse it. Each caller proves that it doesn't get here.
+fn never_reached() -> never {
+  proved require false
+
+  never
 }
 
 test "a released number goes to the next new key" {

@@ -50,6 +50,19 @@ pub fn Skills.eligible(self, task: TaskId) -> [WorkerId] {
   if @of_task[task] is some(skill) { @all[skill].workers } else { [] }
 }
 
+pub fn Skills.get(self, id: SkillId) -> read Skill {
+  proved require id < @all.size
+
+  @all[id]
+}
+
+// Whether any task lists a worker.
+pub fn Skills.is_listed(self, worker: WorkerId) -> Bool {
+  proved require worker < @of_worker.size
+
+  not @of_worker[worker].is_empty()
+}
+
 // Replaces a task's list. Two lists only share a skill if they're in the same order.
 pub fn Skills.set_eligible(edit self, task: TaskId, workers: [WorkerId]) {
   proved require task < @of_task.size and every worker in workers { worker < @of_worker.size }

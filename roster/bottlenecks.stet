@@ -45,7 +45,7 @@ fn Registry.describe_skill(self, id: SkillId, members: Set<WorkerId>) -> ScarceS
   }
 
   board = @board()
-  skill = board.skills.all[id]
+  skill = board.skills.get(id)
   proof @skill_has_names(id)
   (insiders, busier, absent) = divide(board, skill.workers, members)
   ScarceSkill {
@@ -73,7 +73,7 @@ fn divide(
   outsiders = workers.filter(worker => not members.has(worker))
   (
     workers.filter(worker => members.has(worker)),
-    outsiders.filter(worker => board.is_present(worker)),
-    outsiders.filter(worker => not board.is_present(worker)),
+    outsiders.filter(worker => board.levels[worker] is not none),
+    outsiders.filter(worker => board.levels[worker] is none),
   )
 }

@@ -332,7 +332,7 @@ fn Registry.release_if_unneeded(edit self, id: WorkerId) {
     @worker_ids.find(worker) == if is_released { none } else { (old @worker_ids).find(worker) }
   }
 
-  is_listed = not @board().skills.of_worker[id].is_empty()
+  is_listed = @board().skills.is_listed(id)
   proof if is_listed { @is_needed_for_a_skill(id) }
   if not is_listed and not @board().is_present(id) { @worker_ids.release(id) }
 }

@@ -1,0 +1,51 @@
+#!/bin/sh
+# Adds the package to a new project, and releases and runs a program with key types of its own.
+# That proves many of the package's claims again, so it can fail when `stet prove` here passes.
+# Run it from the package's folder. It takes a few minutes.
+set -eu
+
+package=$PWD
+scratch=$(mktemp -d)
+trap 'rm -rf "$scratch"' EXIT
+cd "$scratch"
+stet new importer tool empty >/dev/null
+cd importer
+
+stet add "$package" local/fairloads >added.txt
+cat added.txt
+if grep -E 'could panic|of `panic`|may not terminate' added.txt; then
+  echo "stet add warns about the package" >&2
+  exit 1
+fi
+
+cat >src/main.stet <<'END'
+import local/fairloads { Roster }
+
+data Case { queue: Text, number: u32 }
+type Agent = staff(Text) | bot(u8)
+
+fn main() {
+  (first, second) = (Case { queue: "a", number: 1 }, Case { queue: "a", number: 2 })
+  var desk = Roster<Case, Agent>.new([:bot(1), :staff("Ann")])
+  _ = desk.add_tasks([(first, [:bot(1)])])
+  _ = desk.add_task(second, [:bot(1)])
+  _ = desk.set_eligible(second, [:bot(1), :bot(2)])
+  _ = desk.add_worker(:bot(2), [first])
+  _ = desk.remove_worker(:bot(2))
+  sizes = [
+    desk.bottlenecks().size,
+    desk.waiting().size,
+    desk.loads().size,
+    desk.assignment().size,
+    desk.tasks_of(:bot(1))?.size else 0,
+    desk.eligible(second)?.size else 0,
+    desk.remove_task(first).size,
+  ]
+
+  Console.print("{sizes.map(size => "{size}").join(" ")} {desk.worker_of(second) == :bot(1)}")
+}
+END
+
+stet release
+test "$(out/main)" = "1 0 2 2 2 2 1 true"
+echo "importer: passed"
