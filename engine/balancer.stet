@@ -35,7 +35,6 @@ pub fn Balancer.set_eligible(edit self, task: TaskId, workers: [WorkerId]) {
     tighten(edit @board, edit @search, worker)
   }
 
-  prove @board.is_balanced()
   @board.relist(task, workers)
   place(edit @board, edit @search, task, holder)
 
@@ -89,11 +88,7 @@ fn place_all(edit board: Board, edit search: Search, tasks: [TaskId]) {
     if tasks.has(task) or (old board).is_settled(task) { board.is_settled(task) }
   }
 
-  for at, task in tasks {
-    invariant every later in at..tasks.size { not board.is_held(tasks[later]) }
-
-    place(edit board, edit search, task, none)
-  }
+  for task in tasks { place(edit board, edit search, task, none) }
 }
 
 // Gives out a task that nobody holds, if any of its workers is present. It goes to the favorite
@@ -137,7 +132,7 @@ fn make_room(
 
   // A raise gives room to the workers that the search starts from, so the second try succeeds.
   for tries in 0..2 {
-    invariant tries < 2
+    invariant tries < 2  // The loop never runs out.
     invariant if tries > 0 {
       any worker in board.skills.all[skill].workers {
         board.is_lowest(worker, skill) and board.gap(worker) > 0
@@ -196,7 +191,6 @@ proof fn lone_worker_is_too_high(board: Board, search: Search, worker: WorkerId,
   require search.has_reached(worker) and search.steps.size <= 1
   claim board.is_high_enough(worker, level - 1)
 
-  prove every other: WorkerId { search.has_reached(other) == (other == worker) }
   prove every other: WorkerId {
     every skill: SkillId {
       if board.holds(other, skill) { board.is_lowest(other, skill) }

@@ -198,9 +198,6 @@ pub proof fn holds_all_of_its_skills(board: Board, groups: [Group], at: Size, ta
   group = groups[at]
   if board.skills.of_task[task] is some(skill) and group.skills.has(skill) {
     holders_are_lowest(board, skill)
-    unfold group.has_its_skills(board)
-    prove any member in group.workers { board.may_do(member, task) and board.holds(member, skill) }
-    prove board.is_settled(task)
     if board.holdings.places[task] is some(place) {
       prove board.holds(place.worker, skill)
 
@@ -230,8 +227,6 @@ proof fn shares_only_with_busier(
   claim groups[first].peak <= groups[second].peak
 
   holders_are_lowest(board, skill)
-  unfold groups[first].has_its_skills(board)
-  unfold groups[second].has_its_skills(board)
   unfold groups[first].is_confined(board, groups)
   prove groups[first].skills.has(skill)
   if groups[second].workers.first_where(worker => board.holds(worker, skill)) is some(member) {
@@ -254,9 +249,6 @@ proof fn Survey.group_is_level(self, board: Board, groups: Map<WorkerId, Group>,
 
   group = groups[root]
   prove @is_joined_to_load(board, group.workers[0], group.peak)
-  prove every other, _ in @peaks {
-    if @root(other) == root { group.workers.has(other) }
-  }
 }
 
 proof fn Survey.group_is_confined(
@@ -299,10 +291,6 @@ proof fn loads_add_up(board: Board, workers: [WorkerId]) {
   require workers.all_distinct(worker => worker)
   claim workers.sum(worker => board.load(worker))
     == board.holdings.places.count(held => is_among(held?.worker, workers))
-
-  prove every worker in workers {
-    board.load(worker) == board.holdings.places.count(held => held?.worker == worker)
-  }
 
   shares_add_up(board.holdings.places, workers, held => held?.worker)
 }

@@ -116,7 +116,6 @@ fn Search.spread(edit self, board: Board, goal: Goal) -> Bool {
   // No worker has more than one step.
   var patience = board.worker_count() / workers_per_skill
   for at in 0..board.worker_count() + 1 {
-    invariant at <= @steps.size and at <= board.levels.size
     invariant every done in 0..at { @has_left(board, goal, @steps[done].worker) }
 
     proof pigeonhole_in_range(@steps, step => step.worker, 0, board.levels.size)

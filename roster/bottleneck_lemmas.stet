@@ -15,6 +15,7 @@ proof fn Roster.described_are_bottlenecks(
     @described_is_level(described[at], groups[at])
   }
 
+  // A load is an overload by name just when it is by number.
   prove every at in 0..described.size { @is_overload(described[at].busiest_load) } by {
     @overloads_agree(described[at].busiest_load)
   }
@@ -167,7 +168,6 @@ proof fn Registry.skills_have_task(
       and @balancer.board.skills.of_task[id] is some(needed)
       and group.skills.has(needed))
 
-  unfold @describes_tasks(bottleneck, group)
   prove every skill in bottleneck.skills {
     every id in group.skills {
       if @describes_skill_of(skill, id, group) {
@@ -190,8 +190,6 @@ proof fn Roster.described_has_true_skills(
   claim @has_true_skills(bottlenecks[at], bottlenecks)
 
   (bottleneck, group) = (bottlenecks[at], groups[at])
-  unfold @registry.describes_tasks(bottleneck, group)
-  unfold @has_true_skills(bottleneck, bottlenecks)
   prove every skill in bottleneck.skills {
     every id in group.skills {
       if @registry.describes_skill_of(skill, id, group) {
@@ -204,8 +202,6 @@ proof fn Roster.described_has_true_skills(
       }
     }
   } by {
-    unfold @registry.describes_skill_of(skill, id, group)
-    unfold group.has_its_skills(@registry.balancer.board)
     @described_skill_is_listed(skill, id)
     @described_skill_is_shared(bottlenecks, groups, at, skill, id)
   }
@@ -241,7 +237,6 @@ proof fn Roster.described_skill_is_listed(self, skill: ScarceSkill<Task, Worker>
   skills = @registry.balancer.board.skills
   holders_are_lowest(@registry.balancer.board, id)
   first = skills.all[id].tasks.key_at(0)
-  prove skills.lists(first, skills.all[id].workers[0])
   prove @registry.task_ids.owner(first) is some(task) and skill.tasks.has(task)
 }
 
@@ -318,6 +313,8 @@ proof fn Roster.closed_set_stays_busy(
 
   @loads_add_up(workers)
   @loads_under_add_up(other, workers)
+
+  // They keep all of their tasks, so their loads add up to at least as much.
   count_is_less(
     @tasks(),
     task => is_among(@holder(task), workers),
@@ -334,11 +331,6 @@ proof fn Roster.loads_add_up(self, workers: [Worker]) {
     == @tasks().count(task => is_among(@holder(task), workers))
 
   shares_add_up(@tasks(), workers, task => @holder(task))
-  sum_same(
-    workers,
-    worker => @load(worker),
-    worker => @tasks().count(task => @holder(task) == worker),
-  )
 }
 
 proof fn Roster.loads_under_add_up(self, other: Map<Task, Worker>, workers: [Worker]) {
@@ -347,9 +339,4 @@ proof fn Roster.loads_under_add_up(self, other: Map<Task, Worker>, workers: [Wor
     == @tasks().count(task => is_among(other.get(task), workers))
 
   shares_add_up(@tasks(), workers, task => other.get(task))
-  sum_same(
-    workers,
-    worker => @load_under(other, worker),
-    worker => @tasks().count(task => other.get(task) == worker),
-  )
 }

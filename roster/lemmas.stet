@@ -72,8 +72,6 @@ proof fn Roster.numbered_loads_agree(self, other: Map<Task, Worker>, id: WorkerI
       slot => slot is some(task) and other.get(task) == worker,
       holder => holder is some(number) and number == id,
     )
-  } else {
-    count_range(@numbered(other), holder => holder is some(number) and number == id)
   }
 }
 
@@ -84,7 +82,6 @@ proof fn Registry.is_needed_for_a_skill(self, id: WorkerId) {
 
   skills = @balancer.board.skills
   task = skills.all[skills.of_worker[id].key_at(0)].tasks.key_at(0)
-  prove skills.lists(task, id)
   prove @task_ids.owner(task) is some(name)
     and @worker_ids.owner(id) is some(worker)
     and @lists(name, worker)

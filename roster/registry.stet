@@ -126,8 +126,6 @@ fn Registry.enter_workers(edit self, workers: [Worker]) -> List<WorkerId> {
   var ids = List<WorkerId>()
   for at, worker in workers {
     invariant @stand_for(ids, workers[..at]) and @keeps_worker_ids(old self)
-    invariant @keeps_inputs(old self, none) and @keeps_reported(old self)
-    invariant @adds_only(old self, workers)
 
     ids.push(@enter_worker(worker))
   }
@@ -186,6 +184,8 @@ fn Registry.add_batch(edit self, tasks: [(Task, List<Worker>)]) {
   var batch = @enter_batch(tasks)
   spec listings = batch
   sort_by_demand(edit batch, @board())
+
+  // The sort repeats no task, so no list overwrites another.
   prove batch.all_distinct(listing => listing.task) by {
     permutation_distinct(batch, listings, listing => listing.task)
   }
@@ -206,11 +206,6 @@ fn Registry.enter_batch(edit self, tasks: [(Task, List<Worker>)]) -> List<Listin
   var batch = List<Listing>()
   for at, (task, eligible) in tasks {
     invariant @are_listings_of(batch, tasks[..at]) and @keeps_inputs(old self, none)
-    invariant @keeps_reported(old self) and @adds_only_listed(old self, tasks)
-    invariant every other: Task {
-      tasks[..at].any(pair => pair.0 == other)
-        or @task_ids.find(other) == (old @task_ids).find(other)
-    }
 
     listing = Listing { task: @enter_task(task), workers: @enter_workers(eligible) }
     prove every done, earlier in batch { @stand_for(earlier.workers, tasks[done].1) }
@@ -285,13 +280,11 @@ fn Registry.arrive_all(edit self, ids: [WorkerId]) {
   claim identical(@balancer.board.skills, old @balancer.board.skills)
 
   for at, id in ids {
-    invariant identical(@balancer.board.skills, old @balancer.board.skills)
     invariant every other: WorkerId {
       (@balancer.board.level(other) is not none)
         == (ids[..at].has(other) or (old @balancer).board.level(other) is not none)
     }
 
-    prove not ids[..at].has(id)
     @balancer.arrive(id)
   }
 }

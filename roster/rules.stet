@@ -19,6 +19,8 @@ pub proof fn Roster.no_chain_would_help(self, chain: [Worker]) {
 
   if chain.size > 1 {
     ids = chain.map(worker => WorkerId(@registry.worker_ids.find(worker) else 0))
+
+    // The same chain can be made by the workers' numbers.
     prove every at in 1..chain.size {
       fairness.can_hand_off(@registry.balancer.board, ids[at - 1], ids[at])
     } by {
@@ -26,6 +28,8 @@ pub proof fn Roster.no_chain_would_help(self, chain: [Worker]) {
     }
 
     fairness.no_chain_would_help(@registry.balancer, ids)
+
+    // The workers at its two ends have the same loads by name as by number.
     fairness.load_is_count(@registry.balancer, ids[0])
     fairness.load_is_count(@registry.balancer, ids[ids.size - 1])
     @can_hand_off_by_number(chain[0], chain[1])
@@ -48,7 +52,6 @@ pub proof fn Roster.busiest_is_lowest_possible(
   claim @load(worker) <= limit
 
   @loads_agree(worker)
-  prove 0 <= @load_under(other, worker) <= limit
   if @registry.worker_ids.find(worker) is some(id) {
     @numbered_is_assignment(other)
     prove every anyone: WorkerId { fairness.count(@numbered(other), anyone) <= limit } by {
