@@ -4,6 +4,7 @@
 - **What is a skill?** The caller only lists eligible workers, and never names a skill. So a skill is taken to be a list of eligible workers, and tasks that list the same workers need the same skill.
 - **What does "add or remove either" cover?** It could mean workers, or a task's eligible workers. Both can be changed, as can tasks.
 - **May a task list a worker who isn't there?** It may, so that someone who leaves and comes back is eligible as before. The price is that a misspelled worker isn't refused, and just counts as absent.
+- **When is an overload unavoidable?** When a group could only be relieved by giving its tasks to a group that's busier still. That's possible in some cases, but isn't counted as relief, since it would make the loads less level.
 - **When does an imbalance remain?** When some worker holds at least two tasks more than another. A difference of one is only rounding.
 
 ## Rules that must always hold

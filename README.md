@@ -56,18 +56,30 @@ A task may list workers who haven't been added, and it waits while none of its w
 A bottleneck's tasks can go to nobody outside it, except to a bottleneck that's busier still. Its `skills` sort those tasks by the workers that they list, and say which of those are in the group, busier or absent. So they show what to teach someone, or whom to call in.
 
 ## What's proved
-The engine, in engine/, works on numbered tasks and workers. After any series of changes to it (proved.stet):
+These hold of a `Roster` after any series of changes, in terms of your own names:
 - Every task with an eligible worker goes to exactly one of them.
 - No chain of handoffs could take a task from one worker and end at another holding at least two fewer.
 - The busiest worker's count is the lowest possible.
+- A change does what the table above says to the tasks, their lists and the workers, and touches no others.
+- Its handoffs have just the tasks that changed hands, each once and with the right two workers.
+- A change is refused just when it adds what's already there or changes what isn't. The refusal has a name that's at fault, and nothing has changed.
+- The questions all give that same account of who holds what, and of who may do what.
+- Everyone who holds at least two tasks more than another worker is in exactly one bottleneck, and each bottleneck has someone like that. Its workers each hold its `busiest_load` or one fewer.
+- A bottleneck's tasks can go only to its own workers or those of a busier one. In any assignment, one of those workers holds at least its `busiest_load`.
+- A bottleneck's `task_count` is the number of tasks that it holds, and its skills have those tasks and no others. Each skill has the workers that its tasks list, rightly called members, busier or absent.
+- A worker's name is only kept while they're present or some task lists them.
+- Every call finishes without a panic, unless memory runs out. The checks on indexes and sums still run, but can't fail.
 
-It's also proved that the engine's record of handoffs has just the tasks that changed hands since it was last read, each once and with the right two workers.
+The claims are in fairloads.stet and roster/rules.stet, and roster/terms.stet and roster/bottleneck_terms.stet define their words. They're proved for `Int` and `Text` names. They assume that Stet's own libraries do as they claim, and say nothing of a key type's own code, such as a custom `equals`.
 
 The rest is only tested, mostly against a plain model, and against every possible assignment in small cases:
-- The Roster turns your names into the engine's numbers and back, and returns that record after each change. A refused change changes nothing.
-- Bottlenecks are unavoidable, cover every imbalance, and don't depend on the order of the changes.
 - No task changes hands if the assignment still keeps the rules, and adding or removing one task makes the fewest handoffs possible. Other changes may make more than the fewest.
-- Every call finishes without a panic. Indexes and sums that aren't proved safe are checked as it runs.
+- Bottlenecks come busiest first, and their skills scarcest first. Tasks that list the same workers make one skill, and no task or worker is in a skill twice.
+- Bottlenecks are split where workers share no task, and don't depend on the order of the changes.
+- If several of a batch's tasks are at fault, the refusal has the first.
+- A steady turnover of tasks and workers takes no more memory.
+
+Stet proves many of the claims again in your project, so `stet add` and your first release each take a minute or so. After changing the package, run `slow/importer.sh`, which tries both with other key types.
 
 ## Speed
 Tasks that list the same workers are searched as one. A change to one task takes from microseconds to several milliseconds, since at worst it looks at every distinct list. Adding or removing a worker costs about that for each task that they gain or lose. `add_tasks` loaded a million tasks, for 100 to 20,000 workers, in 1 to 6 seconds. Adding them one by one can take minutes if demand for workers is very uneven. The benchmark peaks at about 2 GB when a million tasks each list a different twenty workers.
