@@ -62,7 +62,7 @@ These hold of a `Roster` after any series of changes, in terms of your own names
 - The busiest worker's count is the lowest possible.
 - A change does what the table above says to the tasks, their lists and the workers, and touches no others.
 - Its handoffs have just the tasks that changed hands, each once and with the right two workers.
-- A change is refused just when it adds what's already there or changes what isn't. The refusal has a name that's at fault, and nothing has changed.
+- A change is refused just when it adds what's already there, repeats a task in a batch, or changes what isn't there. The refusal has a name that's at fault, and nothing has changed.
 - The questions all give that same account of who holds what, and of who may do what.
 - Everyone who holds at least two tasks more than another worker is in exactly one bottleneck, and each bottleneck has someone like that. Its workers each hold its `busiest_load` or one fewer.
 - A bottleneck's tasks can go only to its own workers or those of a busier one. In any assignment, one of those workers holds at least its `busiest_load`.

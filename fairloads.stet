@@ -107,7 +107,15 @@ pub fn Roster.add_task(edit self, task: Task, eligible: [Worker]) -> List<Handof
 
   if @has_task(task) { fail :duplicate_task(task) }
   @registry.list_workers(@registry.enter_task(task), eligible)
-  @registry.take_handoffs()
+  handoffs = @registry.take_handoffs()
+
+  // No worker has to be forgotten.
+  proof {
+    @registry.still_needs(old @registry, none)
+    prove every worker in eligible { @registry.lists(task, worker) and @registry.needs(worker) }
+  }
+
+  handoffs
 }
 
 // Adds several tasks as one change, so that none is handed to one worker and then on to another.
@@ -140,7 +148,17 @@ pub fn Roster.add_tasks(edit self, tasks: [(Task, List<Worker>)]) -> List<Handof
   }
 
   @registry.add_batch(tasks)
-  @registry.take_handoffs()
+  handoffs = @registry.take_handoffs()
+
+  // No worker has to be forgotten.
+  proof {
+    @registry.still_needs(old @registry, none)
+    prove every (task, eligible) in tasks {
+      every worker in eligible { @registry.lists(task, worker) and @registry.needs(worker) }
+    }
+  }
+
+  handoffs
 }
 
 pub fn Roster.remove_task(edit self, task: Task) -> List<Handoff<Task, Worker>>
@@ -170,7 +188,21 @@ pub fn Roster.set_eligible(edit self, task: Task, eligible: [Worker]) -> List<Ha
   listed_before = copy @registry.board().skills.eligible(id)
   @registry.list_workers(id, eligible)
   handoffs = @registry.take_handoffs()
+
+  // Only those whom it listed before can have become unneeded.
+  spec relisted = @registry
+  proof {
+    relisted.still_needs(old @registry, task)
+    prove every worker in eligible { relisted.lists(task, worker) and relisted.needs(worker) }
+    prove every worker: Worker {
+      if relisted.worker_ids.find(worker) is some(known) {
+        relisted.needs(worker) or listed_before.has(known)
+      }
+    }
+  }
+
   @registry.release_unneeded(listed_before)
+  proof @registry.still_needs(relisted, none)  // The others are needed as much as before.
   handoffs
 }
 
@@ -207,7 +239,9 @@ pub fn Roster.add_worker(
   id = @registry.enter_worker(worker)
   @registry.also_list(tasks, id)
   @registry.arrive(id)
-  @registry.take_handoffs()
+  handoffs = @registry.take_handoffs()
+  proof @registry.still_needs(old @registry, none)  // No worker has to be forgotten.
+  handoffs
 }
 
 // Removes a worker. Tasks go on listing them, so they're eligible as before if they're added again.

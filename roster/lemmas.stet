@@ -75,6 +75,14 @@ proof fn Roster.numbered_loads_agree(self, other: Map<Task, Worker>, id: WorkerI
   }
 }
 
+proof fn Registry.lists_by_name(self, task_id: TaskId, worker_id: WorkerId) {
+  claim if @balancer.board.skills.lists(task_id, worker_id) {
+    @task_ids.owner(task_id) is some(task)
+      and @worker_ids.owner(worker_id) is some(worker)
+      and @lists(task, worker)
+  }
+}
+
 proof fn Registry.is_needed_for_a_skill(self, id: WorkerId) {
   require id < @balancer.board.skills.of_worker.size
   require not @balancer.board.skills.of_worker[id].is_empty()
@@ -82,9 +90,29 @@ proof fn Registry.is_needed_for_a_skill(self, id: WorkerId) {
 
   skills = @balancer.board.skills
   task = skills.all[skills.of_worker[id].key_at(0)].tasks.key_at(0)
-  prove @task_ids.owner(task) is some(name)
-    and @worker_ids.owner(id) is some(worker)
-    and @lists(name, worker)
+
+  // This task is the one that needs them.
+  prove skills.lists(task, id)
+  @lists_by_name(task, id)
+}
+
+// Whoever was needed still is, unless the one task whose list may have shrunk had listed them.
+proof fn Registry.still_needs(self, before: Registry<Task, Worker>, changed: Task?) {
+  require every worker: Worker {
+    if before.is_present(worker) { @is_present(worker) }
+  }
+
+  require every task: Task {
+    every worker: Worker {
+      if task != changed and before.lists(task, worker) { @lists(task, worker) }
+    }
+  }
+
+  claim every worker: Worker {
+    if before.needs(worker) {
+      @needs(worker) or (changed is some(task) and before.lists(task, worker))
+    }
+  }
 }
 
 proof fn Registry.skill_has_names(self, id: SkillId) {

@@ -207,7 +207,12 @@ fn Registry.enter_batch(edit self, tasks: [(Task, List<Worker>)]) -> List<Listin
   for at, (task, eligible) in tasks {
     invariant @are_listings_of(batch, tasks[..at]) and @keeps_inputs(old self, none)
 
+    spec before = self
     listing = Listing { task: @enter_task(task), workers: @enter_workers(eligible) }
+
+    // The earlier tasks and their workers keep their numbers.
+    prove @keeps_worker_ids(before)
+    prove every done, earlier in batch { @task_ids.find(tasks[done].0) == earlier.task }
     prove every done, earlier in batch { @stand_for(earlier.workers, tasks[done].1) }
     batch.push(listing)
   }
@@ -308,8 +313,9 @@ fn Registry.release_task(edit self, id: TaskId) {
       == if (old @task_ids).owner(id) == task { none } else { (old @task_ids).find(task) }
   }
 
+  // It lists no name, so it lists no number.
   prove every worker: WorkerId { not @balancer.board.skills.lists(id, worker) } by {
-    cases @worker_ids.owner(worker) is none
+    @lists_by_name(id, worker)
   }
 
   @task_ids.release(id)
