@@ -70,7 +70,7 @@ These hold of a `Roster` after any series of changes, in terms of your own names
 - A worker's name is only kept while they're present or some task lists them.
 - Every call finishes without a panic, unless memory runs out. The checks on indexes and sums still run, but can't fail.
 
-The claims are in fairloads.stet and roster/rules.stet, and roster/terms.stet and roster/bottleneck_terms.stet define their words. They're proved for `Int` and `Text` names. They assume that Stet's own libraries do as they claim, and say nothing of a key type's own code, such as a custom `equals`.
+The claims are in fairloads.stet and roster/rules.stet, and roster/terms.stet and roster/bottleneck_terms.stet define their words. They're proved here for `Int` and `Text` names, and assume that Stet's own libraries do as they claim. A name of a recursive type could still be nested deeply enough to overflow the stack.
 
 The rest is only tested, mostly against a plain model, and against every possible assignment in small cases:
 - No task changes hands if the assignment still keeps the rules, and adding or removing one task makes the fewest handoffs possible. Other changes may make more than the fewest.
