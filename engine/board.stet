@@ -103,7 +103,7 @@ fn Board.least_level_for(self, worker: WorkerId) -> Size {
   }
 
   var least = @holdings.loads[worker]
-  known = @skills.of_worker[worker]
+  known = @skills.of_worker[worker].ids
   for at in 0..known.size {
     invariant least >= @load(worker)
     invariant every enough: Int {
@@ -145,11 +145,11 @@ pub fn Board.waiting_for(self, worker: WorkerId) -> List<TaskId> {
   claim result.all_distinct(task => task)
 
   var waiting = List<TaskId>()
-  known = @skills.of_worker[worker]
+  known = @skills.of_worker[worker].ids
   for at in 0..known.size {
     invariant every done in 0..at {
       if @is_unstaffed(known.key_at(done)) {
-        every task in @skills.all[known.key_at(done)].tasks { waiting.has(task) }
+        every task in @skills.all[known.key_at(done)].tasks.ids { waiting.has(task) }
       }
     }
 
@@ -163,7 +163,7 @@ pub fn Board.waiting_for(self, worker: WorkerId) -> List<TaskId> {
     }
 
     skill = known.key_at(at)
-    if @lowest_level(skill) is none { waiting.append(@skills.all[skill].tasks.keys()) }
+    if @lowest_level(skill) is none { waiting.append(@skills.all[skill].tasks.ids.keys()) }
   }
 
   waiting

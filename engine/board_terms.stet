@@ -17,7 +17,7 @@ pub spec fn Board.knows(self, worker: WorkerId, skill: SkillId) -> Bool {
 
 // Whether a worker holds any of a skill's tasks.
 pub spec fn Board.holds(self, worker: WorkerId, skill: SkillId) -> Bool {
-  worker < @holdings.piles.size and @holdings.piles[worker].has(skill)
+  worker < @holdings.piles.size and @holdings.piles[worker].by_skill.has(skill)
 }
 
 pub spec fn Board.is_unstaffed(self, skill: SkillId) -> Bool {

@@ -114,7 +114,7 @@ fn Survey.visit_worker(edit self, board: Board, giver: WorkerId, peak: Size) {
   proved require can_survey(board) and @is_under_way(board, peak) and @peaks.get(giver) == peak
   claim @is_under_way(board, peak) and @extends(old self, peak) and @has_left(board, giver)
 
-  piles = board.holdings.piles[giver]
+  piles = board.holdings.piles[giver].by_skill
   for skill, _ in piles {
     invariant @is_under_way(board, peak) and @extends(old self, peak)
     invariant every held: SkillId {
@@ -215,5 +215,5 @@ fn Group.add(edit self, board: Board, worker: WorkerId) {
   }
 
   @workers.push(worker)
-  for skill, _ in board.holdings.piles[worker] { @skills.add(skill) }
+  for skill, _ in board.holdings.piles[worker].by_skill { @skills.add(skill) }
 }

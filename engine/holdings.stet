@@ -1,6 +1,7 @@
 // Records who holds each task, and which tasks have changed hands.
 
 import ./ids { SkillId, TaskId, WorkerId }
+import ./lean { Piles }
 
 // A worker keeps a pile of tasks for each skill.
 pub data Place { worker: WorkerId, skill: SkillId }
@@ -10,7 +11,7 @@ pub data Move { task: TaskId, from: WorkerId?, to: WorkerId? }
 pub type Holdings {
   pub readonly places: List<Place?> = [],
   // These two are indexed by worker.
-  pub readonly piles: List<Map<SkillId, Set<TaskId>>> = [],
+  pub readonly piles: List<Piles> = [],
   pub readonly loads: List<Size> = [],
   // For each task that was touched since the last `take_moves`, who held it then.
   first_holders: Map<TaskId, WorkerId?> = Map(),
@@ -21,23 +22,18 @@ pub type Holdings {
   // A task is in the pile that its place names, and in no other.
   claim every task, held in @places {
     if held is some(place) {
-      place.worker < @piles.size
-        and @piles[place.worker].get(place.skill) is some(pile)
-        and pile.has(task)
+      place.worker < @piles.size and @piles[place.worker].has(place.skill, task)
     }
   }
   claim every worker, piles in @piles {
-    every skill, pile in piles {
-      every task in pile {
+    every skill, pile in piles.by_skill {
+      every task in pile.ids {
         task < @places.size
           and @places[task] is some(place)
           and place.worker == worker
           and place.skill == skill
       }
     }
-  }
-  claim every piles in @piles {
-    every _, pile in piles { not pile.is_empty() }
   }
   // A load is the number of tasks that the worker holds.
   claim every worker, load in @loads {
@@ -62,7 +58,7 @@ pub fn Holdings.push_task(edit self) {
 
 // Makes room for the next worker, who holds nothing yet.
 pub fn Holdings.push_worker(edit self) {
-  @piles.push(Map())
+  @piles.push(Piles.new())
   @loads.push(0)
 }
 
@@ -81,7 +77,7 @@ pub fn Holdings.load(self, worker: WorkerId) -> Size {
 pub fn Holdings.has_pile(self, worker: WorkerId, skill: SkillId) -> Bool {
   proved require worker < @piles.size
 
-  @piles[worker].has(skill)
+  @piles[worker].by_skill.has(skill)
 }
 
 pub fn Holdings.tasks_of(self, worker: WorkerId) -> List<TaskId> {
@@ -94,11 +90,11 @@ pub fn Holdings.tasks_of(self, worker: WorkerId) -> List<TaskId> {
   claim result.all_distinct(task => task)
 
   var tasks = List<TaskId>()
-  piles = @piles[worker]
+  piles = @piles[worker].by_skill
   for at in 0..piles.size {
     invariant every task in tasks { task < @places.size and @places[task]?.worker == worker }
     invariant every done in 0..at {
-      every task in piles.value_at(done) { tasks.has(task) }
+      every task in piles.value_at(done).ids { tasks.has(task) }
     }
 
     invariant tasks.all_distinct(task => task)
@@ -106,7 +102,7 @@ pub fn Holdings.tasks_of(self, worker: WorkerId) -> List<TaskId> {
       @places[task] is some(place) and piles.position(place.skill) is some(done) and done < at
     }
 
-    tasks.append(piles.value_at(at).keys())
+    tasks.append(piles.value_at(at).ids.keys())
   }
 
   tasks
@@ -115,10 +111,10 @@ pub fn Holdings.tasks_of(self, worker: WorkerId) -> List<TaskId> {
 // The task on top of a pile. That's usually the last to arrive, so passing it on spares the tasks
 // that a worker has had for longer.
 pub fn Holdings.top(self, place: Place) -> TaskId {
-  proved require place.worker < @piles.size and @piles[place.worker].has(place.skill)
+  proved require place.worker < @piles.size and @piles[place.worker].by_skill.has(place.skill)
   claim result < @places.size and @places[result] == place
 
-  pile = @piles[place.worker][place.skill]
+  pile = @piles[place.worker].by_skill[place.skill].ids
   pile.key_at(pile.size - 1)
 }
 
@@ -137,8 +133,7 @@ pub fn Holdings.lift(edit self, task: TaskId) {
 
   Place { worker, skill } = @places[task] else return
   @places[task] = none
-  @piles[worker][skill].swap_remove(task)
-  if @piles[worker][skill].is_empty() { @piles[worker].swap_remove(skill) }
+  @piles[worker].remove(skill, task)
   @loads[worker] -= 1
   _ = @first_holders.get_or_insert(task, worker)
 }
@@ -174,11 +169,11 @@ pub fn Holdings.put(edit self, task: TaskId, place: Place) {
   claim @loads.size == old @loads.size
   claim every worker, load in @loads { load == (old @loads)[worker] + Int(place.worker == worker) }
   claim every worker, piles in old @piles {
-    every skill, _ in piles { @piles[worker].has(skill) }
+    every skill, _ in piles.by_skill { @piles[worker].by_skill.has(skill) }
   }
 
   @places[task] = place
-  @piles[place.worker].get_or_insert(place.skill, Set()).add(task)
+  @piles[place.worker].add(place.skill, task)
   @loads[place.worker] += 1
   _ = @first_holders.get_or_insert(task, none)
 }

@@ -18,7 +18,7 @@ test "loads and piles follow the tasks" {
   holdings.give(0, 0)
   holdings.give(1, 1)
   holdings.give(0, 1)
-  expect holdings.loads == [0, 2, 0] and holdings.piles[0].is_empty()
+  expect holdings.loads == [0, 2, 0] and holdings.piles[0].by_skill.is_empty()
   expect holdings.top(Place { worker: 1, skill: 7 }) == 0
   expect holdings.holder(0) == 1 and holdings.holder(2) is none
 }

@@ -223,8 +223,8 @@ fn Goal.skill_count(self, board: Board, worker: WorkerId) -> Size {
   proved require board.has_equal_sizes() and worker < board.levels.size
 
   match @direction {
-    :push => board.holdings.piles[worker].size
-    :pull => board.skills.of_worker[worker].size
+    :push => board.holdings.piles[worker].by_skill.size
+    :pull => board.skills.of_worker[worker].ids.size
   }
 }
 
@@ -233,8 +233,8 @@ fn Goal.skill_at(self, board: Board, worker: WorkerId, at: Size) -> SkillId {
   proved require at < @skill_count(board, worker)
 
   match @direction {
-    :push => board.holdings.piles[worker].key_at(at)
-    :pull => board.skills.of_worker[worker].key_at(at)
+    :push => board.holdings.piles[worker].by_skill.key_at(at)
+    :pull => board.skills.of_worker[worker].ids.key_at(at)
   }
 }
 

@@ -99,12 +99,12 @@ spec fn Search.has_tried(
 ) -> Bool {
   every at in from..to {
     if goal.direction is :push {
-      if board.holdings.piles.get(worker) is some(held) and 0 <= at < held.size {
-        @seen_skills.has(held.key_at(at))
+      if board.holdings.piles.get(worker) is some(held) and 0 <= at < held.by_skill.size {
+        @seen_skills.has(held.by_skill.key_at(at))
       }
     } else {
-      if board.skills.of_worker.get(worker) is some(known) and 0 <= at < known.size {
-        @seen_skills.has(known.key_at(at))
+      if board.skills.of_worker.get(worker) is some(known) and 0 <= at < known.ids.size {
+        @seen_skills.has(known.ids.key_at(at))
       }
     }
   }

@@ -2,37 +2,38 @@
 // looks at that list once, however many tasks have it.
 
 import ./ids { SkillId, TaskId, WorkerId }
+import ./lean { LeanSet }
 
-pub data Skill { workers: List<WorkerId> = [], tasks: Set<TaskId> = Set() }
+pub data Skill { workers: List<WorkerId> = [], tasks: LeanSet = LeanSet.new() }
 
 pub type Skills {
   pub readonly all: List<Skill> = [],
   // A task that lists no workers has no skill.
   pub readonly of_task: List<SkillId?> = [],
-  pub readonly of_worker: List<Set<SkillId>> = [],
+  pub readonly of_worker: List<LeanSet> = [],
   by_workers: Map<List<WorkerId>, SkillId> = Map(),
   unused: Set<SkillId> = Set(),
 }
   // A skill has just the tasks that have it.
   claim every task, needed in @of_task {
-    if needed is some(id) { id < @all.size and @all[id].tasks.has(task) }
+    if needed is some(id) { id < @all.size and @all[id].tasks.ids.has(task) }
   }
   claim every id, skill in @all {
-    every task in skill.tasks { task < @of_task.size and @of_task[task] == id }
+    every task in skill.tasks.ids { task < @of_task.size and @of_task[task] == id }
   }
   // A skill has just the workers who have it.
   claim every worker, known in @of_worker {
-    every id in known { id < @all.size and @all[id].workers.has(worker) }
+    every id in known.ids { id < @all.size and @all[id].workers.has(worker) }
   }
   claim every id, skill in @all {
-    every worker in skill.workers { worker < @of_worker.size and @of_worker[worker].has(id) }
+    every worker in skill.workers { worker < @of_worker.size and @of_worker[worker].ids.has(id) }
   }
   claim every skill in @all { skill.workers.all_distinct(worker => worker) }
   claim every workers, id in @by_workers {
     id < @all.size and @all[id].workers == workers and not @unused.has(id)
   }
   claim every id in @unused {
-    id < @all.size and @all[id].workers.is_empty() and @all[id].tasks.is_empty()
+    id < @all.size and @all[id].workers.is_empty() and @all[id].tasks.ids.is_empty()
   }
 
 pub fn Skills.new() -> Skills { Skills {} }
@@ -41,7 +42,7 @@ pub fn Skills.new() -> Skills { Skills {} }
 pub fn Skills.push_task(edit self) { @of_task.push(none) }
 
 // Makes room for the next worker, whom no task lists yet.
-pub fn Skills.push_worker(edit self) { @of_worker.push(Set()) }
+pub fn Skills.push_worker(edit self) { @of_worker.push(LeanSet.new()) }
 
 // The workers that a task lists, whether or not they're present.
 pub fn Skills.eligible(self, task: TaskId) -> [WorkerId] {
@@ -60,7 +61,7 @@ pub fn Skills.get(self, id: SkillId) -> read Skill {
 pub fn Skills.is_listed(self, worker: WorkerId) -> Bool {
   proved require worker < @of_worker.size
 
-  not @of_worker[worker].is_empty()
+  not @of_worker[worker].ids.is_empty()
 }
 
 // Replaces a task's list. Two lists only share a skill if they're in the same order.
@@ -87,8 +88,8 @@ fn Skills.clear_task(edit self, task: TaskId) {
 
   skill = @of_task[task] else return
   @of_task[task] = none
-  @all[skill].tasks.swap_remove(task)
-  if @all[skill].tasks.is_empty() { @forget(skill) }
+  @all[skill].tasks.remove(task)
+  if @all[skill].tasks.ids.is_empty() { @forget(skill) }
 }
 
 fn Skills.define(edit self, workers: [WorkerId]) -> SkillId {
@@ -110,8 +111,8 @@ fn Skills.define(edit self, workers: [WorkerId]) -> SkillId {
     invariant @of_worker.size == old @of_worker.size
     invariant every other, known in @of_worker {
       every id: SkillId {
-        known.has(id)
-          == ((old @of_worker)[other].has(id) or (id == skill and workers[..at].has(other)))
+        known.ids.has(id)
+          == ((old @of_worker)[other].ids.has(id) or (id == skill and workers[..at].has(other)))
       }
     }
 
@@ -126,7 +127,7 @@ fn Skills.define(edit self, workers: [WorkerId]) -> SkillId {
 
 // Frees a skill that no task needs, so that a steady turnover of tasks takes no more memory.
 fn Skills.forget(edit self, skill: SkillId) {
-  proved require skill < @all.size and @all[skill].tasks.is_empty()
+  proved require skill < @all.size and @all[skill].tasks.ids.is_empty()
   claim @keeps_others(old self, none)
   claim identical(@all, (old @all).with_item_at(skill, Skill {}))
 
@@ -135,12 +136,13 @@ fn Skills.forget(edit self, skill: SkillId) {
     invariant @of_worker.size == old @of_worker.size
     invariant every other, known in @of_worker {
       every id: SkillId {
-        known.has(id)
-          == ((old @of_worker)[other].has(id) and not (id == skill and workers[..at].has(other)))
+        known.ids.has(id)
+          == ((old @of_worker)[other].ids.has(id)
+            and not (id == skill and workers[..at].has(other)))
       }
     }
 
-    @of_worker[worker].swap_remove(skill)
+    @of_worker[worker].remove(skill)
   }
 
   @by_workers.swap_remove(workers)
@@ -149,7 +151,7 @@ fn Skills.forget(edit self, skill: SkillId) {
 
 // Workers only have a skill while some task needs it.
 pub spec fn Skills.is_tidy(self) -> Bool {
-  every skill in @all { skill.workers.is_empty() or not skill.tasks.is_empty() }
+  every skill in @all { skill.workers.is_empty() or not skill.tasks.ids.is_empty() }
 }
 
 pub spec fn Skills.lists(self, task: TaskId, worker: WorkerId) -> Bool {

@@ -236,7 +236,7 @@ proof fn Roster.described_skill_is_listed(self, skill: ScarceSkill<Task, Worker>
 
   skills = @registry.balancer.board.skills
   holders_are_lowest(@registry.balancer.board, id)
-  first = skills.all[id].tasks.key_at(0)
+  first = skills.all[id].tasks.ids.key_at(0)
   prove @registry.task_ids.owner(first) is some(task) and skill.tasks.has(task)
 }
 

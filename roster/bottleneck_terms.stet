@@ -171,7 +171,8 @@ spec fn Registry.describes_skill(self, skill: ScarceSkill<Task, Worker>, id: Ski
   id < @balancer.board.skills.all.size
     and (every task: Task {
       skill.tasks.has(task)
-        == (@task_ids.find(task) is some(known) and @balancer.board.skills.all[id].tasks.has(known))
+        == (@task_ids.find(task) is some(known)
+          and @balancer.board.skills.all[id].tasks.ids.has(known))
     })
     and (every worker: Worker {
       skill.has(worker)

@@ -49,7 +49,7 @@ fn Registry.describe_skill(self, id: SkillId, members: Set<WorkerId>) -> ScarceS
   proof @skill_has_names(id)
   (insiders, busier, absent) = divide(board, skill.workers, members)
   ScarceSkill {
-    tasks: @task_keys(skill.tasks.keys()),
+    tasks: @task_keys(skill.tasks.ids.keys()),
     workers: @worker_keys(insiders),
     busier_workers: @worker_keys(busier),
     absent_workers: @worker_keys(absent),

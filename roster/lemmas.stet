@@ -85,11 +85,11 @@ proof fn Registry.lists_by_name(self, task_id: TaskId, worker_id: WorkerId) {
 
 proof fn Registry.is_needed_for_a_skill(self, id: WorkerId) {
   require id < @balancer.board.skills.of_worker.size
-  require not @balancer.board.skills.of_worker[id].is_empty()
+  require not @balancer.board.skills.of_worker[id].ids.is_empty()
   claim @worker_ids.owner(id) is some(worker) and @needs(worker)
 
   skills = @balancer.board.skills
-  task = skills.all[skills.of_worker[id].key_at(0)].tasks.key_at(0)
+  task = skills.all[skills.of_worker[id].ids.key_at(0)].tasks.ids.key_at(0)
 
   // This task is the one that needs them.
   prove skills.lists(task, id)
@@ -118,14 +118,14 @@ proof fn Registry.still_needs(self, before: Registry<Task, Worker>, changed: Tas
 proof fn Registry.skill_has_names(self, id: SkillId) {
   require id < @balancer.board.skills.all.size
   require not @balancer.board.skills.all[id].workers.is_empty()
-  claim every task in @balancer.board.skills.all[id].tasks { @task_ids.owner(task) is not none }
+  claim every task in @balancer.board.skills.all[id].tasks.ids { @task_ids.owner(task) is not none }
   claim every worker in @balancer.board.skills.all[id].workers {
     @worker_ids.owner(worker) is not none
   }
 
   (skills, skill) = (@balancer.board.skills, @balancer.board.skills.all[id])
-  prove every task in skill.tasks { skills.lists(task, skill.workers[0]) }
-  prove every worker in skill.workers { skills.lists(skill.tasks.key_at(0), worker) }
+  prove every task in skill.tasks.ids { skills.lists(task, skill.workers[0]) }
+  prove every worker in skill.workers { skills.lists(skill.tasks.ids.key_at(0), worker) }
 }
 
 proof fn Registry.has_set_named_lists(
