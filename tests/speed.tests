@@ -2,6 +2,7 @@
 // steps, so a slow machine makes no difference.
 
 import fairloads { Roster }
+import random
 import runtime
 
 fn steps_of<E>(work: fn() fails E) -> Int fails E {
@@ -21,4 +22,56 @@ test "one worker can cover for many absent owners" {
     tasks: List<(Int, List<Int>)> = List.filled_by(count, task => (task, [0, -1 - task]))
     steps_of(() => { _ = roster.add_tasks(tasks) })
   })
+}
+
+const worker_count = 30
+
+// - owned: each task lists the one worker on call, and an owner of its own who is absent
+// - shifts: one of three who are on shift, and two of many who aren't
+// - wide: ten workers at random
+// - popular: three at random, where the first few workers are in far more demand than the rest
+type Shape = owned | shifts | wide | popular
+
+// Absent workers have negative numbers.
+fn Shape.draw_tasks(self, count: Size) -> List<(Int, List<Int>)> {
+  var rng = random.new(1)
+  List.filled_by(count, task => (task, @draw_workers(task, edit rng)))
+}
+
+fn Shape.draw_workers(self, task: Int, edit rng: random.Rng) -> List<Int> {
+  match self {
+    :owned => [0, -1 - task]
+    :shifts => [rng.below(3), -1 - rng.below(1000), -1 - rng.below(1000)]
+    :wide => List.filled_by(10, _ => rng.below(worker_count))
+    :popular => List.filled_by(3, _ => rng.below(1 + rng.below(1 + rng.below(worker_count))))
+  }
+}
+
+fn staffed_roster() -> Roster<Int, Int> {
+  Roster<Int, Int>.new(List.filled_by(worker_count, worker => worker))
+}
+
+test "adding a batch takes work in proportion to its size" {
+  shape = each(Shape.all)
+  check_growth(count => {
+    var roster = staffed_roster()
+    tasks = shape.draw_tasks(count)
+    steps_of(() => { _ = roster.add_tasks(tasks) })
+  })
+}
+
+test "absent workers don't slow down a change that has nothing to do with them" {
+  tasks = each(Shape.all).draw_tasks(500)
+  steps = [0, 20_000].map(absent_count => {
+    var roster = staffed_roster()
+    _ = roster.add_task(-1, List.filled_by(absent_count, at => worker_count + at))
+    steps_of(() => {
+      _ = roster.add_tasks(tasks)
+      _ = roster.remove_worker(0)
+      _ = roster.add_worker(0)
+      for (task, _) in tasks { _ = roster.remove_task(task) }
+    })
+  })
+
+  expect steps[1] <= steps[0] * 5 / 4
 }
