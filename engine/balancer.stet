@@ -64,6 +64,7 @@ pub fn Balancer.leave(edit self, worker: WorkerId) {
 
   tasks = @board.holdings.lift_all(worker)
   @board.levels[worker] = none
+  @board.present.swap_remove(worker)
   place_all(edit @board, edit @search, tasks)
 }
 

@@ -16,6 +16,8 @@ pub data Board {
   holdings: Holdings = Holdings.new(),
   // An absent worker has no level.
   levels: List<Size?> = [],
+  // The workers who have a level. Tasks may list far more who don't.
+  present: Set<WorkerId> = Set(),
 }
 
 pub fn Board.task_count(self) -> Size { @holdings.places.size }
@@ -91,6 +93,7 @@ pub fn Board.reset_level(edit self, worker: WorkerId) {
 
   prove if @level(worker) is some(now) { @is_high_enough(worker, now) }
   @levels[worker] = @least_level_for(worker)
+  @present.add(worker)
 }
 
 // The lowest level that a worker can have: no lower than their load, or than anyone else who holds

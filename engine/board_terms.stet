@@ -45,9 +45,14 @@ pub spec fn Board.has_equal_sizes(self) -> Bool {
     and @holdings.loads.size == @levels.size
 }
 
+// `present` has just the workers who have a level.
+pub spec fn Board.tracks_presence(self) -> Bool {
+  every worker: WorkerId { @present.has(worker) == (@level(worker) is not none) }
+}
+
 // The parts agree, and each task that's held is with one of its lowest workers.
 pub spec fn Board.is_ordered(self) -> Bool {
-  @has_equal_sizes() and every task, held in @holdings.places {
+  @has_equal_sizes() and @tracks_presence() and every task, held in @holdings.places {
     if held is some(place) {
       @skills.of_task[task] == place.skill and @is_lowest(place.worker, place.skill)
     }

@@ -91,12 +91,13 @@ fn Search.reach(edit self, step: Step) {
 
 // Replaces the steps with all the workers of a level.
 fn Search.reach_level(edit self, board: Board, level: Size) {
+  proved require board.tracks_presence()
   claim every worker: WorkerId { @has_reached(worker) == (board.level(worker) == level) }
 
   @clear()
-  for worker in 0..board.worker_count() {
+  for worker in board.present {
     invariant every other: WorkerId {
-      @has_reached(other) == (other < worker and board.level(other) == level)
+      @has_reached(other) == (not _rest.has(other) and board.level(other) == level)
     }
 
     if board.levels[worker] == level { @reach(Step { worker, link: none }) }
@@ -114,7 +115,7 @@ fn Search.spread(edit self, board: Board, goal: Goal) -> Bool {
   }
 
   // No worker has more than one step.
-  var patience = board.worker_count() / workers_per_skill
+  var patience = board.present.size / workers_per_skill
   for at in 0..board.worker_count() + 1 {
     invariant every done in 0..at { @has_left(board, goal, @steps[done].worker) }
 
@@ -246,13 +247,13 @@ fn Goal.is_met_by(self, load: Size) -> Bool {
 }
 
 fn Goal.has_end(self, board: Board) -> Bool {
-  proved require board.has_equal_sizes()
+  proved require board.has_equal_sizes() and board.tracks_presence()
   claim every worker: WorkerId {
     if board.level(worker) == @level and @can_end_at(board, worker) { result }
   }
 
-  for worker, level in board.levels {
-    if level == @level and @is_met_by(board.holdings.loads[worker]) { return true }
+  for worker in board.present {
+    if board.levels[worker] == @level and @is_met_by(board.holdings.loads[worker]) { return true }
   }
 
   false
