@@ -75,3 +75,13 @@ test "absent workers don't slow down a change that has nothing to do with them" 
 
   expect steps[1] <= steps[0] * 5 / 4
 }
+
+test "one worker can finish a backlog of tasks whose lists all differ" {
+  check_growth(count => {
+    var roster = Roster<Int, Int>.new([0])
+    for task in 0..count { _ = roster.add_task(task, [0, -1 - task]) }
+    steps_of(() => {
+      for task in 0..count { _ = roster.remove_task(task) }
+    })
+  })
+}
