@@ -85,3 +85,14 @@ test "one worker can finish a backlog of tasks whose lists all differ" {
     })
   })
 }
+
+test "finishing a backlog takes work in proportion to its size" {
+  shape = each(Shape.all)
+  check_growth(count => {
+    var roster = staffed_roster()
+    _ = roster.add_tasks(shape.draw_tasks(count))
+    steps_of(() => {
+      for task in 0..count { _ = roster.remove_task(task) }
+    })
+  })
+}
