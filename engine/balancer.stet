@@ -177,10 +177,11 @@ fn refill(edit board: Board, edit search: Search, worker: WorkerId) {
     goal = Goal { direction: :pull, level }
     if search.find_pull(board, level, worker) {
       _ = pass_along(edit board, search, goal)
-    } else if search.steps.size > 1 {
+    } else if search.steps.size > 1 or board.holdings.loads[worker] == level - 2 {
       shift_levels(edit board, search, goal)
     } else {
-      // Nobody at this level has a task for them, and the next who does may be far below.
+      // Nobody at this level has a task for them, and the next who does may be far below. Finding
+      // out takes a look at every skill that they have, so it's skipped if one level is enough.
       proof lone_worker_is_too_high(board, search, worker, level)
       board.reset_level(worker)
     }
