@@ -96,3 +96,14 @@ test "finishing a backlog takes work in proportion to its size" {
     })
   })
 }
+
+test "a newcomer can relieve one worker without going through another's tasks each time" {
+  check_growth(count => {
+    var roster = Roster<Int, Int>.new([0, 1])
+    for task in 0..count {
+      _ = roster.add_task(task, if task % 4 > 0 { [0, 2, -1] } else { [1, 2, -1 - task] })
+    }
+
+    steps_of(() => { expect roster.add_worker(2).size == count * 3 / 8 })
+  })
+}
