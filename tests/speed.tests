@@ -107,3 +107,21 @@ test "a newcomer can relieve one worker without going through another's tasks ea
     steps_of(() => { expect roster.add_worker(2).size == count * 3 / 8 })
   })
 }
+
+test "a worker who may do anything comes and goes with work in proportion to the tasks" {
+  shape = each(Shape.all)
+  is_one_swamped = each(false, true)
+  check_growth(count => {
+    var roster = staffed_roster(), tasks = shape.draw_tasks(count)
+    if is_one_swamped {
+      for task in count..2 * count { tasks.push((task, [1])) }
+    }
+
+    newcomer = worker_count
+    _ = roster.add_tasks(tasks.map(((task, workers)) => (task, workers + [newcomer])))
+    steps_of(() => {
+      _ = roster.add_worker(newcomer)
+      _ = roster.remove_worker(newcomer)
+    })
+  })
+}
