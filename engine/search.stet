@@ -124,22 +124,26 @@ fn Search.spread(edit self, board: Board, goal: Goal) -> Bool {
 
     // A search that fails would visit every skill, and most fail because nobody at this level could
     // end a chain. So look for such a worker, once the search may cost more than that would.
+    var end: WorkerId? = none
     if patience >= 0 {
       patience -= goal.skill_count(board, @steps[at].worker)
-      if patience < 0 and not goal.has_end(board) {
+      if patience < 0 { end = goal.find_end(board) }
+      if patience < 0 and end is none {
         @reach_level(board, goal.level)
         return false
       }
     }
 
-    if @visit_step(board, goal, at) { return true }
+    if @visit_step(board, goal, at, end) { return true }
   }
 
   never
 }
 
-// Tries the skills of a step's worker, going backward from some point and then around.
-fn Search.visit_step(edit self, board: Board, goal: Goal, parent: Size) -> Bool {
+// Tries the skills of a step's worker, going backward from some point and then around. `end` is a
+// worker who could end a chain, if one is known.
+fn Search.visit_step(edit self, board: Board, goal: Goal, parent: Size, end: WorkerId?) -> Bool {
+  proved require if end is some(known) { known < board.levels.size }
   proved require parent < @steps.size
   proved require board.is_ordered() and @is_under_way(board, goal)
   claim @continues(old self) and @has_outcome(board, goal, result)
@@ -148,15 +152,44 @@ fn Search.visit_step(edit self, board: Board, goal: Goal, parent: Size) -> Bool 
   worker = @steps[parent].worker
   count = goal.skill_count(board, worker)
 
-  // A push begins with the newest pile, whose task may have moved in this change anyway. A pull
-  // begins somewhere new each time, or a newcomer would keep retrying the skills that they've
-  // drained.
+  // A push begins with the newest pile, whose task may have moved in this change anyway.
   start = match goal.direction {
     :push => count
-    :pull => (board.holdings.loads[worker] *% 7919).floor_mod(count + 1)
+    :pull => start_of_pull(board, worker, end)
   }
 
   @visit_skills(board, goal, parent, 0, start) or @visit_skills(board, goal, parent, start, count)
+}
+
+// Where a pull begins among a worker's skills, which only affects its speed and its ties. It's
+// somewhere new each time, or a newcomer would keep retrying the skills that they've drained.
+fn start_of_pull(board: Board, worker: WorkerId, full: WorkerId?) -> Size {
+  proved require board.has_equal_sizes() and worker < board.levels.size
+  proved require if full is some(giver) { giver < board.levels.size }
+  claim result <= board.skills.of_worker[worker].ids.size
+
+  known = board.skills.of_worker[worker].ids
+  load = board.holdings.loads[worker]
+
+  // Few of their skills may lead to anyone who is full, so sample such a worker's piles for one
+  // that does. The sample is small, since the two may have nothing in common.
+  if full is some(giver) {
+    piles = board.holdings.piles[giver].by_skill
+    for tries in 0..min(piles.size, known.size.isqrt()) {
+      skill = piles.key_at(scatter(load + tries, piles.size))
+      if known.position(skill) is some(at) { return at + 1 }
+    }
+  }
+
+  scatter(load, known.size + 1)
+}
+
+// A position below `size`, which is usually far from the one for the next seed.
+fn scatter(seed: Int, size: Int) -> Int {
+  proved require size > 0
+  claim 0 <= result < size
+
+  (seed *% 2_654_435_761).floor_mod(size)
 }
 
 fn Search.visit_skills(
@@ -246,15 +279,17 @@ fn Goal.is_met_by(self, load: Size) -> Bool {
   }
 }
 
-fn Goal.has_end(self, board: Board) -> Bool {
+fn Goal.find_end(self, board: Board) -> WorkerId? {
   proved require board.has_equal_sizes() and board.tracks_presence()
   claim every worker: WorkerId {
-    if board.level(worker) == @level and @can_end_at(board, worker) { result }
+    if board.level(worker) == @level and @can_end_at(board, worker) { result is not none }
   }
+
+  claim if result is some(worker) { worker < board.levels.size }
 
   for worker in board.present {
-    if board.levels[worker] == @level and @is_met_by(board.holdings.loads[worker]) { return true }
+    if board.levels[worker] == @level and @is_met_by(board.holdings.loads[worker]) { return worker }
   }
 
-  false
+  none
 }
