@@ -65,6 +65,21 @@ test "duplicates and unknown names are refused" {
   expect desk.assignment() == small_desk().assignment()
 }
 
+test "a refusal says what was wrong" {
+  refusals: List<Refusal<Int, Int>> = [
+    :duplicate_task(1),
+    :unknown_task(1),
+    :duplicate_worker(1),
+    :unknown_worker(1),
+  ]
+  expect refusals.map(refusal => "{refusal}") == [
+    "a task was added twice",
+    "the task isn't in the roster",
+    "a worker was added twice",
+    "the worker isn't in the roster",
+  ]
+}
+
 test "a refused batch names the first task that's repeated or already there" {
   var desk = small_desk()
   expect desk.add_tasks([

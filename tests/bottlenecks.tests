@@ -20,6 +20,7 @@ pub fn check_bottlenecks(groups: [Group], expected: Model, assignment: Assignmen
   for group in groups {
     check_counts(group, assignment)
     check_order(group)
+    check_joined(group)
     busier = groups.filter(other => other.busiest_load > group.busiest_load)
     check_skills(group, busier.flat_map(other => other.workers), expected)
   }
@@ -39,6 +40,18 @@ fn check_order(group: Group) {
     (first, second) = (group.skills[at - 1], group.skills[at])
     expect first.tasks.size * second.workers.size >= second.tasks.size * first.workers.size
   }
+}
+
+// A group couldn't be split in two without parting workers who share one of its tasks.
+fn check_joined(group: Group) {
+  var joined = Set.of([group.workers[0]])
+  for _ in group.workers {
+    for skill in group.skills {
+      if skill.workers.any(worker => joined.has(worker)) { joined.extend(skill.workers) }
+    }
+  }
+
+  expect joined == Set.of(group.workers)
 }
 
 fn check_skills(group: Group, busier: [Int], expected: Model) {

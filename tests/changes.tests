@@ -193,6 +193,24 @@ test "in a small world, no assignment is better or takes fewer handoffs" (seed: 
   }
 }
 
+// With few workers, a hopeless search is always cut short at its first step.
+test "no handoff is needless when there are enough workers for a search to run longer" {
+  world = World { tasks: 6, workers: 4, listed: 3 }
+  bystanders = List.filled_by(130, at => world.workers + at)
+  var rng = random.new(each(1, 2, 3))
+  var trial = Trial {
+    roster: Roster.new(bystanders),
+    expected: Model { workers: Set.of(bystanders) },
+  }
+
+  for _ in 0..150 {
+    before = trial.assignment
+    change = world.draw_change(edit rng)
+    trial.apply(change)
+    trial.check_against_all(change, before)
+  }
+}
+
 test "the rules hold through long runs in larger worlds" {
   world = World { tasks: each(15, 60), workers: each(3, 12), listed: each(2, 4) }
   var rng = random.new(1), trial = Trial {}

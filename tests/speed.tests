@@ -60,6 +60,19 @@ test "adding a batch takes work in proportion to its size" {
   })
 }
 
+test "a batch takes less work than single tasks if demand is uneven" {
+  var rng = random.new(1), batched = Roster<Int, Int>.new(List.filled_by(100, worker => worker))
+  var single = copy batched
+  tasks =
+    List.filled_by(10_000, task => (task, List.filled_by(3, _ => rng.below(1 + rng.below(100)))))
+  batch_steps = steps_of(() => { _ = batched.add_tasks(tasks) })
+  single_steps = steps_of(() => {
+    for (task, workers) in tasks { _ = single.add_task(task, workers) }
+  })
+
+  expect batch_steps <= single_steps * 3 / 4
+}
+
 test "absent workers don't slow down a change that has nothing to do with them" {
   tasks = each(Shape.all).draw_tasks(500)
   steps = [0, 20_000].map(absent_count => {
