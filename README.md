@@ -1,5 +1,5 @@
 # fairloads
-A Stet package that gives each task to one of the workers allowed to do it, and keeps their loads as level as they can be while tasks and workers come and go. It levels them by chains of handoffs, in which each worker passes one task to the next, and it names the groups whose overload no assignment could avoid. It suits work of equal size, such as support cases, translations or reads from a file's replicas.
+A Stet package that gives each task to one of the workers allowed to do it, and keeps their loads as level as they can be while tasks and workers come and go. It levels them by chains of handoffs, in which each worker passes one task to the next, and it names the groups that no assignment could relieve, except by burdening a busier one. It suits work of equal size, such as support cases, translations or reads from a file's replicas.
 
 ## Using it
 In your project, run `stet add PATH/TO/THIS/FOLDER local/fairloads`. Then:
@@ -43,7 +43,7 @@ demo/main.stet is a longer example to start from.
 
 Each change returns a `Handoff { task, from, to }` for every task that changed hands. `from` is none for a task that's new or was waiting, and `to` is none for one that was removed or now waits. Adding what's already there, or changing what isn't, fails with a `Refusal` and changes nothing.
 
-A task may list workers who haven't been added, and it waits while none of its workers is there. So a misspelled worker isn't refused: check `waiting()`.
+A task may list workers who haven't been added, and it waits while none of its workers is there. So a misspelled worker isn't refused, and `waiting()` only shows it if the task has nobody else. To catch one, ask `has_worker` first.
 
 | Question | Answer |
 |-|-|
@@ -70,18 +70,19 @@ These hold of a `Roster` after any series of changes, in terms of your own names
 - A worker's name is only kept while they're present or some task lists them.
 - Every call finishes without a panic, unless memory runs out. The checks on indexes and sums still run, but can't fail.
 
-The claims are in fairloads.stet and roster/rules.stet, and roster/terms.stet and roster/bottleneck_terms.stet define their words. They're proved here for `Int` and `Text` names, and assume that Stet's own libraries do as they claim. A name of a recursive type could still be nested deeply enough to overflow the stack.
+The claims are in fairloads.stet and roster/rules.stet, and roster/terms.stet and roster/bottleneck_terms.stet define their words. They're proved here for `Int` names, and your release proves those that it relies on for your own types. They assume that Stet's own libraries do as they claim. A name of a recursive type could still be nested deeply enough to overflow the stack.
 
 The rest is only tested, mostly against a plain model, and against every possible assignment in small cases:
 - No task changes hands if the assignment still keeps the rules, and adding or removing one task makes the fewest handoffs possible. Other changes may make more than the fewest.
 - Bottlenecks come busiest first, and their skills scarcest first. Tasks that list the same workers make one skill, and no task or worker is in a skill twice.
 - Bottlenecks are split where workers share no task, and don't depend on the order of the changes.
 - If several of a batch's tasks are at fault, the refusal has the first.
-- A steady turnover of tasks and workers takes no more memory.
+- Memory stays in proportion to the most that the roster has held at once, however many tasks and workers pass through.
+- For several shapes of eligibility, the work of adding a batch, finishing a backlog or adding a worker is in proportion to the tasks. Absent workers don't slow down unrelated changes.
 
 Stet proves many of the claims again in your project, so `stet add` and your first release each take a minute or so. After changing the package, run `slow/importer.sh`, which tries both with other key types.
 
 ## Speed
-Tasks that list the same workers are searched as one. A change to one task takes from microseconds to several milliseconds, since at worst it looks at every distinct list. Adding or removing a worker costs about that for each task that they gain or lose. `add_tasks` loaded a million tasks, for 100 to 20,000 workers, in 1 to 6 seconds. Adding them one by one can take minutes if demand for workers is very uneven. The benchmark peaks at about 2 GB when a million tasks each list a different twenty workers.
+Tasks that list the same workers are searched as one. A change to one task takes from microseconds to several milliseconds, since at worst it looks at every distinct list. Adding or removing a worker costs about that for each task that they gain or lose. `add_tasks` loaded a million tasks, for 100 to 20,000 workers, in 1 to 6 seconds. If demand for workers is very uneven, it can take minutes to add or remove that many one by one, or to add the workers after their tasks. The benchmark peaks at about 2 GB when a million tasks each list a different twenty workers.
 
 To measure it, run `stet build bench/main.stet -o tmp/bench` and then `tmp/bench 100000 1000`.
