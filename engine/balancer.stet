@@ -1,47 +1,96 @@
 // Keeps a board's loads fair through every change. board.stet explains the levels that it uses.
 
+import ./begun { Begun }
 import ./board { Board }
 import ./holdings { Move, Place }
 import ./ids { SkillId, TaskId, WorkerId }
 import ./search { Goal, Search }
 
-pub type Balancer { pub readonly board: Board = Board {}, search: Search = Search.new() }
+pub type Balancer {
+  pub readonly board: Board = Board {},
+  pub readonly begun: Begun = Begun.new(),
+  search: Search = Search.new(),
+}
   claim @board.is_balanced()
   claim @board.skills.is_tidy()
+  claim is_pinned(@board, @begun)
+  claim every _, worker in @begun.workers { @board.level(worker) is not none }
 
 pub fn Balancer.new() -> Balancer { Balancer {} }
 
 // Makes room for the next task, which lists nobody yet.
-pub fn Balancer.push_task(edit self) { @board.push_task() }
+pub fn Balancer.push_task(edit self) {
+  @board.push_task()
+  @begun.push_task()
+}
 
 // Makes room for the next worker, who is absent.
-pub fn Balancer.push_worker(edit self) { @board.push_worker() }
+pub fn Balancer.push_worker(edit self) {
+  @board.push_worker()
+  @begun.push_worker()
+}
+
+// A task's whole list, whether or not it's begun.
+pub fn Balancer.eligible(self, task: TaskId) -> [WorkerId] {
+  proved require task < @board.holdings.places.size
+  claim every worker: WorkerId { result.has(worker) == @lists(task, worker) }
+  claim result.all_distinct(worker => worker)
+
+  if @begun.has(task) { @begun.skills.eligible(task) } else { @board.skills.eligible(task) }
+}
+
+// Whether any task's whole list has a worker.
+pub fn Balancer.is_listed(self, worker: WorkerId) -> Bool {
+  proved require worker < @board.levels.size
+
+  @board.skills.is_listed(worker) or @begun.skills.is_listed(worker)
+}
 
 // Returns one move for each task whose holder differs from the one it had at the last call.
 pub fn Balancer.take_moves(edit self) -> List<Move> { @board.holdings.take_moves() }
 
 // Replaces the list of workers who may do a task. An empty list stands for a task that isn't there,
-// so this also adds and removes tasks.
+// so this also adds and removes tasks. A begun task stays begun if the list still has its worker.
 pub fn Balancer.set_eligible(edit self, task: TaskId, workers: [WorkerId]) {
   proved require task < @board.holdings.places.size
   proved require every worker in workers { worker < @board.levels.size }
   proved require workers.all_distinct(worker => worker)
-  claim task < @board.skills.of_task.size and @board.skills.eligible(task) == workers
-  claim @board.skills.keeps_others(old @board.skills, task)
-    and @board.has_same_workers(old @board, none)
-
-  holder = @board.holdings.holder(task)
-  if holder is some(worker) and workers.has(worker) and @board.is_above_any(worker, workers) {
-    tighten(edit @board, edit @search, worker)
+  claim every worker: WorkerId { @lists(task, worker) == workers.has(worker) }
+  claim @keeps_lists(old self, task) and @board.has_same_workers(old @board, none)
+  claim @keeps_begun(old self, task)
+  claim if (old @begun).worker_of(task) is some(worker) and workers.has(worker) {
+    @begun.worker_of(task) == worker
+  } else {
+    not @begun.has(task)
   }
 
-  @board.relist(task, workers)
-  place(edit @board, edit @search, task, holder)
+  if @begun.worker_of(task) is some(worker) and workers.has(worker) {
+    @begun.put(task, worker, workers)
+  } else {
+    @begun.remove(task)
+    reassign(edit @board, edit @search, task, workers)
+  }
+}
 
-  // Only the old holder can have fallen behind.
-  prove every worker: WorkerId { worker == holder or @board.gap(worker) <= 1 }
-  prove every other: TaskId { @board.is_settled(other) }
-  if holder is some(worker) { refill(edit @board, edit @search, worker) }
+// Gives a task to a worker to keep, and levels the other tasks around it.
+pub fn Balancer.begin(edit self, task: TaskId, worker: WorkerId) {
+  proved require @lists(task, worker) and @board.level(worker) is not none
+  claim @begun.worker_of(task) == worker and @keeps_begun(old self, task)
+  claim @keeps_lists(old self, none) and @board.has_same_workers(old @board, none)
+
+  listed = copy @eligible(task)
+  @begun.put(task, worker, listed)
+  reassign(edit @board, edit @search, task, [worker])
+}
+
+// Makes a begun task an ordinary one, and levels the loads.
+pub fn Balancer.put_down(edit self, task: TaskId) {
+  proved require @begun.has(task)
+  claim not @begun.has(task) and @keeps_begun(old self, task)
+  claim @keeps_lists(old self, none) and @board.has_same_workers(old @board, none)
+
+  reassign(edit @board, edit @search, task, @begun.skills.eligible(task))
+  @begun.remove(task)
 }
 
 // Brings in an absent worker, who takes the tasks that were waiting and then relieves the others.
@@ -56,16 +105,52 @@ pub fn Balancer.arrive(edit self, worker: WorkerId) {
   refill(edit @board, edit @search, worker)
 }
 
-// Makes a worker absent, and shares out their tasks.
+// Makes a worker absent, and shares out their tasks, including those that they had begun.
 pub fn Balancer.leave(edit self, worker: WorkerId) {
   proved require worker < @board.levels.size
   claim @board.level(worker) is none and @board.has_same_workers(old @board, worker)
-  claim identical(@board.skills, old @board.skills)
+  claim @keeps_lists(old self, none)
+  claim every task: TaskId {
+    before = (old @begun).worker_of(task)
+    @begun.worker_of(task) == if before == worker { none } else { before }
+  }
 
   tasks = @board.holdings.lift_all(worker)
   @board.levels[worker] = none
   @board.present.swap_remove(worker)
+  restore_lists(edit @board, edit @begun, tasks)
   place_all(edit @board, edit @search, tasks)
+}
+
+// Whether a task's whole list has a worker.
+pub spec fn Balancer.lists(self, task: TaskId, worker: WorkerId) -> Bool {
+  @board.skills.lists(task, worker) or @begun.skills.lists(task, worker)
+}
+
+// No task but this one has a different list.
+pub spec fn Balancer.keeps_lists(self, before: Balancer, changed: TaskId?) -> Bool {
+  every task: TaskId {
+    every worker: WorkerId {
+      task == changed or @lists(task, worker) == before.lists(task, worker)
+    }
+  }
+}
+
+// Every task but this one is begun by the same worker as before, or still by nobody.
+pub spec fn Balancer.keeps_begun(self, before: Balancer, changed: TaskId) -> Bool {
+  every task: TaskId {
+    task == changed or @begun.worker_of(task) == before.begun.worker_of(task)
+  }
+}
+
+// On the board, each begun task lists its worker and nobody else.
+spec fn is_pinned(board: Board, begun: Begun) -> Bool {
+  begun.skills.of_task.size == board.skills.of_task.size
+    and begun.skills.of_worker.size == board.skills.of_worker.size
+    and every task, worker in begun.workers {
+      board.skills.lists(task, worker)
+        and every other: WorkerId { other == worker or not board.skills.lists(task, other) }
+    }
 }
 
 // Nobody is above their level, and nobody has fallen further behind than having room.
@@ -76,6 +161,40 @@ spec fn keeps_gaps(board: Board, before: Board) -> Bool {
 // What holds between the steps of a change, when a worker may be far below their level.
 spec fn is_sound(board: Board) -> Bool {
   board.is_ordered() and every worker: WorkerId { board.gap(worker) >= 0 }
+}
+
+// Replaces a task's list on the board, and levels the loads.
+fn reassign(edit board: Board, edit search: Search, task: TaskId, workers: [WorkerId]) {
+  proved require board.is_balanced() and board.skills.is_tidy()
+  proved require task < board.holdings.places.size
+  proved require every worker in workers { worker < board.levels.size }
+  proved require workers.all_distinct(worker => worker)
+  claim board.is_balanced() and board.skills.is_tidy()
+  claim task < board.skills.of_task.size and board.skills.eligible(task) == workers
+  claim board.skills.keeps_others(old board.skills, task)
+    and board.has_same_workers(old board, none)
+
+  holder = board.holdings.holder(task)
+  if holder is some(worker) and workers.has(worker) and board.is_above_any(worker, workers) {
+    tighten(edit board, edit search, worker)
+  }
+
+  board.relist(task, workers)
+  place(edit board, edit search, task, holder)
+
+  // Only the old holder can have fallen behind.
+  prove every worker: WorkerId { worker == holder or board.gap(worker) <= 1 }
+  prove every other: TaskId { board.is_settled(other) }
+  if holder is some(worker) { refill(edit board, edit search, worker) }
+}
+
+// Makes ordinary tasks of any of these that are begun. Nobody holds them.
+fn restore_lists(edit board: Board, edit begun: Begun, tasks: [TaskId]) {
+  for task in tasks {
+    if not begun.has(task) { continue }
+    board.relist(task, begun.skills.eligible(task))
+    begun.remove(task)
+  }
 }
 
 fn place_all(edit board: Board, edit search: Search, tasks: [TaskId]) {

@@ -93,3 +93,40 @@ test "a newly eligible worker only takes a task if that levels the loads" {
   balancer.set_eligible(0, [0, 1])
   expect balancer.moves_text() == "0: b to a"
 }
+
+test "beginning a colleague's task sets off a chain, and beginning one's own doesn't" {
+  var balancer = balancer_of(3, [[0, 1], [1, 2], [0, 2]])
+  balancer.begin(0, 1)
+  expect balancer.moves_text() == "0: a to b, 2: c to a, 1: b to c"
+  balancer.begin(1, 2)
+  expect balancer.moves_text() == ""
+}
+
+test "a begun task keeps its list, and only moves once it's put down" {
+  var balancer = balancer_of(2, [[0, 1]])
+  balancer.begin(0, 0)
+  balancer.add([0])
+  expect balancer.moves_text() == "1: nobody to a"
+  expect balancer.eligible(0) == [0, 1] and balancer.is_listed(1)
+  balancer.put_down(0)
+  expect balancer.moves_text() == "0: a to b" and not balancer.begun.has(0)
+}
+
+test "a task stays begun just while its list has its worker" {
+  var balancer = balancer_of(3, [[0, 1], [0]])
+  balancer.begin(0, 0)
+  _ = balancer.take_moves()
+  balancer.set_eligible(0, [0, 2])
+  expect balancer.moves_text() == "" and balancer.begun.has(0) and not balancer.is_listed(1)
+  balancer.set_eligible(0, [1])
+  expect balancer.moves_text() == "0: a to b"
+  expect not balancer.begun.has(0) and not balancer.is_listed(2)
+}
+
+test "a worker who leaves hands on the tasks that they had begun" {
+  var balancer = balancer_of(2, [[0, 1]])
+  balancer.begin(0, 0)
+  balancer.leave(0)
+  expect balancer.moves_text() == "0: a to b" and not balancer.begun.has(0)
+  expect balancer.eligible(0) == [0, 1]
+}
