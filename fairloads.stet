@@ -27,7 +27,7 @@ import ./engine/numbering { Numbering }
 // Tasks of equal size, and the workers who share them. Both are named by keys of your choice.
 //
 // A task may list workers who aren't in the roster. They count from when they're added, and a task
-// waits while none of its workers is there.
+// waits while none of its workers is there. Any task may be handed off, unless it's begun.
 pub type Roster<Task: Key + Copy + Owned, Worker: Key + Copy + Owned> {
   registry: Registry<Task, Worker>,
 }
@@ -41,6 +41,8 @@ pub type Roster<Task: Key + Copy + Owned, Worker: Key + Copy + Owned> {
   claim every pub method {
     if fails { identical(self, old self) }
   }
+  // Until they put it down, nobody loses a task that they've begun and may still do.
+  claim every pub method except [put_down] { @spares_begun_tasks(old self) }
 
 // A task that changed hands. `from` is none if it's new or was waiting, and `to` is none if it was
 // removed or now waits. A change returns at most one for each task.
@@ -72,6 +74,9 @@ pub type Refusal<Task, Worker> =
   | unknown_task(Task)
   | duplicate_worker(Worker)
   | unknown_worker(Worker)
+  | already_begun(Task)
+  | not_begun(Task)
+  | not_eligible(Task, Worker)
 
 Refusal<Task, Worker> is Shown {
   fn text(self) -> Text {
@@ -80,6 +85,9 @@ Refusal<Task, Worker> is Shown {
       :unknown_task(_) => "the task isn't in the roster"
       :duplicate_worker(_) => "a worker was added twice"
       :unknown_worker(_) => "the worker isn't in the roster"
+      :already_begun(_) => "the task is already begun"
+      :not_begun(_) => "the task isn't begun"
+      :not_eligible(_, _) => "the task doesn't list the worker"
     }
   }
 }
@@ -103,6 +111,7 @@ pub fn Roster.add_task(edit self, task: Task, eligible: [Worker]) -> List<Handof
   claim if (old self).has_task(task) { fails :duplicate_task(task) } else { succeeds }
   claim if succeeds { @lists_just(task, eligible) }
   claim @keeps_tasks(old self, [task]) and @keeps_workers(old self, none)
+  claim @begins_nothing(old self)
   claim if succeeds { @differs_by(old self, result) }
 
   if @has_task(task) { fail :duplicate_task(task) }
@@ -136,6 +145,7 @@ pub fn Roster.add_tasks(edit self, tasks: [(Task, List<Worker>)]) -> List<Handof
   }
 
   claim @keeps_tasks(old self, tasks.map(pair => pair.0)) and @keeps_workers(old self, none)
+  claim @begins_nothing(old self)
   claim if succeeds { @differs_by(old self, result) }
 
   var seen = Set<Task>()
@@ -167,6 +177,7 @@ pub fn Roster.remove_task(edit self, task: Task) -> List<Handoff<Task, Worker>>
   claim if (old self).has_task(task) { succeeds } else { fails :unknown_task(task) }
   claim not @has_task(task)
   claim @keeps_tasks(old self, [task]) and @keeps_workers(old self, none)
+  claim @begins_nothing(old self)
   claim if succeeds { @differs_by(old self, result) }
 
   id = @registry.task_ids.find(task) else fail :unknown_task(task)
@@ -175,17 +186,18 @@ pub fn Roster.remove_task(edit self, task: Task) -> List<Handoff<Task, Worker>>
   handoffs
 }
 
-// Replaces the workers who may do a task.
+// Replaces the workers who may do a task. A begun task stays begun if they include its worker.
 pub fn Roster.set_eligible(edit self, task: Task, eligible: [Worker]) -> List<Handoff<Task, Worker>>
     fails Refusal<Task, Worker> {
   claim terminates
   claim if (old self).has_task(task) { succeeds } else { fails :unknown_task(task) }
   claim if succeeds { @lists_just(task, eligible) }
   claim @keeps_tasks(old self, [task]) and @keeps_workers(old self, none)
+  claim @begins_nothing(old self)
   claim if succeeds { @differs_by(old self, result) }
 
   id = @registry.task_ids.find(task) else fail :unknown_task(task)
-  listed_before = copy @registry.board().skills.eligible(id)
+  listed_before = copy @registry.balancer.eligible(id)
   @registry.list_workers(id, eligible)
   handoffs = @registry.take_handoffs()
 
@@ -232,6 +244,7 @@ pub fn Roster.add_worker(
   }
 
   claim @keeps_workers(old self, worker)
+  claim @begins_nothing(old self)
   claim if succeeds { @differs_by(old self, result) }
 
   if @has_worker(worker) { fail :duplicate_worker(worker) }
@@ -245,18 +258,70 @@ pub fn Roster.add_worker(
 }
 
 // Removes a worker. Tasks go on listing them, so they're eligible as before if they're added again.
+// The tasks that they had begun are no longer begun.
 pub fn Roster.remove_worker(edit self, worker: Worker) -> List<Handoff<Task, Worker>>
     fails Refusal<Task, Worker> {
   claim terminates
   claim if (old self).has_worker(worker) { succeeds } else { fails :unknown_worker(worker) }
   claim not @has_worker(worker)
   claim @keeps_tasks(old self, []) and @keeps_workers(old self, worker)
+  claim @begins_nothing(old self)
   claim if succeeds { @differs_by(old self, result) }
 
   id = @registry.find_present(worker) else fail :unknown_worker(worker)
   @registry.leave(id)
   handoffs = @registry.take_handoffs()
   @registry.release_if_unneeded(id)
+  handoffs
+}
+
+// Records that a worker has begun a task, which goes to them if a colleague holds it. It stays with
+// them until it's put down or removed, or they leave or are taken off its list.
+pub fn Roster.begin_task(edit self, task: Task, worker: Worker) -> List<Handoff<Task, Worker>>
+    fails Refusal<Task, Worker> {
+  claim terminates
+  claim if (old self).refusal_to_begin(task, worker) is some(refusal) {
+    fails refusal
+  } else {
+    succeeds
+  }
+
+  claim if succeeds { @begun_by(task) == worker }
+  claim @keeps_tasks(old self, []) and @keeps_workers(old self, none)
+  claim @keeps_begun(old self, [task])
+  claim if succeeds { @differs_by(old self, result) }
+
+  task_id = @registry.task_ids.find(task) else fail :unknown_task(task)
+  worker_id = @registry.find_present(worker) else fail :unknown_worker(worker)
+  if @registry.balancer.begun.has(task_id) { fail :already_begun(task) }
+  if not @registry.balancer.eligible(task_id).has(worker_id) { fail :not_eligible(task, worker) }
+  @registry.begin(task_id, worker_id)
+  handoffs = @registry.take_handoffs()
+  proof @registry.still_needs(old @registry, none)  // No worker has to be forgotten.
+  handoffs
+}
+
+// Makes a begun task an ordinary one again, and levels the loads.
+pub fn Roster.put_down(edit self, task: Task) -> List<Handoff<Task, Worker>>
+    fails Refusal<Task, Worker> {
+  claim terminates
+  claim if not (old self).has_task(task) {
+    fails :unknown_task(task)
+  } else if (old self).begun_by(task) is none {
+    fails :not_begun(task)
+  } else {
+    succeeds
+  }
+
+  claim @begun_by(task) is none and @keeps_begun(old self, [task])
+  claim @keeps_tasks(old self, []) and @keeps_workers(old self, none)
+  claim if succeeds { @differs_by(old self, result) }
+
+  id = @registry.task_ids.find(task) else fail :unknown_task(task)
+  if not @registry.balancer.begun.has(id) { fail :not_begun(task) }
+  @registry.put_down(id)
+  handoffs = @registry.take_handoffs()
+  proof @registry.still_needs(old @registry, none)  // No worker has to be forgotten.
   handoffs
 }
 
@@ -288,6 +353,27 @@ pub fn Roster.tasks_of(self, worker: Worker) -> List<Task>? {
   @registry.task_keys(@registry.board().holdings.tasks_of(id))
 }
 
+// Whether a task is in the roster and is begun. `worker_of` says by whom.
+pub fn Roster.is_begun(self, task: Task) -> Bool {
+  claim terminates
+  claim result == (@begun_by(task) is not none)
+
+  @registry.task_ids.find(task) is some(id) and @registry.balancer.begun.has(id)
+}
+
+// The tasks that a worker has begun, or none if they aren't in the roster.
+pub fn Roster.begun_tasks_of(self, worker: Worker) -> List<Task>? {
+  claim terminates
+  claim (result is not none) == @has_worker(worker)
+  claim if result is some(tasks) {
+    tasks.all_distinct(task => task)
+      and every task: Task { tasks.has(task) == (@begun_by(task) == worker) }
+  }
+
+  id = try @registry.find_present(worker)
+  @registry.task_keys(@registry.balancer.begun_tasks_of(id))
+}
+
 // The workers that a task lists, including absent ones, or none if it isn't in the roster.
 pub fn Roster.eligible(self, task: Task) -> List<Worker>? {
   claim terminates
@@ -298,7 +384,7 @@ pub fn Roster.eligible(self, task: Task) -> List<Worker>? {
   }
 
   id = try @registry.task_ids.find(task)
-  @registry.worker_keys(@registry.board().skills.eligible(id))
+  @registry.worker_keys(@registry.balancer.eligible(id))
 }
 
 // Who holds each task. It leaves out those that are waiting.

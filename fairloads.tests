@@ -71,12 +71,18 @@ test "a refusal says what was wrong" {
     :unknown_task(1),
     :duplicate_worker(1),
     :unknown_worker(1),
+    :already_begun(1),
+    :not_begun(1),
+    :not_eligible(1, 1),
   ]
   expect refusals.map(refusal => "{refusal}") == [
     "a task was added twice",
     "the task isn't in the roster",
     "a worker was added twice",
     "the worker isn't in the roster",
+    "the task is already begun",
+    "the task isn't begun",
+    "the task doesn't list the worker",
   ]
 }
 
@@ -104,6 +110,18 @@ test "absent workers are forgotten when no task lists them, however long the lis
   _ = roster.remove_task(0)
   expect roster.registry.worker_ids.numbers.keys() == [0]
     and roster.registry.balancer.board.worker_count() == 21
+}
+
+test "an absent worker is remembered just while a begun task lists them" {
+  var desk = Desk.new(["ann", "bo"])
+  _ = desk.add_task("lease", ["ann", "bo", "cy"])
+  _ = desk.begin_task("lease", "ann")
+  _ = desk.remove_worker("bo")
+  _ = desk.set_eligible("lease", ["ann", "bo", "di"])
+  expect desk.registry.worker_ids.numbers.keys().sorted() == ["ann", "bo", "di"]
+
+  _ = desk.remove_task("lease")
+  expect desk.registry.worker_ids.numbers.keys() == ["ann"]
 }
 
 test "a steady turnover of tasks and workers needs no more memory" {

@@ -46,6 +46,14 @@ pub fn Balancer.is_listed(self, worker: WorkerId) -> Bool {
   @board.skills.is_listed(worker) or @begun.skills.is_listed(worker)
 }
 
+pub fn Balancer.begun_tasks_of(self, worker: WorkerId) -> List<TaskId> {
+  proved require worker < @board.levels.size
+  claim every task: TaskId { result.has(task) == (@begun.worker_of(task) == worker) }
+  claim result.all_distinct(task => task)
+
+  @board.holdings.tasks_of(worker).filter(task => @begun.has(task))
+}
+
 // Returns one move for each task whose holder differs from the one it had at the last call.
 pub fn Balancer.take_moves(edit self) -> List<Move> { @board.holdings.take_moves() }
 

@@ -15,13 +15,12 @@ type Registry<Task: Key + Copy + Owned, Worker: Key + Copy + Owned> {
   // A number that's free has nothing on the board, so its next owner inherits nothing.
   claim every id: TaskId {
     if @task_ids.owner(id) is none {
-      every worker: WorkerId { not @balancer.board.skills.lists(id, worker) }
+      every worker: WorkerId { not @balancer.lists(id, worker) }
     }
   }
   claim every id: WorkerId {
     if @worker_ids.owner(id) is none {
-      @balancer.board.level(id) is none
-        and every task: TaskId { not @balancer.board.skills.lists(task, id) }
+      @balancer.board.level(id) is none and every task: TaskId { not @balancer.lists(task, id) }
     }
   }
   // Nor does a handoff that has yet to be taken name it.
@@ -31,6 +30,9 @@ type Registry<Task: Key + Copy + Owned, Worker: Key + Copy + Owned> {
     }
   }
   claim every method except [take_handoffs] { @keeps_reported(old self) }
+  claim every method except [set_list, list_workers, leave, begin, put_down] {
+    @keeps_begun(old self, none)
+  }
 
 fn Registry.new() -> Registry<Task, Worker> {
   claim every task: Task { result.task_ids.find(task) is none }
@@ -148,7 +150,8 @@ fn Registry.set_list(edit self, task: TaskId, workers: [WorkerId]) {
   proved require @task_ids.owner(task) is not none
   proved require every id in workers { @worker_ids.owner(id) is not none }
   claim @keeps_inputs(old self, @task_ids.owner(task))
-  claim every id: WorkerId { @balancer.board.skills.lists(task, id) == workers.has(id) }
+  claim every id: WorkerId { @balancer.lists(task, id) == workers.has(id) }
+  claim @keeps_begun_if_listed(old self)
 
   @balancer.set_eligible(task, workers)
 }
@@ -156,7 +159,7 @@ fn Registry.set_list(edit self, task: TaskId, workers: [WorkerId]) {
 fn Registry.list_workers(edit self, task: TaskId, eligible: [Worker]) {
   proved require @task_ids.owner(task) is not none
   claim @keeps_inputs(old self, @task_ids.owner(task)) and @keeps_worker_ids(old self)
-  claim @adds_only(old self, eligible)
+  claim @adds_only(old self, eligible) and @keeps_begun_if_listed(old self)
   claim if @task_ids.owner(task) is some(name) {
     every worker: Worker { @lists(name, worker) == eligible.has(worker) }
   }
@@ -254,9 +257,9 @@ fn Registry.list_one_more(edit self, task: TaskId, worker: WorkerId) {
   proved require @task_ids.owner(task) is not none and @worker_ids.owner(worker) is not none
   claim @has_also_listed(old self, [task], worker)
 
-  workers = in_standard_order(@board().skills.eligible(task) + [worker])
+  workers = in_standard_order(@balancer.eligible(task) + [worker])
   prove every id: WorkerId {
-    workers.has(id) == (@balancer.board.skills.lists(task, id) or id == worker)
+    workers.has(id) == (@balancer.lists(task, id) or id == worker)
   }
 
   @set_list(task, workers)
@@ -298,8 +301,28 @@ fn Registry.leave(edit self, id: WorkerId) {
   proved require @worker_ids.owner(id) is not none
   claim @worker_ids.owner(id) is some(worker) and not @is_present(worker)
   claim @keeps_workers(old self, @worker_ids.owner(id)) and @keeps_lists(old self, none)
+  claim every task: Task {
+    before = (old self).begun_by(task)
+    @begun_by(task) == if before == @worker_ids.owner(id) { none } else { before }
+  }
 
   @balancer.leave(id)
+}
+
+fn Registry.begin(edit self, task: TaskId, worker: WorkerId) {
+  proved require @balancer.lists(task, worker) and @balancer.board.level(worker) is not none
+  claim @task_ids.owner(task) is some(name) and @begun_by(name) == @worker_ids.owner(worker)
+  claim @keeps_inputs(old self, none) and @keeps_begun(old self, @task_ids.owner(task))
+
+  @balancer.begin(task, worker)
+}
+
+fn Registry.put_down(edit self, id: TaskId) {
+  proved require @balancer.begun.has(id)
+  claim @task_ids.owner(id) is some(task) and @begun_by(task) is none
+  claim @keeps_inputs(old self, none) and @keeps_begun(old self, @task_ids.owner(id))
+
+  @balancer.put_down(id)
 }
 
 // Forgets a task that lists nobody.
@@ -314,9 +337,7 @@ fn Registry.release_task(edit self, id: TaskId) {
   }
 
   // It lists no name, so it lists no number.
-  prove every worker: WorkerId { not @balancer.board.skills.lists(id, worker) } by {
-    @lists_by_name(id, worker)
-  }
+  prove every worker: WorkerId { not @balancer.lists(id, worker) } by { @lists_by_name(id, worker) }
 
   @task_ids.release(id)
 }
@@ -331,7 +352,7 @@ fn Registry.release_if_unneeded(edit self, id: WorkerId) {
     @worker_ids.find(worker) == if is_released { none } else { (old @worker_ids).find(worker) }
   }
 
-  is_listed = @board().skills.is_listed(id)
+  is_listed = @balancer.is_listed(id)
   proof if is_listed { @is_needed_for_a_skill(id) }
   if not is_listed and not @board().is_present(id) { @worker_ids.release(id) }
 }

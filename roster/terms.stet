@@ -8,6 +8,9 @@ pub spec fn Roster.lists(self, task: Task, worker: Worker) -> Bool { @registry.l
 // Who holds a task. `worker_of` returns this.
 pub spec fn Roster.holder(self, task: Task) -> Worker? { @registry.holder(task) }
 
+// Who has begun a task, if anyone has. `is_begun` and `begun_tasks_of` answer by this.
+pub spec fn Roster.begun_by(self, task: Task) -> Worker? { @registry.begun_by(task) }
+
 // Each task in the roster, once.
 pub spec fn Roster.tasks(self) -> [Task] {
   claim every task: Task { result.has(task) == @has_task(task) }
@@ -36,13 +39,18 @@ pub spec fn Roster.may_go_to(self, task: Task, holder: Worker?) -> Bool {
 
 pub spec fn Roster.can_hand_off(self, from: Worker, to: Worker) -> Bool {
   opaque
-  any task: Task { @holder(task) == from and @may_do(to, task) }
+  any task: Task {
+    @holder(task) == from and @begun_by(task) is none and @may_do(to, task)
+  }
 }
 
-// Whether the tasks could be given out in this other way.
+// Whether the tasks could be given out in this other way, with the begun ones where they are.
 pub spec fn Roster.could_assign(self, other: Map<Task, Worker>) -> Bool {
   opaque
-  every task: Task { @may_go_to(task, other.get(task)) }
+  every task: Task {
+    @may_go_to(task, other.get(task))
+      and (@begun_by(task) is none or other.get(task) == @begun_by(task))
+  }
 }
 
 // How many tasks a worker would hold in another assignment.
@@ -73,6 +81,36 @@ pub spec fn Roster.keeps_workers(self, before: Roster<Task, Worker>, changed: Wo
   }
 }
 
+// Every task but these is begun by the same worker as before, or still by nobody.
+pub spec fn Roster.keeps_begun(self, before: Roster<Task, Worker>, changed: [Task]) -> Bool {
+  every task: Task {
+    changed.has(task) or @begun_by(task) == before.begun_by(task)
+  }
+}
+
+// Whoever has begun a task had begun it before.
+pub spec fn Roster.begins_nothing(self, before: Roster<Task, Worker>) -> Bool {
+  every task: Task {
+    @begun_by(task) is none or @begun_by(task) == before.begun_by(task)
+  }
+}
+
+// Whoever had begun a task still has, if they may still do it.
+pub spec fn Roster.spares_begun_tasks(self, before: Roster<Task, Worker>) -> Bool {
+  every task: Task {
+    if before.begun_by(task) is some(worker) and @may_do(worker, task) { @begun_by(task) == worker }
+  }
+}
+
+// Why a worker can't begin a task, if they can't.
+pub spec fn Roster.refusal_to_begin(self, task: Task, worker: Worker) -> Refusal<Task, Worker>? {
+  if not @has_task(task) { return :unknown_task(task) }
+  if not @has_worker(worker) { return :unknown_worker(worker) }
+  if @begun_by(task) is not none { return :already_begun(task) }
+  if not @lists(task, worker) { return :not_eligible(task, worker) }
+  none
+}
+
 // The handoffs have just the tasks that have changed hands, each once and with the right workers.
 pub spec fn Roster.differs_by(
   self,
@@ -99,7 +137,32 @@ spec fn Registry.is_present(self, worker: Worker) -> Bool {
 spec fn Registry.lists(self, task: Task, worker: Worker) -> Bool {
   @task_ids.find(task) is some(task_id)
     and @worker_ids.find(worker) is some(worker_id)
-    and @balancer.board.skills.lists(task_id, worker_id)
+    and @balancer.lists(task_id, worker_id)
+}
+
+spec fn Registry.begun_by(self, task: Task) -> Worker? {
+  if @task_ids.find(task) is some(id) and @balancer.begun.worker_of(id) is some(worker) {
+    @worker_ids.owner(worker)
+  } else {
+    none
+  }
+}
+
+// Every task but this one is begun by the same worker as before, or still by nobody.
+spec fn Registry.keeps_begun(self, before: Registry<Task, Worker>, changed: Task?) -> Bool {
+  every task: Task { task == changed or @begun_by(task) == before.begun_by(task) }
+}
+
+// A task is begun just if it was before, and it still lists that worker.
+spec fn Registry.keeps_begun_if_listed(self, before: Registry<Task, Worker>) -> Bool {
+  every task: Task {
+    @begun_by(task)
+      == if before.begun_by(task) is some(worker) and @lists(task, worker) {
+        some(worker)
+      } else {
+        none
+      }
+  }
 }
 
 spec fn Registry.remembers(self, worker: Worker) -> Bool { @worker_ids.find(worker) is not none }
@@ -202,9 +265,7 @@ spec fn Registry.are_listings_of(self, batch: [Listing], tasks: [(Task, List<Wor
 spec fn Registry.has_set_lists(self, before: Registry<Task, Worker>, batch: [Listing]) -> Bool {
   @keeps_workers(before, none)
     and (every listing in batch {
-      every id: WorkerId {
-        @balancer.board.skills.lists(listing.task, id) == listing.workers.has(id)
-      }
+      every id: WorkerId { @balancer.lists(listing.task, id) == listing.workers.has(id) }
     })
     and every task: Task {
       if not batch.any(listing => @task_ids.find(task) == listing.task) {

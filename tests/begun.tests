@@ -1,0 +1,74 @@
+// Examples of work that has begun.
+
+import fairloads { Handoff, Roster }
+
+type Desk = Roster<Text, Text>
+
+// In order of their tasks.
+fn described(handoffs: [Handoff<Text, Text>]) -> Text {
+  handoffs
+    .map(each => "{each.task}: {each.from else "nobody"} to {each.to else "nobody"}")
+    .sorted()
+    .join(", ")
+}
+
+fn names(list: [Text]) -> Text { list.sorted().join(" ") }
+
+test "a begun task stays with its worker until it's put down" {
+  var desk = Desk.new(["Ann"])
+  _ = desk.add_task("lease", ["Ann", "Bo"])
+  expect desk.begin_task("lease", "Ann").is_empty()
+  expect desk.add_worker("Bo").is_empty()
+  expect described(desk.add_task("menu", ["Ann"])) == "menu: nobody to Ann"
+  expect desk.loads() == Map.of_pairs([("Ann", 2), ("Bo", 0)])
+
+  expect described(desk.put_down("lease")) == "lease: Ann to Bo"
+  expect desk.bottlenecks().is_empty()
+}
+
+test "a worker who leaves hands on what they had begun, and their return doesn't begin it again" {
+  var desk = Desk.new(["Ann"])
+  _ = desk.add_tasks([("a", ["Ann", "Bo"]), ("b", ["Ann"])])
+  for task in ["a", "b"] { _ = desk.begin_task(task, "Ann") }
+  expect desk.add_worker("Bo").is_empty()
+
+  expect described(desk.remove_worker("Ann")) == "a: Ann to Bo, b: Ann to nobody"
+  expect described(desk.add_worker("Ann")) == "b: nobody to Ann"
+  expect not desk.is_begun("a") and not desk.is_begun("b")
+}
+
+test "a begun task's list can change, and it stays begun while that has its worker" {
+  var desk = Desk.new(["Ann", "Cy"])
+  for task in ["a", "b", "c"] {
+    _ = desk.add_task(task, ["Ann"])
+    _ = desk.begin_task(task, "Ann")
+  }
+
+  expect desk.add_worker("Bo", also_eligible_for: ["a"]).is_empty()
+  expect desk.eligible("a") is some(listed) and names(listed) == "Ann Bo"
+  expect desk.set_eligible("b", ["Ann", "Cy"]).is_empty() and desk.is_begun("b")
+  expect desk.begun_tasks_of("Ann") is some(begun) and names(begun) == "a b c"
+  expect described(desk.put_down("a")) == "a: Ann to Bo"
+
+  expect described(desk.set_eligible("c", ["Di"])) == "c: Ann to nobody"
+  expect desk.waiting() == ["c"] and not desk.is_begun("c")
+  expect desk.put_down("b").is_empty()
+  expect described(desk.add_task("d", ["Ann"])) == "b: Ann to Cy, d: nobody to Ann"
+}
+
+test "beginning and putting down are refused for the first reason that applies" {
+  var desk = Desk.new(["Ann", "Bo"])
+  _ = desk.add_tasks([("a", ["Ann"]), ("b", ["Ann", "Di"])])
+  _ = desk.begin_task("a", "Ann")
+
+  expect desk.begin_task("z", "Di") fails :unknown_task("z")
+  expect desk.begin_task(each("a", "b"), "Di") fails :unknown_worker("Di")
+  expect desk.begin_task("a", each("Ann", "Bo")) fails :already_begun("a")
+  expect desk.begin_task("b", "Bo") fails :not_eligible("b", "Bo")
+  expect desk.put_down("b") fails :not_begun("b")
+  expect desk.put_down("z") fails :unknown_task("z")
+
+  expect desk.assignment() == Map.of_pairs([("a", "Ann"), ("b", "Ann")])
+  expect desk.is_begun("a") and not desk.is_begun("b") and not desk.is_begun("z")
+  expect desk.begun_tasks_of("Di") is none and desk.tasks_of("Di") is none
+}
