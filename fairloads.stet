@@ -49,17 +49,21 @@ pub type Roster<Task: Key + Copy + Owned, Worker: Key + Copy + Owned> {
 pub data Handoff<Task, Worker> { task: Task, from: Worker?, to: Worker? }
 
 // Workers whose overload is unavoidable. Their tasks can go to nobody else, except to the workers
-// of a bottleneck that's busier still.
+// of a bottleneck that's busier still. A begun task counts as listing only its worker.
 pub data Bottleneck<Task, Worker> {
   workers: List<Worker>,
+  // This includes the begun tasks.
   task_count: Size,
   // The tasks divided by the workers, rounded up. Each worker holds this many, or one fewer.
   busiest_load: Size,
-  // These divide up the group's tasks. Those with the most tasks for each worker come first.
+  // These divide up the tasks that aren't begun, so there may be none. Those with the most tasks
+  // for each worker come first.
   skills: List<ScarceSkill<Task, Worker>>,
+  // Teaching someone wouldn't move these.
+  begun_tasks: List<Task> = [],
 }
 
-// Tasks of a bottleneck that all list the same workers.
+// Tasks of a bottleneck that aren't begun, and that all list the same workers.
 pub data ScarceSkill<Task, Worker> {
   tasks: List<Task>,
   // Each worker that they list is in this bottleneck, in a busier one, or not in the roster.

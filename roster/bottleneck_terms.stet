@@ -10,6 +10,7 @@ pub spec fn Roster.has_bottlenecks(self, groups: [Bottleneck<Task, Worker>]) -> 
       and @is_confined(group, groups)
       and @is_unavoidable(group, groups)
       and @has_its_tasks(group)
+      and @has_its_begun_tasks(group)
       and @has_true_skills(group, groups)
   })
     and (every worker: Worker {
@@ -89,13 +90,22 @@ pub spec fn Roster.is_unavoidable(
   }
 }
 
-// Its count and its skills cover the tasks that its workers hold, and no others.
+// It counts the tasks that its workers hold. Its skills have just those that aren't begun.
 pub spec fn Roster.has_its_tasks(self, group: Bottleneck<Task, Worker>) -> Bool {
   opaque
   group.task_count == @tasks().count(task => is_among(@holder(task), group.workers))
     and every task: Task {
-      is_among(@holder(task), group.workers) == any skill in group.skills { skill.tasks.has(task) }
+      (is_among(@holder(task), group.workers) and @begun_by(task) is none)
+        == any skill in group.skills { skill.tasks.has(task) }
     }
+}
+
+// Its begun tasks are just those that its workers have begun.
+pub spec fn Roster.has_its_begun_tasks(self, group: Bottleneck<Task, Worker>) -> Bool {
+  opaque
+  every task: Task {
+    group.begun_tasks.has(task) == is_among(@begun_by(task), group.workers)
+  }
 }
 
 // Each skill has the workers whom its tasks list, each under the right heading.
@@ -137,7 +147,9 @@ spec fn Registry.describes_all(
   groups: [Group],
 ) -> Bool {
   bottlenecks.size == groups.size and every at, group in groups {
-    @describes(bottlenecks[at], group) and @describes_tasks(bottlenecks[at], group)
+    @describes(bottlenecks[at], group)
+      and @describes_tasks(bottlenecks[at], group)
+      and @describes_begun_tasks(bottlenecks[at], group)
   }
 }
 
@@ -146,11 +158,34 @@ spec fn Registry.describes_tasks(self, bottleneck: Bottleneck<Task, Worker>, gro
   bottleneck.task_count
       == @balancer.board.holdings.places.count(held => is_among(held?.worker, group.workers))
     and (every skill in bottleneck.skills {
-      any id in group.skills { @describes_skill_of(skill, id, group) }
+      not skill.tasks.is_empty()
+        and any id in group.skills { @describes_skill_of(skill, id, group) }
     })
     and every id in group.skills {
-      any skill in bottleneck.skills { @describes_skill_of(skill, id, group) }
+      @is_all_begun(id) or any skill in bottleneck.skills { @describes_skill_of(skill, id, group) }
     }
+}
+
+spec fn Registry.is_all_begun(self, id: SkillId) -> Bool {
+  opaque
+  every task: Task {
+    if @task_ids.find(task) is some(known) and @balancer.board.skills.of_task[known] == id {
+      @balancer.begun.has(known)
+    }
+  }
+}
+
+spec fn Registry.describes_begun_tasks(
+  self,
+  bottleneck: Bottleneck<Task, Worker>,
+  group: Group,
+) -> Bool {
+  opaque
+  every task: Task {
+    bottleneck.begun_tasks.has(task)
+      == (@task_ids.find(task) is some(id)
+        and is_among(@balancer.begun.worker_of(id), group.workers))
+  }
 }
 
 spec fn Registry.describes_skill_of(
@@ -172,7 +207,8 @@ spec fn Registry.describes_skill(self, skill: ScarceSkill<Task, Worker>, id: Ski
     and (every task: Task {
       skill.tasks.has(task)
         == (@task_ids.find(task) is some(known)
-          and @balancer.board.skills.all[id].tasks.ids.has(known))
+          and @balancer.board.skills.all[id].tasks.ids.has(known)
+          and not @balancer.begun.has(known))
     })
     and (every worker: Worker {
       skill.has(worker)

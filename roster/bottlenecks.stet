@@ -5,6 +5,7 @@ part of fairloads
 fn Registry.describe_group(self, group: Group) -> Bottleneck<Task, Worker> {
   proved require group.is_level(@balancer.board) and group.has_its_skills(@balancer.board)
   claim @describes(result, group) and @describes_tasks(result, group)
+  claim @describes_begun_tasks(result, group)
 
   prove every id in group.skills {
     id < @balancer.board.skills.all.size and not @balancer.board.skills.all[id].workers.is_empty()
@@ -23,6 +24,7 @@ fn Registry.describe_group(self, group: Group) -> Bottleneck<Task, Worker> {
     skills.push(@describe_skill(group.skills.key_at(at), members))
   }
 
+  skills.retain(skill => not skill.tasks.is_empty())
   skills.sort_by(skill => -F64(skill.tasks.size) / F64(skill.workers.size))
   ids = group.workers.sorted()
   proof permutation_distinct(ids, group.workers, id => id)
@@ -31,9 +33,11 @@ fn Registry.describe_group(self, group: Group) -> Bottleneck<Task, Worker> {
     task_count: group.task_count(@board()),
     busiest_load: group.peak,
     skills,
+    begun_tasks: @task_keys(ids.flat_map(id => @balancer.begun_tasks_of(id))),
   }
 }
 
+// This leaves out the begun tasks, which share a skill with any that really list just their worker.
 fn Registry.describe_skill(self, id: SkillId, members: Set<WorkerId>) -> ScarceSkill<Task, Worker> {
   proved require id < @balancer.board.skills.all.size
     and not @balancer.board.skills.all[id].workers.is_empty()
@@ -49,7 +53,7 @@ fn Registry.describe_skill(self, id: SkillId, members: Set<WorkerId>) -> ScarceS
   proof @skill_has_names(id)
   (insiders, busier, absent) = divide(board, skill.workers, members)
   ScarceSkill {
-    tasks: @task_keys(skill.tasks.ids.keys()),
+    tasks: @task_keys(skill.tasks.ids.keys().filter(task => not @balancer.begun.has(task))),
     workers: @worker_keys(insiders),
     busier_workers: @worker_keys(busier),
     absent_workers: @worker_keys(absent),

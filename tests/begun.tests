@@ -14,6 +14,14 @@ fn described(handoffs: [Handoff<Text, Text>]) -> Text {
 
 fn names(list: [Text]) -> Text { list.sorted().join(" ") }
 
+fn report(desk: Desk) -> List<Text> {
+  desk.bottlenecks().map(group => {
+    skills = group.skills.map(skill => names(skill.tasks)).join(", ")
+    "{names(group.workers)}: {group.task_count} tasks, busiest {group.busiest_load}, "
+      + "begun [{names(group.begun_tasks)}], skills [{skills}]"
+  })
+}
+
 test "a begun task stays with its worker until it's put down" {
   var desk = Desk.new(["Ann"])
   _ = desk.add_task("lease", ["Ann", "Bo"])
@@ -21,6 +29,7 @@ test "a begun task stays with its worker until it's put down" {
   expect desk.add_worker("Bo").is_empty()
   expect described(desk.add_task("menu", ["Ann"])) == "menu: nobody to Ann"
   expect desk.loads() == Map.of_pairs([("Ann", 2), ("Bo", 0)])
+  expect report(desk) == ["Ann: 2 tasks, busiest 2, begun [lease], skills [menu]"]
 
   expect described(desk.put_down("lease")) == "lease: Ann to Bo"
   expect desk.bottlenecks().is_empty()
@@ -31,6 +40,8 @@ test "a worker who leaves hands on what they had begun, and their return doesn't
   _ = desk.add_tasks([("a", ["Ann", "Bo"]), ("b", ["Ann"])])
   for task in ["a", "b"] { _ = desk.begin_task(task, "Ann") }
   expect desk.add_worker("Bo").is_empty()
+  expect report(desk) == ["Ann: 2 tasks, busiest 2, begun [a b], skills []"]
+  expect desk.bottlenecks()[0].skills.is_empty()
 
   expect described(desk.remove_worker("Ann")) == "a: Ann to Bo, b: Ann to nobody"
   expect described(desk.add_worker("Ann")) == "b: nobody to Ann"
@@ -71,4 +82,28 @@ test "beginning and putting down are refused for the first reason that applies" 
   expect desk.assignment() == Map.of_pairs([("a", "Ann"), ("b", "Ann")])
   expect desk.is_begun("a") and not desk.is_begun("b") and not desk.is_begun("z")
   expect desk.begun_tasks_of("Di") is none and desk.tasks_of("Di") is none
+}
+
+test "bottlenecks are found as if each begun task listed only its worker" {
+  var desk = Desk.new(["Ann", "Bo", "Cy"])
+  for task in ["a", "b", "c", "d", "e", "f"] { _ = desk.add_task(task, ["Ann", "Bo"]) }
+  _ = desk.begin_task("a", "Ann")
+  expect report(desk) == ["Ann Bo: 6 tasks, busiest 3, begun [a], skills [b c d e f]"]
+
+  for task in ["b", "c", "d"] { _ = desk.begin_task(task, "Ann") }
+  expect report(desk) == [
+    "Ann: 4 tasks, busiest 4, begun [a b c d], skills []",
+    "Bo: 2 tasks, busiest 2, begun [], skills [e f]",
+  ]
+
+  skill = desk.bottlenecks()[1].skills[0]
+  expect skill.workers == ["Bo"] and skill.busier_workers == ["Ann"]
+}
+
+test "begun tasks don't make a skill scarcer" {
+  var desk = Desk.new(["Ann", "Bo"])
+  for task in ["a", "b", "c"] { _ = desk.add_task(task, ["Ann"]) }
+  for task in ["d", "e"] { _ = desk.add_task(task, ["Ann", "Di"]) }
+  for task in ["a", "b"] { _ = desk.begin_task(task, "Ann") }
+  expect report(desk) == ["Ann: 5 tasks, busiest 5, begun [a b], skills [d e, c]"]
 }
