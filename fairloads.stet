@@ -284,7 +284,7 @@ pub fn Roster.remove_worker(edit self, worker: Worker) -> List<Handoff<Task, Wor
 pub fn Roster.begin_task(edit self, task: Task, worker: Worker) -> List<Handoff<Task, Worker>>
     fails Refusal<Task, Worker> {
   claim terminates
-  claim if (old self).refusal_to_begin(task, worker) is some(refusal) {
+  claim if (old self).refusal_to_begin(task, worker, []) is some(refusal) {
     fails refusal
   } else {
     succeeds
@@ -295,14 +295,53 @@ pub fn Roster.begin_task(edit self, task: Task, worker: Worker) -> List<Handoff<
   claim @keeps_begun(old self, [task])
   claim if succeeds { @differs_by(old self, result) }
 
-  task_id = @registry.task_ids.find(task) else fail :unknown_task(task)
-  worker_id = @registry.find_present(worker) else fail :unknown_worker(worker)
-  if @registry.balancer.begun.has(task_id) { fail :already_begun(task) }
-  if not @registry.balancer.eligible(task_id).has(worker_id) { fail :not_eligible(task, worker) }
-  @registry.begin(task_id, worker_id)
+  @begin_tasks([(task, worker)])
+}
+
+// Begins several tasks as one change, all or none. Use it to put work in hand back after a restart.
+pub fn Roster.begin_tasks(edit self, pairs: [(Task, Worker)]) -> List<Handoff<Task, Worker>>
+    fails Refusal<Task, Worker> {
+  claim terminates
+  claim succeeds == (old self).can_begin(pairs, pairs.size)
+  claim if fails refusal { (old self).is_first_refusal(pairs, refusal) }
+  claim if succeeds {
+    every (task, worker) in pairs { @begun_by(task) == worker }
+  }
+
+  claim @keeps_tasks(old self, []) and @keeps_workers(old self, none)
+  claim @keeps_begun(old self, pairs.map(pair => pair.0))
+  claim if succeeds { @differs_by(old self, result) }
+
+  beginners = @find_beginners(pairs)
+  @registry.begin_all(beginners)
   handoffs = @registry.take_handoffs()
   proof @registry.still_needs(old @registry, none)  // No worker has to be forgotten.
   handoffs
+}
+
+// Who is to begin each task, by their numbers. It fails at the first pair that can't be begun.
+fn Roster.find_beginners(self, pairs: [(Task, Worker)]) -> Map<TaskId, WorkerId>
+    fails Refusal<Task, Worker> {
+  claim succeeds == @can_begin(pairs, pairs.size)
+  claim if fails refusal { @is_first_refusal(pairs, refusal) }
+  claim if succeeds {
+    @registry.are_beginners_of(result, pairs) and @registry.balancer.can_begin(result)
+  }
+
+  var beginners = Map<TaskId, WorkerId>()
+  balancer = @registry.balancer
+  for at, (task, worker) in pairs {
+    invariant @can_begin(pairs, at)
+    invariant @registry.are_beginners_of(beginners, pairs[..at]) and balancer.can_begin(beginners)
+
+    task_id = @registry.task_ids.find(task) else fail :unknown_task(task)
+    worker_id = @registry.find_present(worker) else fail :unknown_worker(worker)
+    if balancer.begun.has(task_id) or beginners.has(task_id) { fail :already_begun(task) }
+    if not balancer.eligible(task_id).has(worker_id) { fail :not_eligible(task, worker) }
+    beginners[task_id] = worker_id
+  }
+
+  beginners
 }
 
 // Makes a begun task an ordinary one again, and levels the loads.

@@ -80,8 +80,23 @@ pub fn Balancer.set_eligible(edit self, task: TaskId, workers: [WorkerId]) {
   }
 }
 
+// Has each of these tasks begun by the worker that it maps to.
+pub fn Balancer.begin_all(edit self, beginners: Map<TaskId, WorkerId>) {
+  proved require @can_begin(beginners)
+  claim @keeps_lists(old self, none) and @board.has_same_workers(old @board, none)
+  claim every task: TaskId {
+    if beginners.get(task) is some(worker) {
+      @begun.worker_of(task) == worker
+    } else {
+      @begun.worker_of(task) == (old @begun).worker_of(task)
+    }
+  }
+
+  for task, worker in beginners { @begin(task, worker) }
+}
+
 // Gives a task to a worker to keep, and levels the other tasks around it.
-pub fn Balancer.begin(edit self, task: TaskId, worker: WorkerId) {
+fn Balancer.begin(edit self, task: TaskId, worker: WorkerId) {
   proved require @lists(task, worker) and @board.level(worker) is not none
   claim @begun.worker_of(task) == worker and @keeps_begun(old self, task)
   claim @keeps_lists(old self, none) and @board.has_same_workers(old @board, none)
@@ -133,6 +148,11 @@ pub fn Balancer.leave(edit self, worker: WorkerId) {
 // Whether a task's whole list has a worker.
 pub spec fn Balancer.lists(self, task: TaskId, worker: WorkerId) -> Bool {
   @board.skills.lists(task, worker) or @begun.skills.lists(task, worker)
+}
+
+// Each of these tasks lists its worker, who is present.
+pub spec fn Balancer.can_begin(self, beginners: Map<TaskId, WorkerId>) -> Bool {
+  every task, worker in beginners { @lists(task, worker) and @board.level(worker) is not none }
 }
 
 // No task but this one has a different list.

@@ -30,7 +30,7 @@ type Registry<Task: Key + Copy + Owned, Worker: Key + Copy + Owned> {
     }
   }
   claim every method except [take_handoffs] { @keeps_reported(old self) }
-  claim every method except [set_list, list_workers, leave, begin, put_down] {
+  claim every method except [set_list, list_workers, leave, begin_all, put_down] {
     @keeps_begun(old self, none)
   }
 
@@ -309,12 +309,18 @@ fn Registry.leave(edit self, id: WorkerId) {
   @balancer.leave(id)
 }
 
-fn Registry.begin(edit self, task: TaskId, worker: WorkerId) {
-  proved require @balancer.lists(task, worker) and @balancer.board.level(worker) is not none
-  claim @task_ids.owner(task) is some(name) and @begun_by(name) == @worker_ids.owner(worker)
-  claim @keeps_inputs(old self, none) and @keeps_begun(old self, @task_ids.owner(task))
+fn Registry.begin_all(edit self, beginners: Map<TaskId, WorkerId>) {
+  proved require @balancer.can_begin(beginners)
+  claim @keeps_inputs(old self, none)
+  claim every task: Task {
+    if @task_ids.find(task) is some(id) and beginners.get(id) is some(worker) {
+      @begun_by(task) == @worker_ids.owner(worker)
+    } else {
+      @begun_by(task) == (old self).begun_by(task)
+    }
+  }
 
-  @balancer.begin(task, worker)
+  @balancer.begin_all(beginners)
 }
 
 fn Registry.put_down(edit self, id: TaskId) {

@@ -102,13 +102,39 @@ pub spec fn Roster.spares_begun_tasks(self, before: Roster<Task, Worker>) -> Boo
   }
 }
 
-// Why a worker can't begin a task, if they can't.
-pub spec fn Roster.refusal_to_begin(self, task: Task, worker: Worker) -> Refusal<Task, Worker>? {
+// Why a worker can't begin a task after these earlier pairs of a batch, if they can't.
+pub spec fn Roster.refusal_to_begin(
+  self,
+  task: Task,
+  worker: Worker,
+  earlier: [(Task, Worker)],
+) -> Refusal<Task, Worker>? {
   if not @has_task(task) { return :unknown_task(task) }
   if not @has_worker(worker) { return :unknown_worker(worker) }
-  if @begun_by(task) is not none { return :already_begun(task) }
+  if @begun_by(task) is not none or earlier.any(pair => pair.0 == task) {
+    return :already_begun(task)
+  }
+
   if not @lists(task, worker) { return :not_eligible(task, worker) }
   none
+}
+
+// No pair before `end` is at fault.
+pub spec fn Roster.can_begin(self, pairs: [(Task, Worker)], end: Int) -> Bool {
+  every at, (task, worker) in pairs {
+    at >= end or @refusal_to_begin(task, worker, pairs[..at]) is none
+  }
+}
+
+// A refusal is the one for the first pair that's at fault.
+pub spec fn Roster.is_first_refusal(
+  self,
+  pairs: [(Task, Worker)],
+  refusal: Refusal<Task, Worker>,
+) -> Bool {
+  any at, (task, worker) in pairs {
+    @can_begin(pairs, at) and @refusal_to_begin(task, worker, pairs[..at]) == refusal
+  }
 }
 
 // The handoffs have just the tasks that have changed hands, each once and with the right workers.
@@ -259,6 +285,24 @@ spec fn Registry.are_listings_of(self, batch: [Listing], tasks: [(Task, List<Wor
       and @stand_for(listing.workers, tasks[at].1)
       and listing.workers.all_distinct(id => id)
   }
+}
+
+// The map has just these pairs, by their numbers.
+spec fn Registry.are_beginners_of(
+  self,
+  beginners: Map<TaskId, WorkerId>,
+  pairs: [(Task, Worker)],
+) -> Bool {
+  (every (task, worker) in pairs {
+    @task_ids.find(task) is some(task_id)
+      and @worker_ids.find(worker) is some(worker_id)
+      and beginners.get(task_id) == worker_id
+  })
+    and every task: Task {
+      if @task_ids.find(task) is some(id) and beginners.has(id) {
+        pairs.any(pair => pair.0 == task)
+      }
+    }
 }
 
 // These tasks have these lists, and nothing else that the caller chose has changed.

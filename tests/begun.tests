@@ -78,6 +78,10 @@ test "beginning and putting down are refused for the first reason that applies" 
   expect desk.begin_task("b", "Bo") fails :not_eligible("b", "Bo")
   expect desk.put_down("b") fails :not_begun("b")
   expect desk.put_down("z") fails :unknown_task("z")
+  expect desk.begin_tasks([("b", "Ann"), ("b", "Ann"), ("z", "Ann")]) fails :already_begun("b")
+  expect desk.begin_tasks([("b", "Ann"), ("b", "Bo")]) fails :already_begun("b")
+  expect desk.begin_tasks([("b", "Ann"), ("b", "Di")]) fails :unknown_worker("Di")
+  expect desk.begin_tasks([]).is_empty()
 
   expect desk.assignment() == Map.of_pairs([("a", "Ann"), ("b", "Ann")])
   expect desk.is_begun("a") and not desk.is_begun("b") and not desk.is_begun("z")
@@ -106,4 +110,32 @@ test "begun tasks don't make a skill scarcer" {
   for task in ["d", "e"] { _ = desk.add_task(task, ["Ann", "Di"]) }
   for task in ["a", "b"] { _ = desk.begin_task(task, "Ann") }
   expect report(desk) == ["Ann: 5 tasks, busiest 5, begun [a b], skills [d e, c]"]
+}
+
+test "beginning a colleague's task levels the others around it" {
+  var desk = Desk.new(["Ann", "Bo", "Cy"])
+  _ = desk.add_tasks([("a", ["Ann", "Bo"]), ("b", ["Bo", "Cy"]), ("c", ["Cy", "Ann"])])
+  _ = desk.begin_tasks([("a", "Ann"), ("b", "Bo"), ("c", "Cy")])
+  for task in ["a", "b", "c"] { expect desk.put_down(task).is_empty() }
+
+  expect described(desk.begin_task("a", "Bo")) == "a: Ann to Bo, b: Bo to Cy, c: Cy to Ann"
+  expect desk.is_begun("a") and not desk.is_begun("b") and not desk.is_begun("c")
+  expect desk.begun_tasks_of("Bo") is some(begun) and begun == ["a"]
+  expect desk.begun_tasks_of("Ann")?.size == 0
+}
+
+test "a batch returns each task that changed hands once, and a task that's added again isn't begun" {
+  var desk = Desk.new(["Ann", "Bo"])
+  for task in ["a", "b", "c", "d"] { _ = desk.add_task(task, ["Ann", "Bo"]) }
+  before = desk.assignment()
+  handoffs = desk.begin_tasks([("a", "Ann"), ("b", "Ann"), ("c", "Ann")])
+  after = desk.assignment()
+  expect after == Map.of_pairs([("a", "Ann"), ("b", "Ann"), ("c", "Ann"), ("d", "Bo")])
+  moved = after.keys().filter(task => before[task] != after[task]).sorted()
+  expect described(handoffs)
+    == moved.map(task => "{task}: {before[task]} to {after[task]}").join(", ")
+
+  expect described(desk.remove_task("a")) == "a: Ann to nobody"
+  expect described(desk.add_task("a", ["Ann", "Bo"])) == "a: nobody to Bo"
+  expect not desk.is_begun("a")
 }
