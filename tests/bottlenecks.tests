@@ -18,7 +18,7 @@ pub fn check_bottlenecks(groups: [Group], expected: Model, assignment: Assignmen
   expect groups.all(group => group.busiest_load >= lightest + 2)
 
   for group in groups {
-    check_counts(group, assignment)
+    check_counts(group, expected, assignment)
     check_order(group)
     check_joined(group)
     busier = groups.filter(other => other.busiest_load > group.busiest_load)
@@ -26,9 +26,11 @@ pub fn check_bottlenecks(groups: [Group], expected: Model, assignment: Assignmen
   }
 }
 
-fn check_counts(group: Group, assignment: Assignment) {
-  held = assignment.filter((_, worker) => group.workers.has(worker)).keys()
-  expect group.skills.flat_map(skill => skill.tasks).sorted() == held.sorted()
+fn check_counts(group: Group, expected: Model, assignment: Assignment) {
+  held = assignment.filter((_, worker) => group.workers.has(worker)).keys().sorted()
+  expect group.skills.flat_map(skill => skill.tasks).sorted()
+    == held.filter(task => not expected.begun.has(task))
+  expect group.begun_tasks.sorted() == held.filter(task => expected.begun.has(task))
   expect group.task_count == held.size
   expect group.busiest_load == held.size.ceil_div(group.workers.size)
   expect group.workers.all(worker => 0 <= group.busiest_load - load(assignment, worker) <= 1)
@@ -61,15 +63,19 @@ fn check_skills(group: Group, busier: [Int], expected: Model) {
     expect skill.absent_workers.all(worker => not expected.workers.has(worker))
     listed = Set.of(skill.workers + skill.busier_workers + skill.absent_workers)
     expect listed.size == skill.workers.size + skill.busier_workers.size + skill.absent_workers.size
-    expect skill.tasks.sorted()
-      == expected.tasks.filter((_, workers) => workers == listed).keys().sorted()
+    alike =
+      expected.tasks.filter((task, workers) => workers == listed and not expected.begun.has(task))
+    expect skill.tasks.sorted() == alike.keys().sorted() and not skill.tasks.is_empty()
   }
 }
 
 // Each group's workers and tasks, in a form that ignores their order.
-pub fn summary(groups: [Group]) -> Map<List<Int>, List<Int>> {
+pub fn summary(groups: [Group]) -> Map<List<Int>, (List<Int>, List<Int>)> {
   Map.of(
     groups,
-    group => (group.workers.sorted(), group.skills.flat_map(skill => skill.tasks).sorted()),
+    group => (
+      group.workers.sorted(),
+      (group.skills.flat_map(skill => skill.tasks).sorted(), group.begun_tasks.sorted()),
+    ),
   )
 }

@@ -12,9 +12,12 @@ type Change =
   | set_eligible(Int, List<Int>)
   | add_worker(Int, List<Int>)
   | remove_worker(Int)
+  | begin_task(Int, Int)
+  | begin_tasks(List<(Int, Int)>)
+  | put_down(Int)
 
 // The numbers of possible names, and the most workers that a task lists.
-data World { tasks: Size, workers: Size, listed: Size }
+data World { tasks: Size, workers: Size, listed: Size, are_tasks_begun: Bool }
 
 fn World.draw_workers(self, edit rng: random.Rng) -> List<Int> {
   var workers = List<Int>()
@@ -35,7 +38,31 @@ fn World.draw_tasks(self, edit rng: random.Rng) -> List<Int> {
   List.filled_by(count, _ => rng.below(@tasks))
 }
 
-fn World.draw_change(self, edit rng: random.Rng) -> Change {
+// A task and a worker, whom it usually lists.
+fn World.draw_pair(self, expected: Model, edit rng: random.Rng) -> (Int, Int) {
+  task = rng.below(@tasks)
+  listed = expected.tasks.get(task)?.keys() else []
+  is_stranger = listed.is_empty() or rng.below(8) == 0
+  (task, if is_stranger { rng.below(@workers) } else { listed[rng.below(listed.size)] })
+}
+
+fn World.draw_begin_or_put_down(self, expected: Model, edit rng: random.Rng) -> Change {
+  (task, worker) = @draw_pair(expected, edit rng)
+  count = rng.below(6)
+  pairs = List.filled_by(count, _ => @draw_pair(expected, edit rng))
+  match rng.below(8) {
+    0..=2 => :begin_task(task, worker)
+    3 => :begin_tasks(pairs)
+    // Most batches would be refused, unless the pairs at fault were left out.
+    4..=5 => :begin_tasks(pairs.filter(pair => refusal_to_begin(expected, pair.0, pair.1) is none))
+    6 => :put_down(rng.choice(expected.begun.keys()) else task)
+    else => :put_down(task)
+  }
+}
+
+fn World.draw_change(self, expected: Model, edit rng: random.Rng) -> Change {
+  if @are_tasks_begun and rng.below(3) == 0 { return @draw_begin_or_put_down(expected, edit rng) }
+
   task = rng.below(@tasks)
   worker = rng.below(@workers)
   match rng.below(16) {
@@ -47,6 +74,14 @@ fn World.draw_change(self, edit rng: random.Rng) -> Change {
     14 => :add_worker(worker, @draw_tasks(edit rng))
     else => :remove_worker(worker)
   }
+}
+
+fn refusal_to_begin(expected: Model, task: Int, worker: Int) -> Refusal<Int, Int>? {
+  if not expected.tasks.has(task) { return :unknown_task(task) }
+  if not expected.workers.has(worker) { return :unknown_worker(worker) }
+  if expected.begun.has(task) { return :already_begun(task) }
+  if not expected.tasks[task].has(worker) { return :not_eligible(task, worker) }
+  none
 }
 
 // Changes nothing if the change should be refused, and returns why.
@@ -66,10 +101,12 @@ fn change_model(edit expected: Model, change: Change) -> Refusal<Int, Int>? {
     }
     :remove_task(task) => {
       if expected.tasks.swap_remove(task) is none { return :unknown_task(task) }
+      expected.begun.swap_remove(task)
     }
     :set_eligible(task, workers) => {
       if not expected.tasks.has(task) { return :unknown_task(task) }
       expected.tasks[task] = Set.of(workers)
+      expected.begun.retain((other, worker) => other != task or workers.has(worker))
     }
     :add_worker(worker, tasks) => {
       if expected.workers.has(worker) { return :duplicate_worker(worker) }
@@ -82,6 +119,23 @@ fn change_model(edit expected: Model, change: Change) -> Refusal<Int, Int>? {
     }
     :remove_worker(worker) => {
       if not expected.workers.swap_remove(worker) { return :unknown_worker(worker) }
+      expected.begun.retain((_, other) => other != worker)
+    }
+    :begin_task(task, worker) => {
+      if refusal_to_begin(expected, task, worker) is some(refusal) { return refusal }
+      expected.begun[task] = worker
+    }
+    :begin_tasks(pairs) => {
+      var after = copy expected
+      for (task, worker) in pairs {
+        if change_model(edit after, :begin_task(task, worker)) is some(refusal) { return refusal }
+      }
+
+      expected = after
+    }
+    :put_down(task) => {
+      if not expected.tasks.has(task) { return :unknown_task(task) }
+      if expected.begun.swap_remove(task) is none { return :not_begun(task) }
     }
   }
 
@@ -96,6 +150,9 @@ fn change_roster(edit roster: Roster<Int, Int>, change: Change) -> List<Handoff<
     :set_eligible(task, workers) => roster.set_eligible(task, workers)
     :add_worker(worker, tasks) => roster.add_worker(worker, tasks)
     :remove_worker(worker) => roster.remove_worker(worker)
+    :begin_task(task, worker) => roster.begin_task(task, worker)
+    :begin_tasks(pairs) => roster.begin_tasks(pairs)
+    :put_down(task) => roster.put_down(task)
   }
 }
 
@@ -136,6 +193,7 @@ fn Trial.check_readers(self) {
   for task, workers in @expected.tasks {
     expect @roster.has_task(task) and @roster.worker_of(task) == @assignment.get(task)
     expect @roster.eligible(task) is some(listed) and listed.sorted() == workers.keys().sorted()
+    expect @roster.is_begun(task) == @expected.begun.has(task)
   }
 
   loads = @roster.loads()
@@ -144,6 +202,8 @@ fn Trial.check_readers(self) {
     expect @roster.has_worker(worker) and loads[worker] == load(@assignment, worker)
     held = @assignment.filter((_, holder) => holder == worker).keys()
     expect @roster.tasks_of(worker) is some(tasks) and tasks.sorted() == held.sorted()
+    begun = @expected.begun.filter((_, beginner) => beginner == worker).keys()
+    expect @roster.begun_tasks_of(worker) is some(tasks) and tasks.sorted() == begun.sorted()
   }
 }
 
@@ -151,13 +211,14 @@ fn Trial.check_readers(self) {
 fn Trial.check_other_names(self, world: World) {
   for task in 0..world.tasks {
     if @expected.tasks.has(task) { continue }
-    expect not @roster.has_task(task)
+    expect not @roster.has_task(task) and not @roster.is_begun(task)
     expect @roster.worker_of(task) is none and @roster.eligible(task) is none
   }
 
   for worker in 0..world.workers {
     if @expected.workers.has(worker) { continue }
     expect not @roster.has_worker(worker) and @roster.tasks_of(worker) is none
+    expect @roster.begun_tasks_of(worker) is none
   }
 }
 
@@ -182,11 +243,11 @@ fn Trial.check_against_all(self, change: Change, before: Assignment) {
 }
 
 test "in a small world, no assignment is better or takes fewer handoffs" (seed: u64) {
-  world = World { tasks: 8, workers: 4, listed: 3 }
+  world = World { tasks: 8, workers: 4, listed: 3, are_tasks_begun: each(false, true) }
   var rng = random.new(seed), trial = Trial {}
   for _ in 0..60 {
     before = trial.assignment
-    change = world.draw_change(edit rng)
+    change = world.draw_change(trial.expected, edit rng)
     trial.apply(change)
     trial.check_other_names(world)
     trial.check_against_all(change, before)
@@ -195,7 +256,7 @@ test "in a small world, no assignment is better or takes fewer handoffs" (seed: 
 
 // With few workers, a hopeless search is always cut short at its first step.
 test "no handoff is needless when there are enough workers for a search to run longer" {
-  world = World { tasks: 6, workers: 4, listed: 3 }
+  world = World { tasks: 6, workers: 4, listed: 3, are_tasks_begun: each(false, true) }
   bystanders = List.filled_by(130, at => world.workers + at)
   var rng = random.new(each(1, 2, 3))
   var trial = Trial {
@@ -205,26 +266,33 @@ test "no handoff is needless when there are enough workers for a search to run l
 
   for _ in 0..150 {
     before = trial.assignment
-    change = world.draw_change(edit rng)
+    change = world.draw_change(trial.expected, edit rng)
     trial.apply(change)
     trial.check_against_all(change, before)
   }
 }
 
 test "the rules hold through long runs in larger worlds" {
-  world = World { tasks: each(15, 60), workers: each(3, 12), listed: each(2, 4) }
+  world = World {
+    tasks: each(15, 60),
+    workers: each(3, 12),
+    listed: each(2, 4),
+    are_tasks_begun: each(false, true),
+  }
+
   var rng = random.new(1), trial = Trial {}
-  for _ in 0..800 { trial.apply(world.draw_change(edit rng)) }
+  for _ in 0..800 { trial.apply(world.draw_change(trial.expected, edit rng)) }
 }
 
 test "the bottlenecks don't depend on the order of the changes" (seed: u64) {
-  world = World { tasks: 30, workers: 8, listed: 2 }
+  world = World { tasks: 30, workers: 8, listed: 2, are_tasks_begun: each(false, true) }
   var rng = random.new(seed), trial = Trial {}
-  for _ in 0..100 { trial.apply(world.draw_change(edit rng)) }
+  for _ in 0..100 { trial.apply(world.draw_change(trial.expected, edit rng)) }
 
   var fresh = Roster<Int, Int>.new(trial.expected.workers.keys().reversed())
   _ = fresh.add_tasks(
     trial.expected.tasks.map((task, workers) => (task, workers.keys())).reversed()
   )
+  _ = fresh.begin_tasks(trial.expected.begun.map((task, worker) => (task, worker)).reversed())
   expect summary(fresh.bottlenecks()) == summary(trial.roster.bottlenecks())
 }

@@ -1,13 +1,19 @@
-// A slow, plain account of SPEC.md. It calls nothing of the package's.
+// A slow, plain account of SPEC.md and NOTES.md. It calls nothing of the package's.
 
 // From a task to its worker.
 pub type Assignment = Map<Int, Int>
 
-pub data Model { workers: Set<Int> = Set(), tasks: Map<Int, Set<Int>> = Map() }
+pub data Model {
+  workers: Set<Int> = Set(),
+  tasks: Map<Int, Set<Int>> = Map(),
+  begun: Assignment = Map(),
+}
 
-// The workers who are present and may do a task.
+// The workers who are present and may do a task. If it's begun, nobody else may have it.
 pub fn Model.options(self, task: Int) -> List<Int> {
-  @tasks[task].keys().filter(worker => @workers.has(worker))
+  beginner = @begun.get(task)
+  @tasks[task].keys()
+    .filter(worker => @workers.has(worker) and (beginner is none or beginner == worker))
 }
 
 pub fn load(assignment: Assignment, worker: Int) -> Int {
