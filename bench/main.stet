@@ -34,6 +34,24 @@ fn timed<E>(noun: Str, work: fn() -> Int fails E) -> Text fails E {
   "{count} {noun} in {(Clock.monotonic() - start).ms()} ms"
 }
 
+// In a new roster, half of the tasks are begun, each by the first worker who was drawn for it.
+fn time_begun_work(tasks: [(Int, List<Int>)], worker_count: Size) -> List<Text> {
+  var roster = Roster<Int, Int>.new(List.filled_by(worker_count, id => id))
+  _ = roster.add_tasks(tasks)
+  pairs = tasks[..tasks.size / 2].map(((task, workers)) => (task, workers[0]))
+  begin = timed("tasks begun", () => {
+    _ = roster.begin_tasks(pairs)
+    pairs.size
+  })
+
+  put_down = timed("tasks put down", () => {
+    for (task, _) in pairs { _ = roster.put_down(task) }
+    pairs.size
+  })
+
+  [begin, put_down]
+}
+
 fn time_shape(shape: Shape, task_count: Size, worker_count: Size) {
   var rng = random.new(1), roster = Roster<Int, Int>.new(List.filled_by(worker_count, id => id))
   tasks = List.filled_by(task_count, id => (id, draw_workers(shape, worker_count, edit rng)))
@@ -66,9 +84,8 @@ fn time_shape(shape: Shape, task_count: Size, worker_count: Size) {
     () => roster.add_worker(worker_count, every_task).size,
   )
   report = timed("bottlenecks", () => roster.bottlenecks().size)
-  Console.print(
-    "{shape.name}:\n  {[batch, task_changes, worker_changes, hire, report].join("\n  ")}"
-  )
+  times = [batch, task_changes, worker_changes, hire, report] + time_begun_work(tasks, worker_count)
+  Console.print("{shape.name}:\n  {times.join("\n  ")}")
   _ = Stdout.flush()
 }
 

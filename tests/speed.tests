@@ -138,3 +138,28 @@ test "a worker who may do anything comes and goes with work in proportion to the
     })
   })
 }
+
+test "beginning a batch, and putting it down, take work in proportion to its size" {
+  (shape, is_all_begun) = (each(Shape.all), each(false, true))
+  check_growth(count => {
+    var roster = staffed_roster()
+    tasks = shape.draw_tasks(count)
+    _ = roster.add_tasks(tasks)
+    begun = if is_all_begun { tasks } else { tasks[..count / 2] }
+    steps_of(() => {
+      _ = roster.begin_tasks(begun.map(((task, workers)) => (task, workers[0])))
+      for (task, _) in begun { _ = roster.put_down(task) }
+    })
+  })
+}
+
+test "one worker can begin all of a colleague's backlog, and then leave" {
+  check_growth(count => {
+    var roster = Roster<Int, Int>.new([0, 1])
+    for task in 0..count { _ = roster.add_task(task, [0, 1, -1 - task]) }
+    steps_of(() => {
+      _ = roster.begin_tasks(List.filled_by(count, task => (task, 0)))
+      expect roster.remove_worker(0).size == count
+    })
+  })
+}
