@@ -80,7 +80,7 @@ pub fn Balancer.set_eligible(edit self, task: TaskId, workers: [WorkerId]) {
   }
 }
 
-// Has each of these tasks begun by the worker that it maps to.
+// Has each of these tasks begun by the worker that it maps to, and levels the rest around them.
 pub fn Balancer.begin_all(edit self, beginners: Map<TaskId, WorkerId>) {
   proved require @can_begin(beginners)
   claim @keeps_lists(old self, none) and @board.has_same_workers(old @board, none)
@@ -92,18 +92,10 @@ pub fn Balancer.begin_all(edit self, beginners: Map<TaskId, WorkerId>) {
     }
   }
 
-  for task, worker in beginners { @begin(task, worker) }
-}
-
-// Gives a task to a worker to keep, and levels the other tasks around it.
-fn Balancer.begin(edit self, task: TaskId, worker: WorkerId) {
-  proved require @lists(task, worker) and @board.level(worker) is not none
-  claim @begun.worker_of(task) == worker and @keeps_begun(old self, task)
-  claim @keeps_lists(old self, none) and @board.has_same_workers(old @board, none)
-
-  listed = copy @eligible(task)
-  @begun.put(task, worker, listed)
-  reassign(edit @board, edit @search, task, [worker])
+  // They're all lifted before any is placed, so that most find room without a chain.
+  holders = pin_all(edit @board, edit @begun, beginners)
+  place_all(edit @board, edit @search, beginners.keys())
+  refill_all(edit @board, edit @search, holders)
 }
 
 // Makes a begun task an ordinary one, and levels the loads.
@@ -141,7 +133,7 @@ pub fn Balancer.leave(edit self, worker: WorkerId) {
   tasks = @board.holdings.lift_all(worker)
   @board.levels[worker] = none
   @board.present.swap_remove(worker)
-  restore_lists(edit @board, edit @begun, tasks)
+  unpin_all(edit @board, edit @begun, tasks)
   place_all(edit @board, edit @search, tasks)
 }
 
@@ -150,9 +142,11 @@ pub spec fn Balancer.lists(self, task: TaskId, worker: WorkerId) -> Bool {
   @board.skills.lists(task, worker) or @begun.skills.lists(task, worker)
 }
 
-// Each of these tasks lists its worker, who is present.
+// None of these tasks is begun, and each lists its worker, who is present.
 pub spec fn Balancer.can_begin(self, beginners: Map<TaskId, WorkerId>) -> Bool {
-  every task, worker in beginners { @lists(task, worker) and @board.level(worker) is not none }
+  every task, worker in beginners {
+    not @begun.has(task) and @lists(task, worker) and @board.level(worker) is not none
+  }
 }
 
 // No task but this one has a different list.
@@ -216,8 +210,24 @@ fn reassign(edit board: Board, edit search: Search, task: TaskId, workers: [Work
   if holder is some(worker) { refill(edit board, edit search, worker) }
 }
 
+// Records these tasks as begun, and takes them from their holders, whom it returns.
+fn pin_all(
+  edit board: Board,
+  edit begun: Begun,
+  beginners: Map<TaskId, WorkerId>,
+) -> List<WorkerId> {
+  var holders = Set<WorkerId>()
+  for task, worker in beginners {
+    if board.holdings.holder(task) is some(holder) { holders.add(holder) }
+    begun.put(task, worker, board.skills.eligible(task))
+    board.relist(task, [worker])
+  }
+
+  holders.keys()
+}
+
 // Makes ordinary tasks of any of these that are begun. Nobody holds them.
-fn restore_lists(edit board: Board, edit begun: Begun, tasks: [TaskId]) {
+fn unpin_all(edit board: Board, edit begun: Begun, tasks: [TaskId]) {
   for task in tasks {
     if not begun.has(task) { continue }
     board.relist(task, begun.skills.eligible(task))
@@ -301,6 +311,10 @@ fn make_room(
   }
 
   never
+}
+
+fn refill_all(edit board: Board, edit search: Search, workers: [WorkerId]) {
+  for worker in workers { refill(edit board, edit search, worker) }
 }
 
 // Brings a worker's load back within one of their level, by pulling tasks while anyone can spare

@@ -16,6 +16,10 @@ fn Balancer.add(edit self, workers: [WorkerId]) {
   @set_eligible(@board.holdings.places.size - 1, workers)
 }
 
+fn Balancer.begin(edit self, task: TaskId, worker: WorkerId) {
+  @begin_all(Map.of_pairs([(task, worker)]))
+}
+
 fn Balancer.loads(self) -> [Size] { @board.holdings.loads }
 
 fn Balancer.moves_text(edit self) -> Text {

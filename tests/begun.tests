@@ -139,3 +139,12 @@ test "a batch returns each task that changed hands once, and a task that's added
   expect described(desk.add_task("a", ["Ann", "Bo"])) == "a: nobody to Bo"
   expect not desk.is_begun("a")
 }
+
+test "colleagues who begin each other's tasks as one change disturb no others" {
+  var desk = Desk.new(["Ann", "Bo"])
+  for n in 0..8 { _ = desk.add_task("case {n}", ["Ann", "Bo", "owner {n}"]) }
+  anns = (desk.tasks_of("Ann") else [])[each(0..4)]
+  bos = (desk.tasks_of("Bo") else [])[each(0..4)]
+  handoffs = desk.begin_tasks([(anns, "Bo"), (bos, "Ann")])
+  expect names(handoffs.map(handoff => handoff.task)) == names([anns, bos])
+}
