@@ -4,6 +4,7 @@ import ./begun { Begun }
 import ./board { Board }
 import ./holdings { Move, Place }
 import ./ids { SkillId, TaskId, WorkerId }
+import ./pins { is_pinned, pin_all, unpin_all }
 import ./search { Goal, Search }
 
 pub type Balancer {
@@ -42,6 +43,7 @@ pub fn Balancer.eligible(self, task: TaskId) -> [WorkerId] {
 // Whether any task's whole list has a worker.
 pub fn Balancer.is_listed(self, worker: WorkerId) -> Bool {
   proved require worker < @board.levels.size
+  claim result == any task: TaskId { @lists(task, worker) }
 
   @board.skills.is_listed(worker) or @begun.skills.is_listed(worker)
 }
@@ -130,7 +132,11 @@ pub fn Balancer.leave(edit self, worker: WorkerId) {
     @begun.worker_of(task) == if before == worker { none } else { before }
   }
 
+  prove every task, beginner in @begun.workers { @board.holdings.places[task]?.worker == beginner }
   tasks = @board.holdings.lift_all(worker)
+
+  // So the begun tasks that they held are just those that they began.
+  prove every task, beginner in @begun.workers { tasks.has(task) == (beginner == worker) }
   @board.levels[worker] = none
   @board.present.swap_remove(worker)
   unpin_all(edit @board, edit @begun, tasks)
@@ -163,16 +169,6 @@ pub spec fn Balancer.keeps_begun(self, before: Balancer, changed: TaskId) -> Boo
   every task: TaskId {
     task == changed or @begun.worker_of(task) == before.begun.worker_of(task)
   }
-}
-
-// On the board, each begun task lists its worker and nobody else.
-spec fn is_pinned(board: Board, begun: Begun) -> Bool {
-  begun.skills.of_task.size == board.skills.of_task.size
-    and begun.skills.of_worker.size == board.skills.of_worker.size
-    and every task, worker in begun.workers {
-      board.skills.lists(task, worker)
-        and every other: WorkerId { other == worker or not board.skills.lists(task, other) }
-    }
 }
 
 // Nobody is above their level, and nobody has fallen further behind than having room.
@@ -208,31 +204,6 @@ fn reassign(edit board: Board, edit search: Search, task: TaskId, workers: [Work
   prove every worker: WorkerId { worker == holder or board.gap(worker) <= 1 }
   prove every other: TaskId { board.is_settled(other) }
   if holder is some(worker) { refill(edit board, edit search, worker) }
-}
-
-// Records these tasks as begun, and takes them from their holders, whom it returns.
-fn pin_all(
-  edit board: Board,
-  edit begun: Begun,
-  beginners: Map<TaskId, WorkerId>,
-) -> List<WorkerId> {
-  var holders = Set<WorkerId>()
-  for task, worker in beginners {
-    if board.holdings.holder(task) is some(holder) { holders.add(holder) }
-    begun.put(task, worker, board.skills.eligible(task))
-    board.relist(task, [worker])
-  }
-
-  holders.keys()
-}
-
-// Makes ordinary tasks of any of these that are begun. Nobody holds them.
-fn unpin_all(edit board: Board, edit begun: Begun, tasks: [TaskId]) {
-  for task in tasks {
-    if not begun.has(task) { continue }
-    board.relist(task, begun.skills.eligible(task))
-    begun.remove(task)
-  }
 }
 
 fn place_all(edit board: Board, edit search: Search, tasks: [TaskId]) {
@@ -314,7 +285,19 @@ fn make_room(
 }
 
 fn refill_all(edit board: Board, edit search: Search, workers: [WorkerId]) {
-  for worker in workers { refill(edit board, edit search, worker) }
+  proved require is_sound(board) and every worker in workers { worker < board.levels.size }
+  proved require every task: TaskId { board.is_settled(task) }
+  claim board.is_ordered() and board.rearranges(old board) and keeps_gaps(board, old board)
+  claim every worker in workers { board.gap(worker) <= 1 }
+  claim every task: TaskId { board.is_settled(task) }
+
+  for at, worker in workers {
+    invariant board.is_ordered() and board.rearranges(old board) and keeps_gaps(board, old board)
+    invariant every done in workers[..at] { board.gap(done) <= 1 }
+    invariant every task: TaskId { board.is_settled(task) }
+
+    refill(edit board, edit search, worker)
+  }
 }
 
 // Brings a worker's load back within one of their level, by pulling tasks while anyone can spare

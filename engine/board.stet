@@ -177,15 +177,8 @@ pub fn Board.relist(edit self, task: TaskId, workers: [WorkerId]) {
   proved require @is_ordered() and @skills.is_tidy() and task < @holdings.places.size
   proved require workers.all_distinct(worker => worker)
   proved require every worker in workers { worker < @levels.size }
-  claim @is_ordered() and @skills.is_tidy() and not @is_held(task)
+  claim @has_lifted(old self, task)
   claim @skills.keeps_others(old @skills, task) and @skills.eligible(task) == workers
-  claim every other: TaskId {
-    if other != task and (old self).is_settled(other) { @is_settled(other) }
-  }
-
-  claim every worker: WorkerId {
-    @gap(worker) == (old self).gap(worker) + Int((old @holdings).holder(task) == worker)
-  }
 
   @holdings.lift(task)
   @skills.set_eligible(task, workers)

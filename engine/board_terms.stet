@@ -99,6 +99,21 @@ pub spec fn Board.rearranges(self, before: Board) -> Bool {
   @has_same_inputs(before) and every task: TaskId { @is_held(task) == before.is_held(task) }
 }
 
+// Nobody holds this task now, and no other has been disturbed.
+pub spec fn Board.has_lifted(self, before: Board, task: TaskId) -> Bool {
+  @is_ordered()
+    and @skills.is_tidy()
+    and task < before.holdings.places.size
+    and not @is_held(task)
+    and (every other: TaskId { other == task or @is_held(other) == before.is_held(other) })
+    and (every other: TaskId {
+      if other != task and before.is_settled(other) { @is_settled(other) }
+    })
+    and every worker: WorkerId {
+      @gap(worker) == before.gap(worker) + Int(before.holdings.places[task]?.worker == worker)
+    }
+}
+
 pub spec fn Board.is_high_enough(self, worker: WorkerId, level: Int) -> Bool {
   level >= @load(worker) and every skill: SkillId {
     every other: WorkerId {

@@ -143,6 +143,7 @@ pub fn Holdings.lift_all(edit self, worker: WorkerId) -> List<TaskId> {
   proved require worker < @piles.size
   claim @has_lifted(old self, worker, result)
   claim every held in @places { held?.worker != worker }
+  claim every task, held in old @places { result.has(task) == (held?.worker == worker) }
   claim result.all_distinct(task => task) and every task in result { task < @places.size }
 
   tasks = @tasks_of(worker)

@@ -60,8 +60,16 @@ pub fn Skills.get(self, id: SkillId) -> read Skill {
 // Whether any task lists a worker.
 pub fn Skills.is_listed(self, worker: WorkerId) -> Bool {
   proved require worker < @of_worker.size
+  claim if @is_tidy() {
+    result == any task: TaskId { @lists(task, worker) }
+  }
 
-  not @of_worker[worker].ids.is_empty()
+  known = @of_worker[worker].ids
+  prove if @is_tidy() and not known.is_empty() {
+    @lists(@all[known.key_at(0)].tasks.ids.key_at(0), worker)
+  }
+
+  not known.is_empty()
 }
 
 // Replaces a task's list. Two lists only share a skill if they're in the same order.

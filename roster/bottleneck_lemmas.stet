@@ -28,6 +28,10 @@ proof fn Roster.described_are_bottlenecks(
     @described_has_its_tasks(described[at], groups, at)
   }
 
+  prove every at in 0..described.size { @has_its_begun_tasks(described[at]) } by {
+    @described_has_its_begun_tasks(described[at], groups[at])
+  }
+
   prove every at in 0..described.size { @has_true_skills(described[at], described) } by {
     @described_has_true_skills(described, groups, at)
   }
@@ -144,7 +148,7 @@ proof fn Roster.described_has_its_tasks(
   )
 
   prove every task: Task {
-    is_among(@holder(task), bottleneck.workers)
+    (is_among(@holder(task), bottleneck.workers) and @begun_by(task) is none)
       == any skill in bottleneck.skills { skill.tasks.has(task) }
   } by {
     if @registry.task_ids.find(task) is some(id) {
@@ -154,6 +158,16 @@ proof fn Roster.described_has_its_tasks(
 
     @registry.skills_have_task(bottleneck, group, task)
   }
+}
+
+proof fn Roster.described_has_its_begun_tasks(
+  self,
+  bottleneck: Bottleneck<Task, Worker>,
+  group: Group,
+) {
+  require @registry.describes(bottleneck, group)
+    and @registry.describes_begun_tasks(bottleneck, group)
+  claim @has_its_begun_tasks(bottleneck)
 }
 
 proof fn Registry.skills_have_task(
@@ -166,13 +180,16 @@ proof fn Registry.skills_have_task(
   claim (any skill in bottleneck.skills { skill.tasks.has(task) })
     == (@task_ids.find(task) is some(id)
       and @balancer.board.skills.of_task[id] is some(needed)
-      and group.skills.has(needed))
+      and group.skills.has(needed)
+      and not @balancer.begun.has(id))
 
   prove every skill in bottleneck.skills {
     every id in group.skills {
       if @describes_skill_of(skill, id, group) {
         skill.tasks.has(task)
-          == (@task_ids.find(task) is some(known) and @balancer.board.skills.of_task[known] == id)
+          == (@task_ids.find(task) is some(known)
+            and @balancer.board.skills.of_task[known] == id
+            and not @balancer.begun.has(known))
       }
     }
   }
@@ -192,7 +209,7 @@ proof fn Roster.described_has_true_skills(
   (bottleneck, group) = (bottlenecks[at], groups[at])
   prove every skill in bottleneck.skills {
     every id in group.skills {
-      if @registry.describes_skill_of(skill, id, group) {
+      if @registry.describes_skill_of(skill, id, group) and not skill.tasks.is_empty() {
         @is_listed_by_its_tasks(skill)
           and (every worker in skill.workers { bottleneck.workers.has(worker) })
           and (every worker in skill.busier_workers {
@@ -230,14 +247,8 @@ proof fn Roster.described_skill_is_shared(
 }
 
 proof fn Roster.described_skill_is_listed(self, skill: ScarceSkill<Task, Worker>, id: SkillId) {
-  require @registry.describes_skill(skill, id)
-  require any worker: WorkerId { @registry.balancer.board.holds(worker, id) }
+  require @registry.describes_skill(skill, id) and not skill.tasks.is_empty()
   claim @is_listed_by_its_tasks(skill)
-
-  skills = @registry.balancer.board.skills
-  holders_are_lowest(@registry.balancer.board, id)
-  first = skills.all[id].tasks.ids.key_at(0)
-  prove @registry.task_ids.owner(first) is some(task) and skill.tasks.has(task)
 }
 
 proof fn Roster.confined_is_unavoidable(
@@ -309,6 +320,7 @@ proof fn Roster.closed_set_stays_busy(
     if is_among(@holder(task), workers) { is_among(other.get(task), workers) }
   } by {
     @tasks_go_to_eligible_workers(task)
+    @begun_tasks_are_with_their_workers(task)
   }
 
   @loads_add_up(workers)

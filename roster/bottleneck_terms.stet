@@ -157,13 +157,23 @@ spec fn Registry.describes_tasks(self, bottleneck: Bottleneck<Task, Worker>, gro
   opaque
   bottleneck.task_count
       == @balancer.board.holdings.places.count(held => is_among(held?.worker, group.workers))
-    and (every skill in bottleneck.skills {
-      not skill.tasks.is_empty()
-        and any id in group.skills { @describes_skill_of(skill, id, group) }
-    })
-    and every id in group.skills {
-      @is_all_begun(id) or any skill in bottleneck.skills { @describes_skill_of(skill, id, group) }
-    }
+    and @describes_skills(bottleneck.skills, group)
+}
+
+spec fn Registry.describes_skills(self, skills: [ScarceSkill<Task, Worker>], group: Group) -> Bool {
+  (every skill in skills {
+    not skill.tasks.is_empty() and any id in group.skills { @describes_skill_of(skill, id, group) }
+  }) and every id in group.skills { @accounts_for(skills, id, group) }
+}
+
+// One of the engine's skills is among these, unless all of its tasks are begun.
+spec fn Registry.accounts_for(
+  self,
+  skills: [ScarceSkill<Task, Worker>],
+  id: SkillId,
+  group: Group,
+) -> Bool {
+  @is_all_begun(id) or any skill in skills { @describes_skill_of(skill, id, group) }
 }
 
 spec fn Registry.is_all_begun(self, id: SkillId) -> Bool {

@@ -7,6 +7,41 @@ fn Registry.describe_group(self, group: Group) -> Bottleneck<Task, Worker> {
   claim @describes(result, group) and @describes_tasks(result, group)
   claim @describes_begun_tasks(result, group)
 
+  ids = group.workers.sorted()
+  proof permutation_distinct(ids, group.workers, id => id)
+  Bottleneck {
+    workers: @worker_keys(ids),
+    task_count: group.task_count(@board()),
+    busiest_load: group.peak,
+    skills: @scarce_skills(group),
+    begun_tasks: @tasks_begun_by(ids),
+  }
+}
+
+fn Registry.tasks_begun_by(self, workers: [WorkerId]) -> List<Task> {
+  proved require every worker in workers { worker < @balancer.board.levels.size }
+  claim every task: Task {
+    result.has(task)
+      == (@task_ids.find(task) is some(id) and is_among(@balancer.begun.worker_of(id), workers))
+  }
+
+  var ids = List<TaskId>()
+  for at, worker in workers {
+    invariant every id: TaskId {
+      ids.has(id) == is_among(@balancer.begun.worker_of(id), workers[..at])
+    }
+
+    ids.append(@balancer.begun_tasks_of(worker))
+  }
+
+  @task_keys(ids)
+}
+
+// Those of a group's skills that have a task that isn't begun, scarcest first.
+fn Registry.scarce_skills(self, group: Group) -> List<ScarceSkill<Task, Worker>> {
+  proved require group.has_its_skills(@balancer.board)
+  claim @describes_skills(result, group)
+
   prove every id in group.skills {
     id < @balancer.board.skills.all.size and not @balancer.board.skills.all[id].workers.is_empty()
   } by {
@@ -16,25 +51,22 @@ fn Registry.describe_group(self, group: Group) -> Bottleneck<Task, Worker> {
   members = Set.of(group.workers)
   var skills = List<ScarceSkill<Task, Worker>>()
   for at in 0..group.skills.size {
-    invariant skills.size == at
-    invariant every done, skill in skills {
-      @describes_skill_of(skill, group.skills.key_at(done), group)
+    invariant every skill in skills {
+      not skill.tasks.is_empty()
+        and any id in group.skills { @describes_skill_of(skill, id, group) }
     }
 
-    skills.push(@describe_skill(group.skills.key_at(at), members))
+    invariant every done in 0..at { @accounts_for(skills, group.skills.key_at(done), group) }
+
+    id = group.skills.key_at(at)
+    skill = @describe_skill(id, members)
+    prove @describes_skill_of(skill, id, group)
+    prove if skill.tasks.is_empty() { @is_all_begun(id) }
+    if not skill.tasks.is_empty() { skills.push(skill) }
   }
 
-  skills.retain(skill => not skill.tasks.is_empty())
   skills.sort_by(skill => -F64(skill.tasks.size) / F64(skill.workers.size))
-  ids = group.workers.sorted()
-  proof permutation_distinct(ids, group.workers, id => id)
-  Bottleneck {
-    workers: @worker_keys(ids),
-    task_count: group.task_count(@board()),
-    busiest_load: group.peak,
-    skills,
-    begun_tasks: @task_keys(ids.flat_map(id => @balancer.begun_tasks_of(id))),
-  }
+  skills
 }
 
 // This leaves out the begun tasks, which share a skill with any that really list just their worker.

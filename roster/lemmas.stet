@@ -76,7 +76,7 @@ proof fn Roster.numbered_loads_agree(self, other: Map<Task, Worker>, id: WorkerI
 }
 
 proof fn Registry.lists_by_name(self, task_id: TaskId, worker_id: WorkerId) {
-  claim if @balancer.board.skills.lists(task_id, worker_id) {
+  claim if @balancer.lists(task_id, worker_id) {
     @task_ids.owner(task_id) is some(task)
       and @worker_ids.owner(worker_id) is some(worker)
       and @lists(task, worker)
@@ -84,16 +84,14 @@ proof fn Registry.lists_by_name(self, task_id: TaskId, worker_id: WorkerId) {
 }
 
 proof fn Registry.is_needed_for_a_skill(self, id: WorkerId) {
-  require id < @balancer.board.skills.of_worker.size
-  require not @balancer.board.skills.of_worker[id].ids.is_empty()
+  require any task: TaskId { @balancer.lists(task, id) }
   claim @worker_ids.owner(id) is some(worker) and @needs(worker)
 
-  skills = @balancer.board.skills
-  task = skills.all[skills.of_worker[id].ids.key_at(0)].tasks.ids.key_at(0)
-
-  // This task is the one that needs them.
-  prove skills.lists(task, id)
-  @lists_by_name(task, id)
+  prove every task: TaskId {
+    if @balancer.lists(task, id) { @worker_ids.owner(id) is some(worker) and @needs(worker) }
+  } by {
+    @lists_by_name(task, id)
+  }
 }
 
 // Whoever was needed still is, unless the one task whose list may have shrunk had listed them.

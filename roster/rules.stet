@@ -1,4 +1,4 @@
-// The rules of SPEC.md, proved for every state that a Roster can be in. This file is only here for
+// The rules of NOTES.md, proved for every state that a Roster can be in. This file is only here for
 // its proofs.
 
 part of fairloads
@@ -10,8 +10,13 @@ pub proof fn Roster.tasks_go_to_eligible_workers(self, task: Task) {
   fairness.tasks_go_to_eligible_workers(@registry.balancer)
 }
 
-// No chain of handoffs could take a task from one worker and end at another holding at least two
-// fewer.
+// A begun task is with the worker who began it.
+pub proof fn Roster.begun_tasks_are_with_their_workers(self, task: Task) {
+  claim @begun_by(task) is none or @holder(task) == @begun_by(task)
+}
+
+// No chain of handoffs of tasks that aren't begun could take a task from one worker and end at
+// another holding at least two fewer.
 pub proof fn Roster.no_chain_would_help(self, chain: [Worker]) {
   require chain.size > 0
   require every at in 1..chain.size { @can_hand_off(chain[at - 1], chain[at]) }
@@ -39,8 +44,8 @@ pub proof fn Roster.no_chain_would_help(self, chain: [Worker]) {
   }
 }
 
-// The busiest worker's count is the lowest possible: if any assignment keeps everyone within a
-// limit, then so does this one.
+// The busiest worker's count is the lowest possible with the begun tasks where they are: if any
+// such assignment keeps everyone within a limit, then so does this one.
 pub proof fn Roster.busiest_is_lowest_possible(
   self,
   other: Map<Task, Worker>,
