@@ -1,17 +1,27 @@
 #!/bin/sh
 # Adds the package to a new project, and releases and runs a program with key types of its own.
 # That proves many of the package's claims again, so it can fail when `stet prove` here passes.
-# Run it from the package's folder. It takes a few minutes.
+# Run it from the package's folder. It takes a few minutes, and prints the times in README.md.
 set -eu
 
 package=$PWD
 scratch=$(mktemp -d)
 trap 'rm -rf "$scratch"' EXIT
 cd "$scratch"
+
+# A new user has nothing cached.
+export STET_CACHE="$scratch/cache"
+
+timed() {
+  start=$(date +%s)
+  "$@"
+  echo "importer: $1 $2 took $(($(date +%s) - start)) s" >&2
+}
+
 stet new importer tool empty >/dev/null
 cd importer
 
-stet add "$package" local/fairloads >added.txt
+timed stet add "$package" local/fairloads >added.txt
 cat added.txt
 if grep -E 'could panic|of `panic`|may not terminate' added.txt; then
   echo "stet add warns about the package" >&2
@@ -31,7 +41,10 @@ fn main() {
   _ = desk.add_task(second, [:bot(1)])
   _ = desk.set_eligible(second, [:bot(1), :bot(2)])
   _ = desk.add_worker(:bot(2), [first])
+  _ = desk.begin_task(first, :bot(2))
   _ = desk.remove_worker(:bot(2))
+  _ = desk.begin_tasks([(first, :bot(1)), (second, :bot(1))])
+  _ = desk.put_down(second)
   sizes = [
     desk.bottlenecks().size,
     desk.waiting().size,
@@ -39,6 +52,8 @@ fn main() {
     desk.assignment().size,
     desk.tasks_of(:bot(1))?.size else 0,
     desk.eligible(second)?.size else 0,
+    desk.begun_tasks_of(:bot(1))?.size else 0,
+    Int(desk.is_begun(second)),
     desk.remove_task(first).size,
   ]
 
@@ -46,6 +61,12 @@ fn main() {
 }
 END
 
-stet release
-test "$(out/main)" = "1 0 2 2 2 2 1 true"
+timed stet build
+timed stet release
+test "$(out/main)" = "1 0 2 2 2 2 1 0 1 true"
+
+# Later releases reuse those proofs.
+sed 's/number: 2/number: 3/' src/main.stet >edited.txt
+mv edited.txt src/main.stet
+timed stet release
 echo "importer: passed"
