@@ -1,5 +1,6 @@
 // Keeps a board's loads fair through every change. board.stet explains the levels that it uses.
 
+import ./batch { most_begun_first }
 import ./begun { Begun }
 import ./board { Board }
 import ./holdings { Move, Place }
@@ -96,7 +97,7 @@ pub fn Balancer.begin_all(edit self, beginners: Map<TaskId, WorkerId>) {
 
   // They're all lifted before any is placed, so that most find room without a chain.
   holders = pin_all(edit @board, edit @begun, beginners)
-  place_all(edit @board, edit @search, beginners.keys())
+  place_all(edit @board, edit @search, most_begun_first(beginners))
   refill_all(edit @board, edit @search, holders)
 }
 

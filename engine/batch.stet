@@ -1,5 +1,5 @@
-// Chooses the order in which a batch of tasks is added. Any order ends with fair loads, so this
-// only affects the time that it takes.
+// Chooses the order in which a batch of tasks is added or begun. Any order ends with fair loads, so
+// this only affects the time that it takes.
 
 import ./board { Board }
 import ./ids { TaskId, WorkerId }
@@ -44,6 +44,27 @@ pub fn sort_by_demand(edit batch: List<Listing>, board: Board) {
   }
 }
 
+// The tasks, grouped by worker, with those who begin the most first. Then each worker sheds their
+// other tasks while colleagues still have room, and rises alone instead of with a whole level.
+pub fn most_begun_first(beginners: Map<TaskId, WorkerId>) -> List<TaskId> {
+  claim every task: TaskId { result.has(task) == beginners.has(task) }
+  claim result.all_distinct(task => task)
+
+  var counts = Map<WorkerId, Size>()
+  for at in 0..beginners.size {
+    invariant every done in 0..at { counts.has(beginners.value_at(done)) }
+    invariant every _, count in counts { count <= at }
+
+    counts.get_or_insert(beginners.value_at(at), 0) += 1
+  }
+
+  var ranked = beginners.keys().map(task => (counts[beginners[task]], beginners[task], task))
+  spec unsorted = ranked
+  ranked.sort_by(entry => (-entry.0, entry.1))
+  proof permutation_distinct(ranked, unsorted, entry => entry.2)
+  ranked.map(entry => entry.2)
+}
+
 test "tasks that a spare worker could take go last" {
   var board = Board {}
   for _ in 0..3 { board.push_worker() }
@@ -57,3 +78,5 @@ test "tasks that a spare worker could take go last" {
   sort_by_demand(edit batch, board)
   expect batch.map(listing => listing.task) == [1, 2, 0]
 }
+
+expect most_begun_first(Map.of_pairs([(0, 7), (1, 9), (2, 8), (3, 9)])) == [1, 3, 0, 2]

@@ -163,3 +163,13 @@ test "one worker can begin all of a colleague's backlog, and then leave" {
     })
   })
 }
+
+test "beginning half of the tasks takes less work than adding them all, even if demand is uneven" {
+  var rng = random.new(1), roster = Roster<Int, Int>.new(List.filled_by(100, worker => worker))
+  tasks =
+    List.filled_by(20_000, task => (task, List.filled_by(3, _ => rng.below(1 + rng.below(100)))))
+  pairs = tasks[..10_000].map(((task, workers)) => (task, workers[0]))
+  adding = steps_of(() => { _ = roster.add_tasks(tasks) })
+  beginning = steps_of(() => { _ = roster.begin_tasks(pairs) })
+  expect beginning <= adding
+}
