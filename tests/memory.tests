@@ -35,7 +35,7 @@ fn wave_for(team: List<Int>, first_task: Int, is_varied: Bool) -> List<(Int, Lis
 
 test "after any waves of work, memory is in proportion to the most that was held" {
   (team_size, is_varied, left_over) = (each(1, 3), each(false, true), each(0, 3))
-  do_workers_leave = each(false, true)
+  (do_workers_leave, are_tasks_begun) = (each(false, true), each(false, true))
   var rng = random.new(1), roster = Roster<Int, Int>.new()
 
   // This one is only ever given the tasks that stay, and the last wave.
@@ -49,6 +49,12 @@ test "after any waves of work, memory is in proportion to the most that was held
     for worker in team {
       _ = roster.add_worker(worker)
       _ = fullest.add_worker(worker)
+    }
+
+    if are_tasks_begun {
+      pairs = tasks.map(((task, _)) => (task, team[task % team_size]))
+      _ = roster.begin_tasks(pairs)
+      _ = fullest.begin_tasks(pairs.filter(pair => fullest.has_task(pair.0)))
     }
 
     if do_workers_leave {
