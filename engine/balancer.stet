@@ -292,13 +292,7 @@ fn refill_all(edit board: Board, edit search: Search, workers: [WorkerId]) {
   claim every worker in workers { board.gap(worker) <= 1 }
   claim every task: TaskId { board.is_settled(task) }
 
-  for at, worker in workers {
-    invariant board.is_ordered() and board.rearranges(old board) and keeps_gaps(board, old board)
-    invariant every done in workers[..at] { board.gap(done) <= 1 }
-    invariant every task: TaskId { board.is_settled(task) }
-
-    refill(edit board, edit search, worker)
-  }
+  for worker in workers { refill(edit board, edit search, worker) }
 }
 
 // Brings a worker's load back within one of their level, by pulling tasks while anyone can spare

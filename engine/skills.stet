@@ -65,6 +65,8 @@ pub fn Skills.is_listed(self, worker: WorkerId) -> Bool {
   }
 
   known = @of_worker[worker].ids
+
+  // Any task of their first skill lists them.
   prove if @is_tidy() and not known.is_empty() {
     @lists(@all[known.key_at(0)].tasks.ids.key_at(0), worker)
   }
