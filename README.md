@@ -1,5 +1,5 @@
 # fairloads
-A Stet package that gives each task to one of the workers allowed to do it, and keeps their loads as level as they can be while tasks and workers come and go. It levels them by chains of handoffs, in which each worker passes one task to the next, and it names the groups that no assignment could relieve, except by burdening a busier one. It suits work of equal size, such as support cases, translations or reads from a file's replicas.
+A Stet package that gives each task to one of the workers allowed to do it, and keeps their loads as level as they can be while tasks and workers come and go. It levels them by chains of handoffs, in which each worker passes one task to the next, and it names the groups that no assignment could relieve, except by burdening a busier one. Work that has begun stays with its worker. It suits work of equal size, such as support cases, translations or reads from a file's replicas.
 
 ## Using it
 In your project, run `stet add PATH/TO/THIS/FOLDER local/fairloads`. Then:
@@ -33,6 +33,8 @@ Ann can't be relieved of: Thai menu, Thai visa, Thai will
 
 demo/main.stet is a longer example to start from.
 
+Expect to wait two to three minutes the first time, because Stet proves many of the package's claims again in your project. On four cores with nothing cached, `stet add` took about 100 seconds, `stet build` 3, and the first `stet release` about 50. The next release, after a small edit, took a second or so.
+
 | Change | What it does |
 |-|-|
 | `add_task(task, eligible)`, `add_tasks(pairs)` | Adds one task, or many at once. |
@@ -40,6 +42,8 @@ demo/main.stet is a longer example to start from.
 | `set_eligible(task, eligible)` | Replaces the workers who may do a task. |
 | `add_worker(worker, also_eligible_for = [])` | Adds a worker, who may do the tasks that list them and any that you name here. |
 | `remove_worker(worker)` | Removes a worker. Tasks still list them, in case they come back. |
+| `begin_task(task, worker)`, `begin_tasks(pairs)` | Gives a task to a worker to keep, or many at once. |
+| `put_down(task)` | Makes a begun task an ordinary one again. |
 
 Each change returns a `Handoff { task, from, to }` for every task that changed hands. `from` is none for a task that's new or was waiting, and `to` is none for one that was removed or now waits. Adding what's already there, or changing what isn't, fails with a `Refusal` and changes nothing.
 
@@ -48,6 +52,7 @@ A task may list workers who haven't been added, and it waits while none of its w
 | Question | Answer |
 |-|-|
 | `assignment()`, `worker_of(task)`, `tasks_of(worker)` | Who holds what. |
+| `is_begun(task)`, `begun_tasks_of(worker)` | Who has begun what. |
 | `loads()` | How many tasks each worker holds. |
 | `waiting()` | The tasks that no worker in the roster may do. |
 | `has_task(task)`, `has_worker(worker)`, `eligible(task)` | What you've told it. |
@@ -55,34 +60,47 @@ A task may list workers who haven't been added, and it waits while none of its w
 
 A bottleneck's tasks can go to nobody outside it, except to a bottleneck that's busier still. Its `skills` sort those tasks by the workers that they list, and say which of those are in the group, busier or absent. So they show what to teach someone, or whom to call in.
 
+### Work that has begun
+Any task may be handed off until you say that someone has begun it. That can be any present worker whom it lists, even if a colleague holds it. It counts in their load, and the other tasks are leveled around it. It keeps its whole list, and stays begun until it's put down or removed, or its worker leaves or is taken off that list.
+
+Beginning is refused with the first of `:unknown_task`, `:unknown_worker`, `:already_begun` and `:not_eligible` that applies, and putting down with `:unknown_task` or `:not_begun`. A batch is all or none.
+
+A roster can't be saved. After a restart, add the workers and tasks again, and then put the work in hand back with one call of `begin_tasks`. The other tasks may go to different workers than before.
+
+Bottlenecks are found as if each begun task listed only its worker. Teaching someone wouldn't move those tasks, so they're in a bottleneck's `begun_tasks` and not its `skills`, which may be empty. Its `task_count` includes both kinds.
+
 ## What's proved
 These hold of a `Roster` after any series of changes, in terms of your own names:
 - Every task with an eligible worker goes to exactly one of them.
-- No chain of handoffs could take a task from one worker and end at another holding at least two fewer.
-- The busiest worker's count is the lowest possible.
+- A begun task is with its worker, and stays begun just until it's put down or removed, or that worker leaves or is taken off its list. Only `begin_task` and `begin_tasks` begin one.
+- No chain of handoffs of tasks that aren't begun could take a task from one worker and end at another holding at least two fewer.
+- The busiest worker's count is the lowest possible with the begun tasks where they are.
 - A change does what the table above says to the tasks, their lists and the workers, and touches no others.
 - Its handoffs have just the tasks that changed hands, each once and with the right two workers.
-- A change is refused just when it adds what's already there, repeats a task in a batch, or changes what isn't there. The refusal has a name that's at fault, and nothing has changed.
-- The questions all give that same account of who holds what, and of who may do what.
+- Beginning and putting down are refused just for the reasons above, in that order. A batch is refused for its first pair at fault, and a task's second mention counts as already begun.
+- Any other change is refused just when it adds what's already there, repeats a task in a batch, or changes what isn't there. The refusal has a name that's at fault.
+- A change that's refused changes nothing.
+- The questions all give that same account of who holds what, who has begun what, and who may do what.
 - Everyone who holds at least two tasks more than another worker is in exactly one bottleneck, and each bottleneck has someone like that. Its workers each hold its `busiest_load` or one fewer.
-- A bottleneck's tasks can go only to its own workers or those of a busier one. In any assignment, one of those workers holds at least its `busiest_load`.
-- A bottleneck's `task_count` is the number of tasks that it holds, and its skills have those tasks and no others. Each skill has the workers that its tasks list, rightly called members, busier or absent.
+- A bottleneck's tasks that aren't begun can go only to its own workers or those of a busier one. In any assignment that leaves the begun tasks where they are, one of those workers holds at least its `busiest_load`.
+- A bottleneck's `task_count` is the number of tasks that it holds. Its `begun_tasks` has just those that are begun, and its skills have just the rest. Each skill has the workers that its tasks list, rightly called members, busier or absent.
 - A worker's name is only kept while they're present or some task lists them.
 - Every call finishes without a panic, unless memory runs out. The checks on indexes and sums still run, but can't fail.
 
 The claims are in fairloads.stet and roster/rules.stet, and roster/terms.stet and roster/bottleneck_terms.stet define their words. They're proved here for `Int` names, and your release proves those that it relies on for your own types. They assume that Stet's own libraries do as they claim. A name of a recursive type could still be nested deeply enough to overflow the stack.
 
 The rest is only tested, mostly against a plain model, and against every possible assignment in small cases:
-- No task changes hands if the assignment still keeps the rules, and adding or removing one task makes the fewest handoffs possible. Other changes may make more than the fewest.
-- Bottlenecks come busiest first, and their skills scarcest first. Tasks that list the same workers make one skill, and no task or worker is in a skill twice.
+- No task changes hands if the assignment still keeps the rules. So nothing moves when a worker begins their own task, a begun task's new list still has its worker, or a task is put down while the loads are as level as they can be.
+- Adding or removing one task makes the fewest handoffs possible. Other changes may make more than the fewest.
+- Bottlenecks come busiest first, and their skills scarcest first. Tasks that list the same workers make one skill, and no task or worker is in a skill or in `begun_tasks` twice.
 - Bottlenecks are split where workers share no task, and don't depend on the order of the changes.
-- If several of a batch's tasks are at fault, the refusal has the first.
+- If several of the tasks in `add_tasks` are at fault, the refusal has the first.
 - Memory stays in proportion to the most that the roster has held at once, however many tasks and workers pass through.
-- For several shapes of eligibility, the work of adding a batch, finishing a backlog or adding a worker is in proportion to the tasks. Absent workers don't slow down unrelated changes.
+- For several shapes of eligibility, the work of adding or beginning a batch, putting it down, finishing a backlog or adding a worker is in proportion to the tasks. Absent workers don't slow down unrelated changes.
 
-Stet proves many of the claims again in your project, so `stet add` and your first release each take a minute or so. After changing the package, run `slow/importer.sh`, which tries both with other key types.
+After changing the package, run `slow/importer.sh`, which adds it to a project with other key types, and times each step up to a release.
 
 ## Speed
-Tasks that list the same workers are searched as one. A change to one task takes from microseconds to several milliseconds, since at worst it looks at every distinct list. Adding or removing a worker costs about that for each task that they gain or lose. `add_tasks` loaded a million tasks, for 100 to 20,000 workers, in 1 to 6 seconds. If demand for workers is very uneven, it can take minutes to add or remove that many one by one, or to add the workers after their tasks. The benchmark peaks at about 2 GB when a million tasks each list a different twenty workers.
+Tasks that list the same workers are searched as one. A change to one task takes from microseconds to several milliseconds, since at worst it looks at every distinct list. Adding or removing a worker costs about that for each task that they gain or lose. `add_tasks` loaded a million tasks, for 100 to 20,000 workers, in 1 to 6 seconds, and `begin_tasks` began half of them in about as long. If demand for workers is very uneven, it can take minutes to add, begin, put down or remove that many one by one, or to add the workers after their tasks. The benchmark peaks at about 2.5 GB when a million tasks each list a different twenty workers.
 
 To measure it, run `stet build bench/main.stet -o tmp/bench` and then `tmp/bench 100000 1000`.
