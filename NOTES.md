@@ -1,7 +1,7 @@
 # Notes
 
 ## Open questions about the spec
-None.
+- What should a takeover do if some tasks already list the stand-in but not the leaver, as when someone comes back from holiday? The ticket says that the stand-in gets the leaver's tasks and colleagues aren't disturbed. That could leave a task waiting for a worker who is present, or the stand-in idle beside an overloaded colleague, against rules 1 to 3. For now those rules win, on just the inputs where they clash (see Takeovers).
 
 ## Rules that must always hold
 1. Every task with an eligible worker goes to exactly one of them.
@@ -10,7 +10,9 @@ None.
 4. The handoffs that a change returns are exactly what it changed in the assignment.
 5. A group is only called overloaded if no assignment that leaves the begun tasks where they are could relieve it without burdening a busier one, and every remaining imbalance has such a group.
 6. A change that's refused changes nothing.
-7. A begun task stays with its worker until it's put down or removed, or that worker leaves or is taken off its list.
+7. A begun task stays with its worker until it's put down or removed, or that worker leaves, is replaced or is taken off its list.
+8. After a takeover, every task that listed the leaver lists the stand-in too, and no list has lost a name.
+9. After a takeover, the work that the leaver had begun is with the stand-in, and is still begun.
 
 ## Other rules
 - A skill is a list of eligible workers, so tasks that list the same workers need the same skill.
@@ -36,5 +38,12 @@ None.
 - Many tasks can be begun as one change, all or none. A refusal is for the first pair at fault, and a task's second mention counts as already begun.
 - A task that's put down is an ordinary task, and the loads are leveled at once. Nothing moves if they're already as level as they can be. An unknown task is refused, and so, differently, is one that isn't begun.
 - A begun task keeps its whole list. If a new list still has its worker, it stays begun and nothing moves, so a newcomer who is added to its list doesn't take it.
-- A task stops being begun if it's removed, or its worker leaves or is taken off its list. Adding the task or the worker again doesn't begin it again.
+- A task stops being begun if it's removed, or its worker leaves with no stand-in or is taken off its list. Adding the task or the worker again doesn't begin it again.
 - Bottlenecks are found as if each begun task listed only its worker. A bottleneck counts its begun tasks, but gives them apart from its skills, so it may have no skills.
+
+### Takeovers
+- A takeover is refused if the leaver isn't present, and otherwise if the stand-in is.
+- The stand-in gets the tasks that the leaver held, and any that were waiting for the stand-in. If that keeps rules 2 and 3, nothing else moves. It always does if every task that lists the stand-in lists the leaver too.
+- Otherwise the loads are leveled in the same change. The stand-in may then take colleagues' tasks, and those of the leaver's that aren't begun may go to colleagues.
+- The leaver's tasks that weren't begun still aren't, and a colleague's begun tasks stay theirs.
+- The two aren't linked afterward. A task that's added later and lists only the leaver waits, and a leaver who comes back doesn't push the stand-in out or off any list.
