@@ -7,6 +7,7 @@ import ./holdings { Move, Place }
 import ./ids { SkillId, TaskId, WorkerId }
 import ./pins { is_pinned, pin_all, unpin_all }
 import ./search { Goal, Search }
+import ./takeover { hand_over_all }
 
 pub type Balancer {
   pub readonly board: Board = Board {},
@@ -142,6 +143,39 @@ pub fn Balancer.leave(edit self, worker: WorkerId) {
   @board.present.swap_remove(worker)
   unpin_all(edit @board, edit @begun, tasks)
   place_all(edit @board, edit @search, tasks)
+}
+
+// Brings in an absent worker in place of one who is on just the same lists. They get all of the
+// leaver's tasks, begun or not, and nothing else moves.
+pub fn Balancer.replace(edit self, leaver: WorkerId, stand_in: WorkerId) {
+  proved require @board.level(leaver) is not none
+  proved require stand_in < @board.levels.size and @board.levels[stand_in] is none
+  proved require every task: TaskId { @lists(task, leaver) == @lists(task, stand_in) }
+  claim @has_replaced(old self, leaver, stand_in) and @keeps_lists(old self, none)
+  claim @board.has_passed_on(old @board, leaver, stand_in)
+
+  @board.levels[stand_in] = @board.levels[leaver]
+  @board.present.add(stand_in)
+  hand_over_all(edit @board, edit @begun, leaver, stand_in)
+  @board.levels[leaver] = none
+  @board.present.swap_remove(leaver)
+}
+
+// The stand-in is present in place of the leaver, and has begun what the leaver had.
+pub spec fn Balancer.has_replaced(
+  self,
+  before: Balancer,
+  leaver: WorkerId,
+  stand_in: WorkerId,
+) -> Bool {
+  (every worker: WorkerId {
+    (@board.level(worker) is not none)
+      == (worker == stand_in or (worker != leaver and before.board.level(worker) is not none))
+  })
+    and every task: TaskId {
+      beginner = before.begun.worker_of(task)
+      @begun.worker_of(task) == if beginner == leaver { some(stand_in) } else { beginner }
+    }
 }
 
 // Whether a task's whole list has a worker.

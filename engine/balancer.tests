@@ -134,3 +134,21 @@ test "a worker who leaves hands on the tasks that they had begun" {
   expect balancer.moves_text() == "0: a to b" and not balancer.begun.has(0)
   expect balancer.eligible(0) == [0, 1]
 }
+
+test "a stand-in who is on the same lists gets just the leaver's tasks, begun or not" {
+  var balancer = balancer_of(2, [])
+  balancer.push_worker()
+  for _ in 0..3 { balancer.add([0, 1, 2]) }
+  balancer.begin(0, 0)
+  held = balancer.board.holdings.tasks_of(0)
+  _ = balancer.take_moves()
+
+  balancer.replace(0, 2)
+  expect balancer.moves_text() == held.map(task => "{task}: a to c").join(", ")
+  expect not balancer.board.is_present(0) and balancer.loads() == [0, 1, 2]
+  expect balancer.begun_tasks_of(2) == [0] and balancer.eligible(0) == [0, 1, 2]
+
+  // The stand-in's load counts as the leaver's did.
+  balancer.add([1, 2])
+  expect balancer.moves_text() == "3: nobody to b"
+}

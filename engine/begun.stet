@@ -37,6 +37,13 @@ pub fn Begun.put(edit self, task: TaskId, worker: WorkerId, listed: [WorkerId]) 
   @workers[task] = worker
 }
 
+// Gives a begun task to another worker on its list.
+pub fn Begun.set_worker(edit self, task: TaskId, worker: WorkerId) {
+  proved require @skills.lists(task, worker)
+
+  @workers[task] = worker
+}
+
 pub fn Begun.remove(edit self, task: TaskId) {
   claim not @has(task) and @keeps_others(old self, task)
 

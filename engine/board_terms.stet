@@ -59,6 +59,10 @@ pub spec fn Board.is_ordered(self) -> Bool {
   }
 }
 
+pub spec fn Board.holder(self, task: TaskId) -> WorkerId? {
+  if task < @holdings.places.size { @holdings.places[task]?.worker } else { none }
+}
+
 pub spec fn Board.is_held(self, task: TaskId) -> Bool {
   task < @holdings.places.size and @holdings.places[task] is not none
 }
@@ -97,6 +101,13 @@ pub spec fn Board.has_same_workers(self, before: Board, changed: WorkerId?) -> B
 // Only levels and holders have changed, and no task has gained or lost a holder.
 pub spec fn Board.rearranges(self, before: Board) -> Bool {
   @has_same_inputs(before) and every task: TaskId { @is_held(task) == before.is_held(task) }
+}
+
+// All of one worker's tasks have gone to another, and no other task has changed hands.
+pub spec fn Board.has_passed_on(self, before: Board, from: WorkerId, to: WorkerId) -> Bool {
+  every task: TaskId {
+    @holder(task) == if before.holder(task) == from { some(to) } else { before.holder(task) }
+  }
 }
 
 // Nobody holds this task now, and no other has been disturbed.

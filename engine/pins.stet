@@ -114,6 +114,18 @@ fn unpin(edit board: Board, edit begun: Begun, task: TaskId) {
   begun.remove(task)
 }
 
+// Records that a begun task is another worker's now, and takes it from its holder.
+pub fn repin(edit board: Board, edit begun: Begun, task: TaskId, worker: WorkerId) {
+  proved require board.is_ordered() and board.skills.is_tidy() and is_pinned(board, begun)
+  proved require begun.skills.lists(task, worker)
+  claim board.has_lifted(old board, task) and is_pinned(board, begun)
+  claim has_same_lists(board, begun, old board, old begun)
+  claim begun.worker_of(task) == worker and begun.keeps_others(old begun, task)
+
+  begun.set_worker(task, worker)
+  board.relist(task, [worker])
+}
+
 // On the board, each begun task lists its worker and nobody else.
 pub spec fn is_pinned(board: Board, begun: Begun) -> Bool {
   begun.skills.of_task.size == board.skills.of_task.size

@@ -1,0 +1,93 @@
+// Gives one worker's desk to another who is on just the same lists. The stand-in takes the leaver's
+// level along with their tasks, so the loads stay fair with no search and no other handoff.
+
+import ./begun { Begun }
+import ./board { Board }
+import ./holdings { Place }
+import ./ids { TaskId, WorkerId }
+import ./pins { has_same_lists, is_pinned, repin }
+
+// Moves all of the leaver's tasks to a stand-in who is present, at the same level.
+pub fn hand_over_all(edit board: Board, edit begun: Begun, leaver: WorkerId, stand_in: WorkerId) {
+  proved require can_hand_over(board, begun, leaver, stand_in)
+  claim has_handed_over(board, begun, old board, old begun, leaver, stand_in)
+  claim board.has_passed_on(old board, leaver, stand_in)
+
+  tasks = board.holdings.tasks_of(leaver)
+  for at, task in tasks {
+    invariant can_hand_over(board, begun, leaver, stand_in)
+    invariant has_handed_over(board, begun, old board, old begun, leaver, stand_in)
+    invariant every other: TaskId {
+      board.holder(other)
+        == if tasks[..at].has(other) { some(stand_in) } else { (old board).holder(other) }
+    }
+
+    hand_over(edit board, edit begun, task, leaver, stand_in)
+  }
+}
+
+fn hand_over(
+  edit board: Board,
+  edit begun: Begun,
+  task: TaskId,
+  leaver: WorkerId,
+  stand_in: WorkerId,
+) {
+  proved require can_hand_over(board, begun, leaver, stand_in) and board.holder(task) == leaver
+  claim can_hand_over(board, begun, leaver, stand_in)
+  claim has_handed_over(board, begun, old board, old begun, leaver, stand_in)
+  claim every other: TaskId {
+    board.holder(other) == if other == task { some(stand_in) } else { (old board).holder(other) }
+  }
+
+  if begun.has(task) {
+    repin(edit board, edit begun, task, stand_in)
+  } else {
+    board.holdings.lift(task)
+  }
+
+  skill = board.skills.of_task[task] else never
+  board.holdings.put(task, Place { worker: stand_in, skill })
+}
+
+// The two are at the same level, and the stand-in is on each whole list that has the leaver.
+pub spec fn can_hand_over(
+  board: Board,
+  begun: Begun,
+  leaver: WorkerId,
+  stand_in: WorkerId,
+) -> Bool {
+  board.is_ordered()
+    and board.skills.is_tidy()
+    and is_pinned(board, begun)
+    and leaver != stand_in
+    and board.level(leaver) is not none
+    and board.level(stand_in) == board.level(leaver)
+    and every task: TaskId {
+      if board.skills.lists(task, leaver) or begun.skills.lists(task, leaver) {
+        board.skills.lists(task, stand_in) or begun.skills.lists(task, stand_in)
+      }
+    }
+}
+
+// The same tasks are begun, and no level or list has changed, nor any load but these two.
+pub spec fn has_handed_over(
+  board: Board,
+  begun: Begun,
+  board_before: Board,
+  begun_before: Begun,
+  leaver: WorkerId,
+  stand_in: WorkerId,
+) -> Bool {
+  board.is_ordered()
+    and board.skills.is_tidy()
+    and is_pinned(board, begun)
+    and has_same_lists(board, begun, board_before, begun_before)
+    and board.levels == board_before.levels
+    and (every task: TaskId { begun.has(task) == begun_before.has(task) })
+    and board.load(leaver) + board.load(stand_in)
+      == board_before.load(leaver) + board_before.load(stand_in)
+    and every worker: WorkerId {
+      worker == leaver or worker == stand_in or board.load(worker) == board_before.load(worker)
+    }
+}
