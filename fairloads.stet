@@ -279,8 +279,66 @@ pub fn Roster.remove_worker(edit self, worker: Worker) -> List<Handoff<Task, Wor
   handoffs
 }
 
+// Has a stand-in take over from a worker, who leaves. The stand-in is added to every list that has
+// the leaver, and gets the leaver's tasks. Those that were begun still are.
+//
+// Nothing else moves, unless some task lists the stand-in but not the leaver. Then the stand-in
+// also gets any that were waiting, and the loads are leveled if they have to be.
+pub fn Roster.replace_worker(
+  edit self,
+  leaver: Worker,
+  stand_in: Worker,
+) -> List<Handoff<Task, Worker>> fails Refusal<Task, Worker> {
+  claim terminates
+  claim if not (old self).has_worker(leaver) {
+    fails :unknown_worker(leaver)
+  } else if (old self).has_worker(stand_in) {
+    fails :duplicate_worker(stand_in)
+  } else {
+    succeeds
+  }
+
+  claim if succeeds {
+    every worker: Worker {
+      @has_worker(worker)
+        == (worker == stand_in or (worker != leaver and (old self).has_worker(worker)))
+    }
+  }
+
+  // Every task that listed the leaver lists the stand-in too, and no list has lost a name.
+  claim if succeeds {
+    every task: Task {
+      @has_task(task) == (old self).has_task(task) and every worker: Worker {
+        @lists(task, worker)
+          == ((old self).lists(task, worker)
+            or (worker == stand_in and (old self).lists(task, leaver)))
+      }
+    }
+  }
+
+  // The work that the leaver had begun is with the stand-in, and is still begun.
+  claim if succeeds {
+    every task: Task {
+      if (old self).begun_by(task) == leaver {
+        @begun_by(task) == stand_in and @holder(task) == stand_in
+      } else {
+        @begun_by(task) == (old self).begun_by(task)
+      }
+    }
+  }
+
+  claim if succeeds { @differs_by(old self, result) }
+
+  leaver_id = @registry.find_present(leaver) else fail :unknown_worker(leaver)
+  if @has_worker(stand_in) { fail :duplicate_worker(stand_in) }
+  @registry.replace(leaver_id, @registry.enter_worker(stand_in))
+  handoffs = @registry.take_handoffs()
+  @registry.release_if_unneeded(leaver_id)
+  handoffs
+}
+
 // Records that a worker has begun a task, which goes to them if a colleague holds it. It stays with
-// them until it's put down or removed, or they leave or are taken off its list.
+// them until it's put down or removed, or they leave, are replaced or are taken off its list.
 pub fn Roster.begin_task(edit self, task: Task, worker: Worker) -> List<Handoff<Task, Worker>>
     fails Refusal<Task, Worker> {
   claim terminates

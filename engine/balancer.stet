@@ -1,6 +1,6 @@
 // Keeps a board's loads fair through every change. board.stet explains the levels that it uses.
 
-import ./batch { most_begun_first }
+import ./batch { most_begun_first, neediest_first }
 import ./begun { Begun }
 import ./board { Board }
 import ./holdings { Move, Place }
@@ -48,6 +48,25 @@ pub fn Balancer.is_listed(self, worker: WorkerId) -> Bool {
   claim result == any task: TaskId { @lists(task, worker) }
 
   @board.skills.is_listed(worker) or @begun.skills.is_listed(worker)
+}
+
+// The tasks whose whole lists have a worker.
+pub fn Balancer.tasks_listing(self, worker: WorkerId) -> List<TaskId> {
+  proved require worker < @board.levels.size
+  claim every task: TaskId { result.has(task) == @lists(task, worker) }
+
+  @board.skills.tasks_listing(worker).filter(task => not @begun.has(task))
+    + @begun.skills.tasks_listing(worker)
+}
+
+// The tasks that list a worker but not another, in the order in which to offer them to that worker.
+pub fn Balancer.tasks_listing_without(self, worker: WorkerId, other: WorkerId) -> List<TaskId> {
+  proved require worker < @board.levels.size
+  claim every task: TaskId {
+    result.has(task) == (@lists(task, worker) and not @lists(task, other))
+  }
+
+  neediest_first(@tasks_listing(worker).filter(task => not @eligible(task).has(other)), @board)
 }
 
 pub fn Balancer.begun_tasks_of(self, worker: WorkerId) -> List<TaskId> {

@@ -1,5 +1,5 @@
-// Chooses the order in which a batch of tasks is added or begun. Any order ends with fair loads, so
-// this only affects the time that it takes.
+// Chooses the order in which a batch of tasks is added, begun or offered to a stand-in. Any order
+// ends with fair loads, so this only affects the time and the handoffs that it takes.
 
 import ./board { Board }
 import ./ids { TaskId, WorkerId }
@@ -63,6 +63,15 @@ pub fn most_begun_first(beginners: Map<TaskId, WorkerId>) -> List<TaskId> {
   ranked.sort_by(entry => (-entry.0, entry.1))
   proof permutation_distinct(ranked, unsorted, entry => entry.2)
   ranked.map(entry => entry.2)
+}
+
+// The order in which to offer tasks to a stand-in. Those that are waiting go first, since they may
+// leave the stand-in too busy to be given any of a colleague's.
+pub fn neediest_first(tasks: [TaskId], board: Board) -> List<TaskId> {
+  proved require every task in tasks { task < board.holdings.places.size }
+  claim every task: TaskId { result.has(task) == tasks.has(task) }
+
+  tasks.sorted_by(task => board.holdings.holder(task) is not none)
 }
 
 test "tasks that a spare worker could take go last" {

@@ -74,6 +74,24 @@ pub fn Skills.is_listed(self, worker: WorkerId) -> Bool {
   not known.is_empty()
 }
 
+pub fn Skills.tasks_listing(self, worker: WorkerId) -> List<TaskId> {
+  proved require worker < @of_worker.size
+  claim every task: TaskId { result.has(task) == @lists(task, worker) }
+
+  var tasks = List<TaskId>()
+  known = @of_worker[worker].ids
+  for at in 0..known.size {
+    invariant every task in tasks { @lists(task, worker) }
+    invariant every done in 0..at {
+      every task in @all[known.key_at(done)].tasks.ids { tasks.has(task) }
+    }
+
+    tasks.append(@all[known.key_at(at)].tasks.ids.keys())
+  }
+
+  tasks
+}
+
 // Replaces a task's list. Two lists only share a skill if they're in the same order.
 pub fn Skills.set_eligible(edit self, task: TaskId, workers: [WorkerId]) {
   proved require task < @of_task.size and every worker in workers { worker < @of_worker.size }

@@ -30,7 +30,7 @@ type Registry<Task: Key + Copy + Owned, Worker: Key + Copy + Owned> {
     }
   }
   claim every method except [take_handoffs] { @keeps_reported(old self) }
-  claim every method except [set_list, list_workers, leave, begin_all, put_down] {
+  claim every method except [set_list, list_workers, leave, replace, begin_all, put_down] {
     @keeps_begun(old self, none)
   }
 
@@ -268,6 +268,19 @@ fn Registry.list_one_more(edit self, task: TaskId, worker: WorkerId) {
   @set_list(task, workers)
 }
 
+// Takes an absent worker off the list of each of these tasks.
+fn Registry.unlist(edit self, tasks: [TaskId], worker: WorkerId) {
+  proved require @balancer.board.level(worker) is none
+  proved require every task in tasks { @task_ids.owner(task) is not none }
+  claim @has_unlisted(old self, tasks, worker)
+
+  for at, task in tasks {
+    invariant @has_unlisted(old self, tasks[..at], worker) and @keeps_begun(old self, none)
+
+    @set_list(task, in_standard_order(@balancer.eligible(task).filter(id => id != worker)))
+  }
+}
+
 fn Registry.arrive(edit self, id: WorkerId) {
   proved require @balancer.board.level(id) is none
   proved require @worker_ids.owner(id) is not none
@@ -310,6 +323,20 @@ fn Registry.leave(edit self, id: WorkerId) {
   }
 
   @balancer.leave(id)
+}
+
+fn Registry.replace(edit self, leaver: WorkerId, stand_in: WorkerId) {
+  proved require @balancer.board.level(leaver) is not none
+  proved require @worker_ids.owner(stand_in) is not none and @balancer.board.level(stand_in) is none
+
+  // While the two are on just the same lists, one can replace the other and disturb nobody.
+  own_tasks = @balancer.tasks_listing_without(stand_in, leaver)
+  @unlist(own_tasks, stand_in)
+  @also_list(@balancer.tasks_listing(leaver), stand_in)
+  @balancer.replace(leaver, stand_in)
+
+  // Each of these only moves anything if the loads would otherwise be unfair.
+  @also_list(own_tasks, stand_in)
 }
 
 fn Registry.begin_all(edit self, beginners: Map<TaskId, WorkerId>) {

@@ -334,6 +334,22 @@ spec fn Registry.has_also_listed(
   }
 }
 
+// These tasks don't list this worker, and nothing else that the caller chose has changed.
+spec fn Registry.has_unlisted(
+  self,
+  before: Registry<Task, Worker>,
+  tasks: [TaskId],
+  removed: WorkerId,
+) -> Bool {
+  @keeps_workers(before, none) and every task: Task {
+    every worker: Worker {
+      is_removed =
+        @worker_ids.find(worker) == removed and @task_ids.find(task) is some(id) and tasks.has(id)
+      @lists(task, worker) == (before.lists(task, worker) and not is_removed)
+    }
+  }
+}
+
 // It has forgotten those of these workers that it didn't need, and no others.
 spec fn Registry.has_released(self, before: Registry<Task, Worker>, ids: [WorkerId]) -> Bool {
   @keeps_inputs(before, none) and @keeps_reported(before) and every worker: Worker {

@@ -2,19 +2,19 @@
 
 import fairloads { Handoff, Roster }
 
-type Desk = Roster<Text, Text>
+pub type Desk = Roster<Text, Text>
 
 // In order of their tasks.
-fn described(handoffs: [Handoff<Text, Text>]) -> Text {
+pub fn described(handoffs: [Handoff<Text, Text>]) -> Text {
   handoffs
     .map(each => "{each.task}: {each.from else "nobody"} to {each.to else "nobody"}")
     .sorted()
     .join(", ")
 }
 
-fn names(list: [Text]) -> Text { list.sorted().join(" ") }
+pub fn names(list: [Text]) -> Text { list.sorted().join(" ") }
 
-fn report(desk: Desk) -> List<Text> {
+pub fn report(desk: Desk) -> List<Text> {
   desk.bottlenecks().map(group => {
     skills = group.skills.map(skill => names(skill.tasks)).join(", ")
     "{names(group.workers)}: {group.task_count} tasks, busiest {group.busiest_load}, "
