@@ -12,12 +12,13 @@ type Change =
   | set_eligible(Int, List<Int>)
   | add_worker(Int, List<Int>)
   | remove_worker(Int)
+  | replace_worker(Int, Int)
   | begin_task(Int, Int)
   | begin_tasks(List<(Int, Int)>)
   | put_down(Int)
 
 // The numbers of possible names, and the most workers that a task lists.
-data World { tasks: Size, workers: Size, listed: Size, are_tasks_begun: Bool }
+data World { tasks: Size, workers: Size, listed: Size, are_tasks_begun: Bool, has_takeovers: Bool }
 
 fn World.draw_workers(self, edit rng: random.Rng) -> List<Int> {
   var workers = List<Int>()
@@ -62,6 +63,9 @@ fn World.draw_begin_or_put_down(self, expected: Model, edit rng: random.Rng) -> 
 
 fn World.draw_change(self, expected: Model, edit rng: random.Rng) -> Change {
   if @are_tasks_begun and rng.below(3) == 0 { return @draw_begin_or_put_down(expected, edit rng) }
+  if @has_takeovers and rng.below(6) == 0 {
+    return :replace_worker(rng.below(@workers), rng.below(@workers))
+  }
 
   task = rng.below(@tasks)
   worker = rng.below(@workers)
@@ -121,6 +125,16 @@ fn change_model(edit expected: Model, change: Change) -> Refusal<Int, Int>? {
       if not expected.workers.swap_remove(worker) { return :unknown_worker(worker) }
       expected.begun.retain((_, other) => other != worker)
     }
+    :replace_worker(leaver, stand_in) => {
+      if not expected.workers.has(leaver) { return :unknown_worker(leaver) }
+      if expected.workers.has(stand_in) { return :duplicate_worker(stand_in) }
+      expected.workers.swap_remove(leaver)
+      expected.workers.add(stand_in)
+      for task in expected.tasks.keys() {
+        if expected.tasks[task].has(leaver) { expected.tasks[task].add(stand_in) }
+        if expected.begun.get(task) == leaver { expected.begun[task] = stand_in }
+      }
+    }
     :begin_task(task, worker) => {
       if refusal_to_begin(expected, task, worker) is some(refusal) { return refusal }
       expected.begun[task] = worker
@@ -150,6 +164,7 @@ fn change_roster(edit roster: Roster<Int, Int>, change: Change) -> List<Handoff<
     :set_eligible(task, workers) => roster.set_eligible(task, workers)
     :add_worker(worker, tasks) => roster.add_worker(worker, tasks)
     :remove_worker(worker) => roster.remove_worker(worker)
+    :replace_worker(leaver, stand_in) => roster.replace_worker(leaver, stand_in)
     :begin_task(task, worker) => roster.begin_task(task, worker)
     :begin_tasks(pairs) => roster.begin_tasks(pairs)
     :put_down(task) => roster.put_down(task)
@@ -172,8 +187,14 @@ fn Trial.apply(edit self, change: Change) {
     for handoff in handoffs { @follow(handoff) }
     expect handoffs.size == distance(before, @assignment)
 
-    // Nothing changes hands unless something has to.
-    expect handoffs.is_empty() == @expected.is_fair(before)
+    if change is :replace_worker(leaver, stand_in) {
+      // The stand-in gets the desk, and nothing else changes hands unless something has to.
+      undisturbed = @expected.handed_over(before, leaver, stand_in)
+      expect (@assignment == undisturbed) == @expected.is_fair(undisturbed)
+    } else {
+      // Nothing changes hands unless something has to.
+      expect handoffs.is_empty() == @expected.is_fair(before)
+    }
   }
 
   expect @expected.is_fair(@assignment)
@@ -243,7 +264,14 @@ fn Trial.check_against_all(self, change: Change, before: Assignment) {
 }
 
 test "in a small world, no assignment is better or takes fewer handoffs" (seed: u64) {
-  world = World { tasks: 8, workers: 4, listed: 3, are_tasks_begun: each(false, true) }
+  world = World {
+    tasks: 8,
+    workers: 4,
+    listed: 3,
+    are_tasks_begun: each(false, true),
+    has_takeovers: each(false, true),
+  }
+
   var rng = random.new(seed), trial = Trial {}
   for _ in 0..60 {
     before = trial.assignment
@@ -256,7 +284,14 @@ test "in a small world, no assignment is better or takes fewer handoffs" (seed: 
 
 // With few workers, a hopeless search is always cut short at its first step.
 test "no handoff is needless when there are enough workers for a search to run longer" {
-  world = World { tasks: 6, workers: 4, listed: 3, are_tasks_begun: each(false, true) }
+  world = World {
+    tasks: 6,
+    workers: 4,
+    listed: 3,
+    are_tasks_begun: each(false, true),
+    has_takeovers: each(false, true),
+  }
+
   bystanders = List.filled_by(130, at => world.workers + at)
   var rng = random.new(each(1, 2, 3))
   var trial = Trial {
@@ -278,6 +313,7 @@ test "the rules hold through long runs in larger worlds" {
     workers: each(3, 12),
     listed: each(2, 4),
     are_tasks_begun: each(false, true),
+    has_takeovers: each(false, true),
   }
 
   var rng = random.new(1), trial = Trial {}
@@ -285,7 +321,14 @@ test "the rules hold through long runs in larger worlds" {
 }
 
 test "the bottlenecks don't depend on the order of the changes" (seed: u64) {
-  world = World { tasks: 30, workers: 8, listed: 2, are_tasks_begun: each(false, true) }
+  world = World {
+    tasks: 30,
+    workers: 8,
+    listed: 2,
+    are_tasks_begun: each(false, true),
+    has_takeovers: each(false, true),
+  }
+
   var rng = random.new(seed), trial = Trial {}
   for _ in 0..100 { trial.apply(world.draw_change(trial.expected, edit rng)) }
 
@@ -295,4 +338,26 @@ test "the bottlenecks don't depend on the order of the changes" (seed: u64) {
   )
   _ = fresh.begin_tasks(trial.expected.begun.map((task, worker) => (task, worker)).reversed())
   expect summary(fresh.bottlenecks()) == summary(trial.roster.bottlenecks())
+}
+
+// Takeovers make lists longer, so this starts each from a world that has had none.
+test "anyone can take over from anyone, whether they're new or already on some lists" (seed: u64) {
+  world = World {
+    tasks: 24,
+    workers: 6,
+    listed: 3,
+    are_tasks_begun: each(false, true),
+    has_takeovers: false,
+  }
+
+  var rng = random.new(seed), trial = Trial {}
+  for _ in 0..80 { trial.apply(world.draw_change(trial.expected, edit rng)) }
+
+  for leaver in trial.expected.workers {
+    for stand_in in 0..=world.workers {
+      var branch = copy trial
+      branch.apply(:replace_worker(leaver, stand_in))
+      branch.apply(:replace_worker(stand_in, leaver))
+    }
+  }
 }

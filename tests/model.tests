@@ -50,6 +50,18 @@ pub fn Model.is_fair(self, assignment: Assignment) -> Bool {
   @workers.all(start => @chain_ends(assignment, start).all(end => loads[start] - loads[end] < 2))
 }
 
+// The assignment in which a stand-in has the leaver's tasks and any that were waiting for them, and
+// colleagues have what they had.
+pub fn Model.handed_over(self, before: Assignment, leaver: Int, stand_in: Int) -> Assignment {
+  var after = copy before
+  for task, workers in @tasks {
+    was_waiting = not before.has(task) and workers.has(stand_in)
+    if was_waiting or before.get(task) == leaver { after[task] = stand_in }
+  }
+
+  after
+}
+
 pub fn Model.every_assignment(self) -> List<Assignment> {
   var assignments: List<Assignment> = [Map()]
   for task, _ in @tasks {
