@@ -59,14 +59,14 @@ pub fn Balancer.tasks_listing(self, worker: WorkerId) -> List<TaskId> {
     + @begun.skills.tasks_listing(worker)
 }
 
-// The tasks that list a worker but not another, in the order in which to offer them to that worker.
-pub fn Balancer.tasks_listing_without(self, worker: WorkerId, other: WorkerId) -> List<TaskId> {
-  proved require worker < @board.levels.size
-  claim every task: TaskId {
-    result.has(task) == (@lists(task, worker) and not @lists(task, other))
-  }
+// The tasks that an absent worker could be given but another couldn't, in the order in which to
+// offer them.
+pub fn Balancer.extra_tasks(self, worker: WorkerId, other: WorkerId) -> List<TaskId> {
+  proved require worker < @board.levels.size and @board.levels[worker] is none
+  claim every task: TaskId { result.has(task) == @is_extra(task, worker, other) }
 
-  neediest_first(@tasks_listing(worker).filter(task => not @eligible(task).has(other)), @board)
+  tasks = @board.skills.tasks_listing(worker)
+  neediest_first(tasks.filter(task => not @board.skills.eligible(task).has(other)), @board)
 }
 
 pub fn Balancer.begun_tasks_of(self, worker: WorkerId) -> List<TaskId> {
@@ -164,12 +164,19 @@ pub fn Balancer.leave(edit self, worker: WorkerId) {
   place_all(edit @board, edit @search, tasks)
 }
 
-// Brings in an absent worker in place of one who is on just the same lists. They get all of the
-// leaver's tasks, begun or not, and nothing else moves.
+// Brings in an absent worker in place of one who could be given just the same tasks. They get all
+// of the leaver's, begun or not, and nothing else moves.
 pub fn Balancer.replace(edit self, leaver: WorkerId, stand_in: WorkerId) {
   proved require @board.level(leaver) is not none
   proved require stand_in < @board.levels.size and @board.levels[stand_in] is none
-  proved require every task: TaskId { @lists(task, leaver) == @lists(task, stand_in) }
+  proved require every task: TaskId {
+    if @lists(task, leaver) {
+      @lists(task, stand_in)
+    } else {
+      not @is_extra(task, stand_in, leaver)
+    }
+  }
+
   claim @has_replaced(old self, leaver, stand_in) and @keeps_lists(old self, none)
   claim @board.has_passed_on(old @board, leaver, stand_in)
 
@@ -200,6 +207,11 @@ pub spec fn Balancer.has_replaced(
 // Whether a task's whole list has a worker.
 pub spec fn Balancer.lists(self, task: TaskId, worker: WorkerId) -> Bool {
   @board.skills.lists(task, worker) or @begun.skills.lists(task, worker)
+}
+
+// A task isn't begun, and lists one worker but not the other.
+pub spec fn Balancer.is_extra(self, task: TaskId, worker: WorkerId, other: WorkerId) -> Bool {
+  not @begun.has(task) and @lists(task, worker) and not @lists(task, other)
 }
 
 // None of these tasks is begun, and each lists its worker, who is present.

@@ -66,12 +66,29 @@ pub fn most_begun_first(beginners: Map<TaskId, WorkerId>) -> List<TaskId> {
 }
 
 // The order in which to offer tasks to a stand-in. Those that are waiting go first, since they may
-// leave the stand-in too busy to be given any of a colleague's.
+// leave the stand-in too busy to be given any of a colleague's. Then each is from whoever would be
+// busiest by then, since a colleague who gave too many would have to take others' to make up.
 pub fn neediest_first(tasks: [TaskId], board: Board) -> List<TaskId> {
   proved require every task in tasks { task < board.holdings.places.size }
   claim every task: TaskId { result.has(task) == tasks.has(task) }
 
-  tasks.sorted_by(task => board.holdings.holder(task) is not none)
+  var offered = Map<WorkerId, Size>(), ranked = List<(Int, TaskId)>()
+  for at, task in tasks {
+    invariant ranked.map(entry => entry.1) == tasks[..at]
+    invariant every _, count in offered { count <= at }
+
+    var rank = Int.min_value()
+    if board.holdings.holder(task) is some(holder) {
+      edit count = offered.get_or_insert(holder, 0)
+      rank = count - board.holdings.load(holder)
+      count += 1
+    }
+
+    ranked.push((rank, task))
+  }
+
+  ranked.sort_by(entry => entry.0)
+  ranked.map(entry => entry.1)
 }
 
 test "tasks that a spare worker could take go last" {

@@ -1,5 +1,5 @@
-// Gives one worker's desk to another who is on just the same lists. The stand-in takes the leaver's
-// level along with their tasks, so the loads stay fair with no search and no other handoff.
+// Gives one worker's tasks to another of the same level, who may do all that they may. That takes
+// no search and no other handoff.
 
 import ./begun { Begun }
 import ./board { Board }

@@ -329,14 +329,14 @@ fn Registry.replace(edit self, leaver: WorkerId, stand_in: WorkerId) {
   proved require @balancer.board.level(leaver) is not none
   proved require @worker_ids.owner(stand_in) is not none and @balancer.board.level(stand_in) is none
 
-  // While the two are on just the same lists, one can replace the other and disturb nobody.
-  own_tasks = @balancer.tasks_listing_without(stand_in, leaver)
-  @unlist(own_tasks, stand_in)
+  // While the two could be given just the same tasks, one can replace the other and disturb nobody.
+  extra = @balancer.extra_tasks(stand_in, leaver)
+  @unlist(extra, stand_in)
   @also_list(@balancer.tasks_listing(leaver), stand_in)
   @balancer.replace(leaver, stand_in)
 
   // Each of these only moves anything if the loads would otherwise be unfair.
-  @also_list(own_tasks, stand_in)
+  @also_list(extra, stand_in)
 }
 
 fn Registry.begin_all(edit self, beginners: Map<TaskId, WorkerId>) {

@@ -105,3 +105,13 @@ test "a stand-in with much waiting for them hands on the leaver's tasks that are
     == "a: Ann to Di, b: Ann to Bo, d: nobody to Di, e: nobody to Di, f: nobody to Di"
   expect begun_by(desk, "Di") == "a"
 }
+
+test "a stand-in who has to relieve a team takes from each in turn, and moves nothing among them" {
+  var desk = Desk.new(["Ann"] + List.filled_by(10, n => "agent {n}"))
+  for n in 0..110 {
+    _ = desk.add_task("case {n}", ["agent {n / 11}", "agent {(n / 11 + 1) % 10}", "Di"])
+  }
+
+  handoffs = desk.replace_worker("Ann", "Di")
+  expect handoffs.size == 10 and handoffs.all(handoff => handoff.to == "Di")
+}
