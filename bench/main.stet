@@ -84,7 +84,17 @@ fn time_shape(shape: Shape, task_count: Size, worker_count: Size) {
     () => roster.add_worker(worker_count, every_task).size,
   )
   report = timed("bottlenecks", () => roster.bottlenecks().size)
-  times = [batch, task_changes, worker_changes, hire, report] + time_begun_work(tasks, worker_count)
+  takeovers = timed("handoffs for up to 10 takeovers", () => {
+    var handoffs = 0
+    for worker in 0..min(worker_count, 10) {
+      handoffs += roster.replace_worker(worker, -1 - worker).size
+    }
+
+    handoffs
+  })
+
+  times = [batch, task_changes, worker_changes, hire, report, takeovers]
+    + time_begun_work(tasks, worker_count)
   Console.print("{shape.name}:\n  {times.join("\n  ")}")
   _ = Stdout.flush()
 }

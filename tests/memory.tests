@@ -66,3 +66,18 @@ test "after any waves of work, memory is in proportion to the most that was held
 
   expect bytes_of(roster) <= 2 * bytes_of(fullest)
 }
+
+test "a desk that passes from one stand-in to the next leaves no memory behind" {
+  var roster = Roster<Int, Int>.new([0]), sizes = List<Int>()
+  for worker in 0..200 {
+    // On every other round, no task lists the leaver.
+    tasks: List<(Int, List<Int>)> = List.filled_by(worker % 2 * 50, task => (task, [worker]))
+    _ = roster.add_tasks(tasks)
+    _ = roster.begin_tasks(tasks[..tasks.size / 2].map(((task, _)) => (task, worker)))
+    _ = roster.replace_worker(worker, worker + 1)
+    for (task, _) in tasks { _ = roster.remove_task(task) }
+    sizes.push(bytes_of(roster))
+  }
+
+  expect sizes[199] <= sizes[3] * 5 / 4
+}

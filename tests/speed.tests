@@ -173,3 +173,30 @@ test "beginning half of the tasks takes less work than adding them all, even if 
   beginning = steps_of(() => { _ = roster.begin_tasks(pairs) })
   expect beginning <= adding
 }
+
+test "a takeover takes work in proportion to the tasks, even if they all list the stand-in already" {
+  (shape, is_listed, is_half_begun) = (each(Shape.all), each(false, true), each(false, true))
+  check_growth(count => {
+    var roster = staffed_roster()
+    (tasks, stand_in) = (shape.draw_tasks(count), worker_count)
+    _ = roster.add_tasks(
+      tasks.map(((task, workers)) => (task, if is_listed { workers + [stand_in] } else { workers }))
+    )
+    if is_half_begun {
+      _ = roster.begin_tasks(tasks[..count / 2].map(((task, workers)) => (task, workers[0])))
+    }
+
+    steps_of(() => { _ = roster.replace_worker(0, stand_in) })
+  })
+}
+
+test "tasks that list neither worker don't slow down a takeover" {
+  steps = [0, 5000].map(other_count => {
+    var roster = staffed_roster()
+    _ = roster.add_tasks(List.filled_by(100, task => (task, [0, -1 - task])))
+    _ = roster.add_tasks(List.filled_by(other_count, at => (100 + at, [1, -1 - at])))
+    steps_of(() => { _ = roster.replace_worker(0, worker_count) })
+  })
+
+  expect steps[1] <= steps[0] * 5 / 4
+}
