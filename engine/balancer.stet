@@ -65,8 +65,20 @@ pub fn Balancer.extra_tasks(self, worker: WorkerId, other: WorkerId) -> List<Tas
   proved require worker < @board.levels.size and @board.levels[worker] is none
   claim every task: TaskId { result.has(task) == @is_extra(task, worker, other) }
 
-  tasks = @board.skills.tasks_listing(worker)
-  neediest_first(tasks.filter(task => not @board.skills.eligible(task).has(other)), @board)
+  listed = @board.skills.tasks_listing(worker)
+  tasks = listed.filter(task => not @board.skills.eligible(task).has(other))
+  prove every task: TaskId {
+    tasks.has(task) == (listed.has(task) and not @board.skills.lists(task, other))
+  }
+
+  // On the board, a begun task lists nobody who is absent.
+  prove every task in listed { not @begun.has(task) }
+  prove every task: TaskId {
+    @begun.has(task) or not (@begun.skills.lists(task, worker) or @begun.skills.lists(task, other))
+  }
+
+  prove every task: TaskId { tasks.has(task) == @is_extra(task, worker, other) }
+  neediest_first(tasks, @board)
 }
 
 pub fn Balancer.begun_tasks_of(self, worker: WorkerId) -> List<TaskId> {
@@ -93,6 +105,13 @@ pub fn Balancer.set_eligible(edit self, task: TaskId, workers: [WorkerId]) {
     @begun.worker_of(task) == worker
   } else {
     not @begun.has(task)
+  }
+
+  // Nothing moves if only absent workers are added or taken off.
+  claim if (every worker: WorkerId {
+    @board.level(worker) is none or workers.has(worker) == (old self).lists(task, worker)
+  }) {
+    @board.keeps_holders(old @board)
   }
 
   if @begun.worker_of(task) is some(worker) and workers.has(worker) {
@@ -167,7 +186,7 @@ pub fn Balancer.leave(edit self, worker: WorkerId) {
 // Brings in an absent worker in place of one who could be given just the same tasks. They get all
 // of the leaver's, begun or not, and nothing else moves.
 pub fn Balancer.replace(edit self, leaver: WorkerId, stand_in: WorkerId) {
-  proved require @board.level(leaver) is not none
+  proved require leaver < @board.levels.size and @board.levels[leaver] is not none
   proved require stand_in < @board.levels.size and @board.levels[stand_in] is none
   proved require every task: TaskId {
     if @lists(task, leaver) {
@@ -180,9 +199,15 @@ pub fn Balancer.replace(edit self, leaver: WorkerId, stand_in: WorkerId) {
   claim @has_replaced(old self, leaver, stand_in) and @keeps_lists(old self, none)
   claim @board.has_passed_on(old @board, leaver, stand_in)
 
+  prove @board.load(stand_in) == 0 by { @board.holdings.has_no_load(stand_in) }
+  prove every task, beginner in @begun.workers { @board.holder(task) == beginner }
   @board.levels[stand_in] = @board.levels[leaver]
   @board.present.add(stand_in)
   hand_over_all(edit @board, edit @begun, leaver, stand_in)
+
+  // So the stand-in has the leaver's load, and the tasks that the leaver had begun.
+  prove @board.load(leaver) == 0 by { @board.holdings.has_no_load(leaver) }
+  prove every task, beginner in @begun.workers { @board.holder(task) == beginner }
   @board.levels[leaver] = none
   @board.present.swap_remove(leaver)
 }
@@ -230,6 +255,25 @@ pub spec fn Balancer.keeps_lists(self, before: Balancer, changed: TaskId?) -> Bo
   }
 }
 
+// One worker has joined or left these tasks' lists. The same workers are present, and have begun
+// the same tasks.
+pub spec fn Balancer.has_relisted(
+  self,
+  before: Balancer,
+  tasks: [TaskId],
+  worker: WorkerId,
+  is_listed: Bool,
+) -> Bool {
+  @board.has_same_workers(before.board, none)
+    and (every task: TaskId { @begun.worker_of(task) == before.begun.worker_of(task) })
+    and every task: TaskId {
+      every other: WorkerId {
+        @lists(task, other)
+          == if other == worker and tasks.has(task) { is_listed } else { before.lists(task, other) }
+      }
+    }
+}
+
 // Every task but this one is begun by the same worker as before, or still by nobody.
 pub spec fn Balancer.keeps_begun(self, before: Balancer, changed: TaskId) -> Bool {
   every task: TaskId {
@@ -257,14 +301,30 @@ fn reassign(edit board: Board, edit search: Search, task: TaskId, workers: [Work
   claim task < board.skills.of_task.size and board.skills.eligible(task) == workers
   claim board.skills.keeps_others(old board.skills, task)
     and board.has_same_workers(old board, none)
+  claim if (old board).has_same_staff(task, workers) { board.keeps_holders(old board) }
 
   holder = board.holdings.holder(task)
   if holder is some(worker) and workers.has(worker) and board.is_above_any(worker, workers) {
     tighten(edit board, edit search, worker)
   }
 
+  spec is_same = (old board).has_same_staff(task, workers)
+  prove if is_same { identical(board, old board) }
   board.relist(task, workers)
+
+  // If the same workers may do it, it goes straight back to its holder.
+  prove if is_same and holder is some(worker) {
+    board.skills.of_task[task] is some(skill) and board.has_room_for(worker, skill)
+  }
+
+  prove if is_same and holder is none {
+    every worker: WorkerId { not board.may_do(worker, task) }
+  }
+
   place(edit board, edit search, task, holder)
+  prove if is_same {
+    board.keeps_holders(old board) and if holder is some(worker) { board.gap(worker) <= 1 }
+  }
 
   // Only the old holder can have fallen behind.
   prove every worker: WorkerId { worker == holder or board.gap(worker) <= 1 }
@@ -300,6 +360,18 @@ fn place(edit board: Board, edit search: Search, task: TaskId, favorite: WorkerI
     other == task or board.is_held(other) == (old board).is_held(other)
   }
 
+  claim if favorite is some(worker)
+      and (old board).skills.of_task[task] is some(skill)
+      and (old board).has_room_for(worker, skill) {
+    board.gap(worker) < (old board).gap(worker) and every other: TaskId {
+      board.holder(other) == if other == task { favorite } else { (old board).holder(other) }
+    }
+  }
+
+  claim if (every worker: WorkerId { not (old board).may_do(worker, task) }) {
+    board.keeps_holders(old board)
+  }
+
   skill = board.skills.of_task[task] else return
   worker = make_room(edit board, edit search, skill, favorite) else return
   board.holdings.put(task, Place { worker, skill })
@@ -325,9 +397,17 @@ fn make_room(
     0 <= board.gap(worker) - Int(result == worker) <= max(1, (old board).gap(worker))
   }
 
+  claim if favorite is some(worker) and (old board).has_room_for(worker, skill) {
+    result == worker and identical(board, old board)
+  }
+
+  claim if (old board).is_unstaffed(skill) { identical(board, old board) }
+
   // A raise gives room to the workers that the search starts from, so the second try succeeds.
   for tries in 0..2 {
     invariant tries < 2  // The loop never runs out.
+    invariant if tries == 0 { identical(board, old board) }
+    invariant if favorite is some(worker) and (old board).has_room_for(worker, skill) { tries == 0 }
     invariant if tries > 0 {
       any worker in board.skills.all[skill].workers {
         board.is_lowest(worker, skill) and board.gap(worker) > 0
@@ -370,10 +450,13 @@ fn refill(edit board: Board, edit search: Search, worker: WorkerId) {
     if (old board).is_settled(task) { board.is_settled(task) }
   }
 
+  claim if (old board).gap(worker) <= 1 { board.keeps_holders(old board) }
+
   gap = (board.levels[worker] else return) - board.holdings.loads[worker]
   for done in 0..gap {
     invariant board.is_ordered() and board.rearranges(old board) and keeps_gaps(board, old board)
     invariant board.gap(worker) <= gap - done
+    invariant if gap <= 1 { board.keeps_holders(old board) }
 
     level = board.levels[worker] else never
     if board.holdings.loads[worker] >= level - 1 { return }

@@ -38,6 +38,11 @@ pub spec fn Board.is_lowest(self, worker: WorkerId, skill: SkillId) -> Bool {
   }
 }
 
+// Whether a worker can fairly take one more of a skill's tasks, with no handoff.
+pub spec fn Board.has_room_for(self, worker: WorkerId, skill: SkillId) -> Bool {
+  @is_lowest(worker, skill) and @gap(worker) > 0
+}
+
 // The parts have room for the same tasks and workers.
 pub spec fn Board.has_equal_sizes(self) -> Bool {
   @skills.of_task.size == @holdings.places.size
@@ -75,6 +80,13 @@ pub spec fn Board.may_do(self, worker: WorkerId, task: TaskId) -> Bool {
     and @level(worker) is not none
 }
 
+// A list has just the same present workers as a task's own.
+pub spec fn Board.has_same_staff(self, task: TaskId, workers: [WorkerId]) -> Bool {
+  every worker: WorkerId {
+    @level(worker) is none or workers.has(worker) == @skills.lists(task, worker)
+  }
+}
+
 // Whether a task is held, if anyone may do it.
 pub spec fn Board.is_settled(self, task: TaskId) -> Bool {
   @is_held(task) or every worker: WorkerId { not @may_do(worker, task) }
@@ -101,6 +113,11 @@ pub spec fn Board.has_same_workers(self, before: Board, changed: WorkerId?) -> B
 // Only levels and holders have changed, and no task has gained or lost a holder.
 pub spec fn Board.rearranges(self, before: Board) -> Bool {
   @has_same_inputs(before) and every task: TaskId { @is_held(task) == before.is_held(task) }
+}
+
+// No task has changed hands.
+pub spec fn Board.keeps_holders(self, before: Board) -> Bool {
+  every task: TaskId { @holder(task) == before.holder(task) }
 }
 
 // All of one worker's tasks have gone to another, and no other task has changed hands.

@@ -74,6 +74,11 @@ pub fn Holdings.load(self, worker: WorkerId) -> Size {
   @loads[worker]
 }
 
+pub proof fn Holdings.has_no_load(self, worker: WorkerId) {
+  require worker < @loads.size and every held in @places { held?.worker != worker }
+  claim @loads[worker] == 0
+}
+
 pub fn Holdings.has_pile(self, worker: WorkerId, skill: SkillId) -> Bool {
   proved require worker < @piles.size
 

@@ -152,6 +152,11 @@ fn Registry.set_list(edit self, task: TaskId, workers: [WorkerId]) {
   claim @keeps_inputs(old self, @task_ids.owner(task))
   claim every id: WorkerId { @balancer.lists(task, id) == workers.has(id) }
   claim @keeps_begun_if_listed(old self)
+  claim if (every id: WorkerId {
+    (old @balancer).board.level(id) is none or workers.has(id) == (old @balancer).lists(task, id)
+  }) {
+    @keeps_holders(old self)
+  }
 
   @balancer.set_eligible(task, workers)
 }
@@ -248,9 +253,15 @@ fn Registry.also_list(edit self, tasks: [TaskId], worker: WorkerId) {
   proved require @worker_ids.owner(worker) is not none
   proved require every task in tasks { @task_ids.owner(task) is not none }
   claim @has_also_listed(old self, tasks, worker)
+  claim @balancer.has_relisted(old @balancer, tasks, worker, true)
+  claim if tasks.is_empty() or (old @balancer).board.level(worker) is none {
+    @keeps_holders(old self)
+  }
 
   for at, task in tasks {
     invariant @has_also_listed(old self, tasks[..at], worker)
+    invariant @balancer.has_relisted(old @balancer, tasks[..at], worker, true)
+    invariant if at == 0 or (old @balancer).board.level(worker) is none { @keeps_holders(old self) }
 
     @list_one_more(task, worker)
   }
@@ -259,6 +270,8 @@ fn Registry.also_list(edit self, tasks: [TaskId], worker: WorkerId) {
 fn Registry.list_one_more(edit self, task: TaskId, worker: WorkerId) {
   proved require @task_ids.owner(task) is not none and @worker_ids.owner(worker) is not none
   claim @has_also_listed(old self, [task], worker)
+  claim @balancer.has_relisted(old @balancer, [task], worker, true)
+  claim if (old @balancer).board.level(worker) is none { @keeps_holders(old self) }
 
   workers = in_standard_order(@balancer.eligible(task) + [worker])
   prove every id: WorkerId {
@@ -272,13 +285,26 @@ fn Registry.list_one_more(edit self, task: TaskId, worker: WorkerId) {
 fn Registry.unlist(edit self, tasks: [TaskId], worker: WorkerId) {
   proved require @balancer.board.level(worker) is none
   proved require every task in tasks { @task_ids.owner(task) is not none }
-  claim @has_unlisted(old self, tasks, worker)
+  claim @balancer.has_relisted(old @balancer, tasks, worker, false) and @keeps_holders(old self)
 
   for at, task in tasks {
-    invariant @has_unlisted(old self, tasks[..at], worker) and @keeps_begun(old self, none)
+    invariant @balancer.has_relisted(old @balancer, tasks[..at], worker, false)
+    invariant @keeps_holders(old self)
 
-    @set_list(task, in_standard_order(@balancer.eligible(task).filter(id => id != worker)))
+    @list_one_fewer(task, worker)
   }
+}
+
+fn Registry.list_one_fewer(edit self, task: TaskId, worker: WorkerId) {
+  proved require @task_ids.owner(task) is not none and @balancer.board.level(worker) is none
+  claim @balancer.has_relisted(old @balancer, [task], worker, false) and @keeps_holders(old self)
+
+  workers = in_standard_order(@balancer.eligible(task).filter(id => id != worker))
+  prove every id: WorkerId {
+    workers.has(id) == (@balancer.lists(task, id) and id != worker)
+  }
+
+  @set_list(task, workers)
 }
 
 fn Registry.arrive(edit self, id: WorkerId) {
@@ -328,6 +354,9 @@ fn Registry.leave(edit self, id: WorkerId) {
 fn Registry.replace(edit self, leaver: WorkerId, stand_in: WorkerId) {
   proved require @balancer.board.level(leaver) is not none
   proved require @worker_ids.owner(stand_in) is not none and @balancer.board.level(stand_in) is none
+  claim @worker_ids.owner(leaver) is some(from)
+    and @worker_ids.owner(stand_in) is some(to)
+    and @has_replaced(old self, from, to)
 
   // While the two could be given just the same tasks, one can replace the other and disturb nobody.
   extra = @balancer.extra_tasks(stand_in, leaver)
@@ -337,6 +366,28 @@ fn Registry.replace(edit self, leaver: WorkerId, stand_in: WorkerId) {
 
   // Each of these only moves anything if the loads would otherwise be unfair.
   @also_list(extra, stand_in)
+
+  prove @balancer.has_replaced(old @balancer, leaver, stand_in)
+  prove every task: TaskId {
+    every worker: WorkerId {
+      @balancer.lists(task, worker)
+        == ((old @balancer).lists(task, worker)
+          or (worker == stand_in and (old @balancer).lists(task, leaver)))
+    }
+  }
+
+  prove if extra.is_empty() {
+    @balancer.board.has_passed_on(old @balancer.board, leaver, stand_in)
+  }
+
+  prove if not extra.is_empty() {
+    @task_ids.owner(extra[0]) is some(task)
+      and @worker_ids.owner(leaver) is some(from)
+      and @worker_ids.owner(stand_in) is some(to)
+      and (old self).lists(task, to)
+      and not (old self).lists(task, from)
+      and (old self).begun_by(task) is none
+  }
 }
 
 fn Registry.begin_all(edit self, beginners: Map<TaskId, WorkerId>) {

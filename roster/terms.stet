@@ -102,6 +102,13 @@ pub spec fn Roster.spares_begun_tasks(self, before: Roster<Task, Worker>) -> Boo
   }
 }
 
+// Every task that lists the stand-in is begun, or lists the leaver too.
+pub spec fn Roster.adds_no_skill(self, stand_in: Worker, leaver: Worker) -> Bool {
+  every task: Task {
+    if @lists(task, stand_in) { @begun_by(task) is not none or @lists(task, leaver) }
+  }
+}
+
 // Why a worker can't begin a task after these earlier pairs of a batch, if they can't.
 pub spec fn Roster.refusal_to_begin(
   self,
@@ -233,6 +240,10 @@ spec fn Registry.keeps_reported(self, before: Registry<Task, Worker>) -> Bool {
   every task: Task { @reported_holder(task) == before.reported_holder(task) }
 }
 
+spec fn Registry.keeps_holders(self, before: Registry<Task, Worker>) -> Bool {
+  @balancer.board.keeps_holders(before.balancer.board)
+}
+
 // Who holds a task, according to a list of places.
 spec fn Registry.worker_at(self, places: [Place?], task: Task) -> Worker? {
   if @task_ids.find(task) is some(id) and id < places.size and places[id] is some(place) {
@@ -334,20 +345,36 @@ spec fn Registry.has_also_listed(
   }
 }
 
-// These tasks don't list this worker, and nothing else that the caller chose has changed.
-spec fn Registry.has_unlisted(
+// What a takeover does to the workers, the lists, the begun tasks and the holders.
+spec fn Registry.has_replaced(
   self,
   before: Registry<Task, Worker>,
-  tasks: [TaskId],
-  removed: WorkerId,
+  leaver: Worker,
+  stand_in: Worker,
 ) -> Bool {
-  @keeps_workers(before, none) and every task: Task {
-    every worker: Worker {
-      is_removed =
-        @worker_ids.find(worker) == removed and @task_ids.find(task) is some(id) and tasks.has(id)
-      @lists(task, worker) == (before.lists(task, worker) and not is_removed)
+  (every worker: Worker {
+    @is_present(worker) == (worker == stand_in or (worker != leaver and before.is_present(worker)))
+  })
+    and (every task: Task {
+      every worker: Worker {
+        @lists(task, worker)
+          == (before.lists(task, worker) or (worker == stand_in and before.lists(task, leaver)))
+      }
+    })
+    and (every task: Task {
+      @begun_by(task)
+        == if before.begun_by(task) == leaver { some(stand_in) } else { before.begun_by(task) }
+    })
+    and if (every task: Task {
+      if before.lists(task, stand_in) {
+        before.begun_by(task) is not none or before.lists(task, leaver)
+      }
+    }) {
+      every task: Task {
+        @holder(task)
+          == if before.holder(task) == leaver { some(stand_in) } else { before.holder(task) }
+      }
     }
-  }
 }
 
 // It has forgotten those of these workers that it didn't need, and no others.
