@@ -340,17 +340,21 @@ pub fn Roster.replace_worker(
   leaver_id = @registry.find_present(leaver) else fail :unknown_worker(leaver)
   if @has_worker(stand_in) { fail :duplicate_worker(stand_in) }
   stand_in_id = @registry.enter_worker(stand_in)
+
+  // Giving the stand-in a number changes nothing that the claims speak of.
   spec entered = @registry
   prove entered.worker_ids.owner(leaver_id) == leaver
     and entered.worker_ids.owner(stand_in_id) == stand_in
   prove every task: Task { entered.holder(task) == (old self).holder(task) }
+
   @registry.replace(leaver_id, stand_in_id)
-  prove @registry.has_replaced(entered, leaver, stand_in)
   prove @registry.has_replaced(old @registry, leaver, stand_in)
   handoffs = @registry.take_handoffs()
   prove @registry.has_replaced(old @registry, leaver, stand_in)
   spec replaced = @registry
   @registry.release_if_unneeded(leaver_id)
+
+  // Nor does forgetting the leaver.
   prove every task: Task { @holder(task) == replaced.holder(task) }
   prove every task: Task { @begun_by(task) is none or @holder(task) == @begun_by(task) } by {
     @begun_tasks_are_with_their_workers(task)

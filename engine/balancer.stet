@@ -73,11 +73,6 @@ pub fn Balancer.extra_tasks(self, worker: WorkerId, other: WorkerId) -> List<Tas
 
   // On the board, a begun task lists nobody who is absent.
   prove every task in listed { not @begun.has(task) }
-  prove every task: TaskId {
-    @begun.has(task) or not (@begun.skills.lists(task, worker) or @begun.skills.lists(task, other))
-  }
-
-  prove every task: TaskId { tasks.has(task) == @is_extra(task, worker, other) }
   neediest_first(tasks, @board)
 }
 
@@ -199,6 +194,7 @@ pub fn Balancer.replace(edit self, leaver: WorkerId, stand_in: WorkerId) {
   claim @has_replaced(old self, leaver, stand_in) and @keeps_lists(old self, none)
   claim @board.has_passed_on(old @board, leaver, stand_in)
 
+  // The stand-in starts with nothing, and whoever has begun a task holds it.
   prove @board.load(stand_in) == 0 by { @board.holdings.has_no_load(stand_in) }
   prove every task, beginner in @begun.workers { @board.holder(task) == beginner }
   @board.levels[stand_in] = @board.levels[leaver]
@@ -406,8 +402,6 @@ fn make_room(
   // A raise gives room to the workers that the search starts from, so the second try succeeds.
   for tries in 0..2 {
     invariant tries < 2  // The loop never runs out.
-    invariant if tries == 0 { identical(board, old board) }
-    invariant if favorite is some(worker) and (old board).has_room_for(worker, skill) { tries == 0 }
     invariant if tries > 0 {
       any worker in board.skills.all[skill].workers {
         board.is_lowest(worker, skill) and board.gap(worker) > 0
@@ -456,7 +450,6 @@ fn refill(edit board: Board, edit search: Search, worker: WorkerId) {
   for done in 0..gap {
     invariant board.is_ordered() and board.rearranges(old board) and keeps_gaps(board, old board)
     invariant board.gap(worker) <= gap - done
-    invariant if gap <= 1 { board.keeps_holders(old board) }
 
     level = board.levels[worker] else never
     if board.holdings.loads[worker] >= level - 1 { return }

@@ -1,5 +1,5 @@
-// Gives one worker's tasks to another of the same level, who may do all that they may. That takes
-// no search and no other handoff.
+// Gives one worker's tasks to another of the same level, who is on all of the same lists. That
+// takes no search and no other handoff.
 
 import ./begun { Begun }
 import ./board { Board }
@@ -15,8 +15,6 @@ pub fn hand_over_all(edit board: Board, edit begun: Begun, leaver: WorkerId, sta
 
   tasks = board.holdings.tasks_of(leaver)
   for at, task in tasks {
-    invariant can_hand_over(board, begun, leaver, stand_in)
-    invariant has_handed_over(board, begun, old board, old begun, leaver, stand_in)
     invariant every other: TaskId {
       board.holder(other)
         == if tasks[..at].has(other) { some(stand_in) } else { (old board).holder(other) }

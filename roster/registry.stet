@@ -261,7 +261,6 @@ fn Registry.also_list(edit self, tasks: [TaskId], worker: WorkerId) {
   for at, task in tasks {
     invariant @has_also_listed(old self, tasks[..at], worker)
     invariant @balancer.has_relisted(old @balancer, tasks[..at], worker, true)
-    invariant if at == 0 or (old @balancer).board.level(worker) is none { @keeps_holders(old self) }
 
     @list_one_more(task, worker)
   }
@@ -289,7 +288,6 @@ fn Registry.unlist(edit self, tasks: [TaskId], worker: WorkerId) {
 
   for at, task in tasks {
     invariant @balancer.has_relisted(old @balancer, tasks[..at], worker, false)
-    invariant @keeps_holders(old self)
 
     @list_one_fewer(task, worker)
   }
@@ -367,6 +365,7 @@ fn Registry.replace(edit self, leaver: WorkerId, stand_in: WorkerId) {
   // Each of these only moves anything if the loads would otherwise be unfair.
   @also_list(extra, stand_in)
 
+  // This is the claim, in numbers.
   prove @balancer.has_replaced(old @balancer, leaver, stand_in)
   prove every task: TaskId {
     every worker: WorkerId {
@@ -380,6 +379,7 @@ fn Registry.replace(edit self, leaver: WorkerId, stand_in: WorkerId) {
     @balancer.board.has_passed_on(old @balancer.board, leaver, stand_in)
   }
 
+  // If there was an extra task, the claim doesn't say who holds what.
   prove if not extra.is_empty() {
     @task_ids.owner(extra[0]) is some(task)
       and @worker_ids.owner(leaver) is some(from)
