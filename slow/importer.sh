@@ -42,7 +42,8 @@ fn main() {
   _ = desk.set_eligible(second, [:bot(1), :bot(2)])
   _ = desk.add_worker(:bot(2), [first])
   _ = desk.begin_task(first, :bot(2))
-  _ = desk.remove_worker(:bot(2))
+  _ = desk.replace_worker(:bot(2), :staff("Di"))
+  _ = desk.remove_worker(:staff("Di"))
   _ = desk.begin_tasks([(first, :bot(1)), (second, :bot(1))])
   _ = desk.put_down(second)
   sizes = [
@@ -63,7 +64,7 @@ END
 
 timed stet build
 timed stet release
-test "$(out/main)" = "1 0 2 2 2 2 1 0 1 true"
+test "$(out/main)" = "1 0 2 2 2 3 1 0 1 true"
 
 # Later releases reuse those proofs.
 sed 's/number: 2/number: 3/' src/main.stet >edited.txt
