@@ -42,8 +42,7 @@
 - Bottlenecks are found as if each begun task listed only its worker. A bottleneck counts its begun tasks, but gives them apart from its skills, so it may have no skills.
 
 ### Takeovers
-- A takeover is refused if the leaver isn't present, and otherwise if the stand-in is.
-- The stand-in gets the tasks that the leaver held, and any that were waiting for the stand-in. If that keeps rules 2 and 3, nothing else moves. It always does if every task that lists the stand-in lists the leaver too.
+- The stand-in gets the tasks that the leaver held, and any that were waiting for the stand-in. If that keeps rules 2 and 3, nothing else moves. It always does if every task that lists the stand-in is begun or lists the leaver too.
 - Otherwise the loads are leveled in the same change. The stand-in may then take colleagues' tasks, and those of the leaver's that aren't begun may go to colleagues.
 - The leaver's tasks that weren't begun still aren't, and a colleague's begun tasks stay theirs.
-- The two aren't linked afterward. A task that's added later and lists only the leaver waits, and a leaver who comes back doesn't push the stand-in out or off any list.
+- A leaver who is added again doesn't push the stand-in out, or off any list. So lists grow by a name with each new stand-in.

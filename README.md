@@ -1,5 +1,5 @@
 # fairloads
-A Stet package that gives each task to one of the workers allowed to do it, and keeps their loads as level as they can be while tasks and workers come and go. It levels them by chains of handoffs, in which each worker passes one task to the next, and it names the groups that no assignment could relieve, except by burdening a busier one. Work that has begun stays with its worker. It suits work of equal size, such as support cases, translations or reads from a file's replicas.
+A Stet package that gives each task to one of the workers allowed to do it, and keeps their loads as level as they can be while tasks and workers come and go. It levels them by chains of handoffs, in which each worker passes one task to the next, and it names the groups that no assignment could relieve, except by burdening a busier one. Work that has begun stays with its worker, or goes to their stand-in. It suits work of equal size, such as support cases, translations or reads from a file's replicas.
 
 ## Using it
 In your project, run `stet add PATH/TO/THIS/FOLDER local/fairloads`. Then:
@@ -33,7 +33,7 @@ Ann can't be relieved of: Thai menu, Thai visa, Thai will
 
 demo/main.stet is a longer example to start from.
 
-Expect to wait two to three minutes the first time, because Stet proves many of the package's claims again in your project. On four cores with nothing cached, `stet add` took about 100 seconds, `stet build` 3, and the first `stet release` about 50. The next release, after a small edit, took a second or so.
+Expect to wait about four minutes the first time, because Stet proves many of the package's claims again in your project. On four cores with nothing cached, `stet add` took about 150 seconds, `stet build` 4, and the first `stet release` about 75. The next release, after a small edit, took a second or so.
 
 | Change | What it does |
 |-|-|
@@ -42,6 +42,7 @@ Expect to wait two to three minutes the first time, because Stet proves many of 
 | `set_eligible(task, eligible)` | Replaces the workers who may do a task. |
 | `add_worker(worker, also_eligible_for = [])` | Adds a worker, who may do the tasks that list them and any that you name here. |
 | `remove_worker(worker)` | Removes a worker. Tasks still list them, in case they come back. |
+| `replace_worker(leaver, stand_in)` | Removes the leaver and adds the stand-in, who joins every list that has the leaver. No list loses a name. |
 | `begin_task(task, worker)`, `begin_tasks(pairs)` | Gives a task to a worker to keep, or many at once. |
 | `put_down(task)` | Makes a begun task an ordinary one again. |
 
@@ -61,7 +62,7 @@ A task may list workers who haven't been added, and it waits while none of its w
 A bottleneck's tasks can go to nobody outside it, except to a bottleneck that's busier still. Its `skills` sort those tasks by the workers that they list, and say which of those are in the group, busier or absent. So they show what to teach someone, or whom to call in.
 
 ### Work that has begun
-Any task may be handed off until you say that someone has begun it. That can be any present worker whom it lists, even if a colleague holds it. It counts in their load, and the other tasks are leveled around it. It keeps its whole list, and stays begun until it's put down or removed, or its worker leaves or is taken off that list.
+Any task may be handed off until you say that someone has begun it. That can be any present worker whom it lists, even if a colleague holds it. It counts in their load, and the other tasks are leveled around it. It keeps its whole list, and stays begun until it's put down or removed, or its worker leaves with no stand-in or is taken off that list.
 
 Beginning is refused with the first of `:unknown_task`, `:unknown_worker`, `:already_begun` and `:not_eligible` that applies, and putting down with `:unknown_task` or `:not_begun`. A batch is all or none.
 
@@ -69,15 +70,22 @@ A roster can't be saved. After a restart, add the workers and tasks again, and t
 
 Bottlenecks are found as if each begun task listed only its worker. Teaching someone wouldn't move those tasks, so they're in a bottleneck's `begun_tasks` and not its `skills`, which may be empty. Its `task_count` includes both kinds.
 
+### A stand-in
+`replace_worker("Ann", "Di")` has Di take over Ann's desk as one change. Di gets the tasks that Ann held, and colleagues keep theirs. What Ann had begun is now begun by Di. It's refused with `:unknown_worker` if Ann isn't present, and otherwise with `:duplicate_worker` if Di is. The two aren't linked afterward, so a task that's added later and lists only Ann waits. When she's back, call `replace_worker("Di", "Ann")`.
+
+Some tasks may already list Di but not Ann. Di then gets those that were waiting too. If the loads would still be as level as they can be, nothing else moves. Otherwise fairness comes first, so Di may relieve a colleague, and Ann's tasks that aren't begun may go to colleagues.
+
 ## What's proved
 These hold of a `Roster` after any series of changes, in terms of your own names:
 - Every task with an eligible worker goes to exactly one of them.
-- A begun task is with its worker, and stays begun just until it's put down or removed, or that worker leaves or is taken off its list. Only `begin_task` and `begin_tasks` begin one.
+- A begun task is with its worker, and stays begun just until it's put down or removed, or that worker leaves with no stand-in or is taken off its list. Only `begin_task` and `begin_tasks` begin one that wasn't begun.
+- After a takeover, the work that the leaver had begun is with the stand-in, and is still begun. Every other task is begun by the same worker as before, or still by nobody.
+- A takeover gives the leaver's tasks to the stand-in and moves no others, if every task that listed the stand-in was begun or listed the leaver too. So that always holds of a new name.
 - No chain of handoffs of tasks that aren't begun could take a task from one worker and end at another holding at least two fewer.
 - The busiest worker's count is the lowest possible with the begun tasks where they are.
 - A change does what the table above says to the tasks, their lists and the workers, and touches no others.
 - Its handoffs have just the tasks that changed hands, each once and with the right two workers.
-- Beginning and putting down are refused just for the reasons above, in that order. A batch is refused for its first pair at fault, and a task's second mention counts as already begun.
+- Beginning, putting down and taking over are refused just for the reasons above, in that order. A batch is refused for its first pair at fault, and a task's second mention counts as already begun.
 - Any other change is refused just when it adds what's already there, repeats a task in a batch, or changes what isn't there. The refusal has a name that's at fault.
 - A change that's refused changes nothing.
 - The questions all give that same account of who holds what, who has begun what, and who may do what.
@@ -91,16 +99,19 @@ The claims are in fairloads.stet and roster/rules.stet, and roster/terms.stet an
 
 The rest is only tested, mostly against a plain model, and against every possible assignment in small cases:
 - No task changes hands if the assignment still keeps the rules. So nothing moves when a worker begins their own task, a begun task's new list still has its worker, or a task is put down while the loads are as level as they can be.
+- Whatever tasks list a stand-in already, they get just the leaver's tasks and those that were waiting for them, and nothing else moves, if that keeps the rules.
 - Adding or removing one task makes the fewest handoffs possible. Other changes may make more than the fewest.
 - Bottlenecks come busiest first, and their skills scarcest first. Tasks that list the same workers make one skill, and no task or worker is in a skill or in `begun_tasks` twice.
 - Bottlenecks are split where workers share no task, and don't depend on the order of the changes.
 - If several of the tasks in `add_tasks` are at fault, the refusal has the first.
 - Memory stays in proportion to the most that the roster has held at once, however many tasks and workers pass through.
-- For several shapes of eligibility, the work of adding or beginning a batch, putting it down, finishing a backlog or adding a worker is in proportion to the tasks. Absent workers don't slow down unrelated changes.
+- For several shapes of eligibility, the work of adding or beginning a batch, putting it down, finishing a backlog, or adding or replacing a worker is in proportion to the tasks. Absent workers don't slow down unrelated changes, and nor do unrelated tasks slow down a takeover.
 
 After changing the package, run `slow/importer.sh`, which adds it to a project with other key types, and times each step up to a release.
 
 ## Speed
 Tasks that list the same workers are searched as one. A change to one task takes from microseconds to several milliseconds, since at worst it looks at every distinct list. Adding or removing a worker costs about that for each task that they gain or lose. `add_tasks` loaded a million tasks, for 100 to 20,000 workers, in 1 to 6 seconds, and `begin_tasks` began half of them in about as long. If demand for workers is very uneven, it can take minutes to add, begin, put down or remove that many one by one, or to add the workers after their tasks. The benchmark peaks at about 2.5 GB when a million tasks each list a different twenty workers.
+
+A takeover by a new name makes no search, and takes time in proportion to the lists that it changes. With 200,000 tasks that each list three of 1,000 workers, that was under 2 milliseconds. Each task that already lists the stand-in but not the leaver costs as much as a change to one task. The worst that was measured is 10 seconds, when 50,000 tasks were waiting for the stand-in, who had to hand on 25,000 of the leaver's, and no two had the same list.
 
 To measure it, run `stet build bench/main.stet -o tmp/bench` and then `tmp/bench 100000 1000`.
