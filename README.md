@@ -80,32 +80,33 @@ These hold of a `Roster` after any series of changes, in terms of your own names
 - Every task with an eligible worker goes to exactly one of them.
 - A begun task is with its worker, and stays begun just until it's put down or removed, or that worker leaves with no stand-in or is taken off its list. Only `begin_task` and `begin_tasks` begin one that wasn't begun.
 - After a takeover, the work that the leaver had begun is with the stand-in, and is still begun. Every other task is begun by the same worker as before, or still by nobody.
-- A takeover gives the leaver's tasks to the stand-in and moves no others, if every task that listed the stand-in was begun or listed the leaver too. So that always holds of a new name.
+- If no task lists the stand-in yet, a takeover gives them the leaver's tasks and moves no others. The same holds if each task that lists them is begun or lists the leaver too. Someone who has stood in before is still on that desk's lists, so this may not cover them.
 - No chain of handoffs of tasks that aren't begun could take a task from one worker and end at another holding at least two fewer.
 - The busiest worker's count is the lowest possible with the begun tasks where they are.
 - A change does what the table above says to the tasks, their lists and the workers, and touches no others.
 - Its handoffs have just the tasks that changed hands, each once and with the right two workers.
-- Beginning, putting down and taking over are refused just for the reasons above, in that order. A batch is refused for its first pair at fault, and a task's second mention counts as already begun.
+- Beginning, putting down and taking over are refused just for the reasons above, in that order. `begin_tasks` is refused for its first pair at fault, and a task's second mention counts as already begun.
 - Any other change is refused just when it adds what's already there, repeats a task in a batch, or changes what isn't there. The refusal has a name that's at fault.
 - A change that's refused changes nothing.
 - The questions all give that same account of who holds what, who has begun what, and who may do what.
 - Everyone who holds at least two tasks more than another worker is in exactly one bottleneck, and each bottleneck has someone like that. Its workers each hold its `busiest_load` or one fewer.
-- A bottleneck's tasks that aren't begun can go only to its own workers or those of a busier one. In any assignment that leaves the begun tasks where they are, one of those workers holds at least its `busiest_load`.
-- A bottleneck's `task_count` is the number of tasks that it holds. Its `begun_tasks` has just those that are begun, and its skills have just the rest. Each skill has the workers that its tasks list, rightly called members, busier or absent.
+- A bottleneck's tasks that aren't begun can go only to its own workers or those of a busier one. However the tasks that aren't begun are given out, someone in that bottleneck or a busier one holds at least its `busiest_load`.
+- A bottleneck's `task_count` is the number of tasks that it holds. Its `begun_tasks` has just those that are begun, and its skills have just the rest. Each skill has just the workers that its tasks list, and rightly says which are in the bottleneck, in a busier one or absent.
 - A worker's name is only kept while they're present or some task lists them.
-- Every call finishes without a panic, unless memory runs out. The checks on indexes and sums still run, but can't fail.
+- Every call finishes without a panic, unless memory runs out. How long it takes isn't proved. The checks on indexes and sums still run, but can't fail.
 
-The claims are in fairloads.stet and roster/rules.stet, and roster/terms.stet and roster/bottleneck_terms.stet define their words. They're proved here for `Int` names, and your release proves those that it relies on for your own types. They assume that Stet's own libraries do as they claim. A name of a recursive type could still be nested deeply enough to overflow the stack.
+The claims are in fairloads.stet and roster/rules.stet, and roster/terms.stet and roster/bottleneck_terms.stet define their words. They're proved here for `Int` names. For your own types, your release proves again only the claims that it relies on, which needn't include the rules on fairness. They assume that Stet's own libraries do as they claim. A name of a recursive type could still be nested deeply enough to overflow the stack.
 
 The rest is only tested, mostly against a plain model, and against every possible assignment in small cases:
 - No task changes hands if the assignment still keeps the rules. So nothing moves when a worker begins their own task, a begun task's new list still has its worker, or a task is put down while the loads are as level as they can be.
-- Whatever tasks list a stand-in already, they get just the leaver's tasks and those that were waiting for them, and nothing else moves, if that keeps the rules.
+- Any stand-in gets the leaver's tasks and those that were waiting for the stand-in, and nothing else moves, unless that would leave the loads unfair.
 - Adding or removing one task makes the fewest handoffs possible. Other changes may make more than the fewest.
 - Bottlenecks come busiest first, and their skills scarcest first. Tasks that list the same workers make one skill, and no task or worker is in a skill or in `begun_tasks` twice.
 - Bottlenecks are split where workers share no task, and don't depend on the order of the changes.
 - If several of the tasks in `add_tasks` are at fault, the refusal has the first.
 - Memory stays in proportion to the most that the roster has held at once, however many tasks and workers pass through.
-- For several shapes of eligibility, the work of adding or beginning a batch, putting it down, finishing a backlog, or adding or replacing a worker is in proportion to the tasks. Absent workers don't slow down unrelated changes, and nor do unrelated tasks slow down a takeover.
+- For several shapes of eligibility, the work of adding or beginning a batch, putting it down, finishing a backlog, or adding or replacing a worker is in proportion to the tasks. That isn't true of every shape: if a few workers share many tasks whose lists differ in their absent names, one call can take minutes (see REVIEWS.md).
+- Absent workers don't slow down a change to tasks that don't list them, and tasks that list neither worker don't slow down a takeover by a stand-in whom no task lists yet.
 
 After changing the package, run `slow/importer.sh`, which adds it to a project with other key types, and times each step up to a release.
 
