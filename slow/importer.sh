@@ -70,4 +70,19 @@ test "$(out/main)" = "1 0 2 2 2 3 1 0 1 true"
 sed 's/number: 2/number: 3/' src/main.stet >edited.txt
 mv edited.txt src/main.stet
 timed stet release
+
+cat >src/main.stet <<'END'
+import local/fairloads { Roster }
+
+fn main() {
+  var desk = Roster<Int, Text>.new(["Ann", "Bo"])
+  for handoff in desk.add_task(1, ["Ann"]) + desk.remove_task(1) {
+    Console.print("{handoff.task} from {handoff.from else "nobody"} to {handoff.to else "nobody"}")
+  }
+}
+END
+
+stet release
+test "$(out/main)" = "1 from nobody to Ann
+1 from Ann to nobody"
 echo "importer: passed"
