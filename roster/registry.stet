@@ -88,6 +88,13 @@ fn Registry.task_keys(self, ids: [TaskId]) -> List<Task> {
   ids.map(id => @task_ids.key(id))
 }
 
+fn Registry.worker_key(self, id: WorkerId?) -> Worker? {
+  proved require if id is some(known) { @worker_ids.owner(known) is not none }
+  claim result == if id is some(known) { @worker_ids.owner(known) } else { none }
+
+  @worker_ids.key(try id)
+}
+
 fn Registry.worker_keys(self, ids: [WorkerId]) -> List<Worker> {
   proved require every id in ids { @worker_ids.owner(id) is not none }
   claim result.size == ids.size and every at, id in ids { @worker_ids.owner(id) == result[at] }
@@ -473,10 +480,21 @@ fn Registry.take_handoffs(edit self) -> List<Handoff<Task, Worker>> {
       or any handoff in result { handoff.task == task }
   }
 
+  // This can't use `map`. A release proves that again for each closure and each type, and with this
+  // one it fails for some types of names. slow/importer.sh tries many.
   moves = @balancer.take_moves()
-  moves.map(move => Handoff {
-    task: @task_ids.key(move.task),
-    from: move.from.map(id => @worker_ids.key(id)),
-    to: move.to.map(id => @worker_ids.key(id)),
-  })
+  var handoffs = List<Handoff<Task, Worker>>()
+  handoffs.reserve(moves.size)
+  for at, move in moves {
+    invariant handoffs.size == at and every done, handoff in handoffs {
+      @task_ids.owner(moves[done].task) == handoff.task
+        and handoff.from == @worker_key(moves[done].from)
+        and handoff.to == @worker_key(moves[done].to)
+    }
+
+    (from, to) = (@worker_key(move.from), @worker_key(move.to))
+    handoffs.push(Handoff { task: @task_ids.key(move.task), from, to })
+  }
+
+  handoffs
 }
