@@ -1,7 +1,7 @@
 # Notes
 
 ## Open questions about the spec
-- What should a takeover do if some tasks already list the stand-in but not the leaver, as when someone comes back from holiday? The ticket says that the stand-in gets the leaver's tasks and colleagues aren't disturbed. That could leave a task waiting for a worker who is present, or the stand-in idle beside an overloaded colleague, against rules 1 to 3. For now those rules win, on just the inputs where they clash (see Takeovers).
+None.
 
 ## Rules that must always hold
 1. Every task with an eligible worker goes to exactly one of them.
@@ -13,6 +13,7 @@
 7. A begun task stays with its worker until it's put down or removed, or that worker leaves, is replaced or is taken off its list.
 8. After a takeover, every task that listed the leaver lists the stand-in too, and no list has lost a name.
 9. After a takeover, the work that the leaver had begun is with the stand-in, and is still begun.
+10. A program that uses the package can be released, whichever allowed types name its tasks and its workers, unless it says `must not panic`.
 
 ## Other rules
 - A skill is a list of eligible workers, so tasks that list the same workers need the same skill.
@@ -43,6 +44,6 @@
 
 ### Takeovers
 - The stand-in gets the tasks that the leaver held, and any that were waiting for the stand-in. If that keeps rules 2 and 3, nothing else moves. It always does if every task that lists the stand-in is begun or lists the leaver too.
-- Otherwise the loads are leveled in the same change. The stand-in may then take colleagues' tasks, and those of the leaver's that aren't begun may go to colleagues.
+- Otherwise fair loads come first, even for a regular stand-in, and they're leveled in the same change. The stand-in may then take colleagues' tasks, and those of the leaver's that aren't begun may go to colleagues.
 - The leaver's tasks that weren't begun still aren't, and a colleague's begun tasks stay theirs.
 - A leaver who is added again doesn't push the stand-in out, or off any list. So lists grow by a name with each new stand-in.

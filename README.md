@@ -35,6 +35,8 @@ demo/main.stet is a longer example to start from.
 
 Expect to wait about four minutes the first time, because Stet proves many of the package's claims again in your project. On four cores with nothing cached, `stet add` took about 150 seconds, `stet build` 4, and the first `stet release` about 75. The next release, after a small edit, took a second or so.
 
+A program that says `must not panic` can't be released with this package. That line covers its packages too, and refuses the checks on indexes and sums that still run here, though they're proved never to fail. Write `must only panic explicitly` instead, which still has a release prove your own code's checks.
+
 | Change | What it does |
 |-|-|
 | `add_task(task, eligible)`, `add_tasks(pairs)` | Adds one task, or many at once. |
