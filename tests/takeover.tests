@@ -2,11 +2,11 @@
 
 import ./begun { Desk, described, names, report }
 
-fn list_of(desk: Desk, task: Text) -> Text {
+pub fn list_of(desk: Desk, task: Text) -> Text {
   names(desk.eligible(task) else panic("the task is in the roster"))
 }
 
-fn begun_by(desk: Desk, worker: Text) -> Text {
+pub fn begun_by(desk: Desk, worker: Text) -> Text {
   names(desk.begun_tasks_of(worker) else panic("the worker is present"))
 }
 
@@ -114,4 +114,13 @@ test "a stand-in who has to relieve a team takes from each in turn, and moves no
 
   handoffs = desk.replace_worker("Ann", "Di")
   expect handoffs.size == 10 and handoffs.all(handoff => handoff.to == "Di")
+}
+
+test "a stand-in gets what was waiting for them, and a colleague gets the leaver's task" {
+  var desk = Desk.new(["Ann", "Bo"])
+  _ = desk.add_task("a", ["Ann"])
+  _ = desk.set_eligible("a", ["Ann", "Bo"])
+  expect desk.add_tasks([("b", ["Di"]), ("c", ["Di"])]).is_empty()
+  expect described(desk.replace_worker("Ann", "Di"))
+    == "a: Ann to Bo, b: nobody to Di, c: nobody to Di"
 }
