@@ -1,7 +1,8 @@
 // Ending a cover in the way that README.md advises.
 
 import fairloads { Handoff, Roster }
-import ./begun { Desk, report }
+import random
+import ./begun { Desk, names, report }
 import ./takeover { begun_by, list_of }
 
 fn end_cover(
@@ -36,4 +37,52 @@ test "a worker who comes back resumes their own work, and not the stand-in's" {
   _ = end_cover(edit desk, "Di", "Ann")
   expect desk.worker_of("a") == "Ann" and begun_by(desk, "Ann") == "a"
   expect list_of(desk, "Thai") == "Di" and not desk.is_begun("Thai") and desk.waiting() == ["Thai"]
+}
+
+const staff: List<Text> = ["Ann", "Bo", "Cy", "Di", "Ed"]
+
+// Adds a few tasks that may list anyone, and has some of them begun.
+fn add_work(edit desk: Desk, edit tasks: List<Text>, edit rng: random.Rng) {
+  for _ in 0..rng.below(8) {
+    task = "task {tasks.size}"
+    listed = staff.filter(_ => rng.below(3) == 0)
+    tasks.push(task)
+    _ = desk.add_task(task, listed)
+    if rng.choice(listed) is some(worker) and desk.has_worker(worker) {
+      _ = desk.begin_task(task, worker)
+    }
+  }
+}
+
+fn beginner_of(desk: Desk, task: Text) -> Text? {
+  if desk.is_begun(task) { desk.worker_of(task) } else { none }
+}
+
+test "the end of any cover changes no list, and passes on just the returner's work" (seed: u64) {
+  var rng = random.new(seed), desk = Desk.new(staff[..3]), tasks = List<Text>()
+  for _ in 0..4 {
+    (returner, stand_in) = (staff[rng.below(3)], staff[3 + rng.below(2)])
+    add_work(edit desk, edit tasks, edit rng)
+    _ = desk.replace_worker(returner, stand_in)
+    add_work(edit desk, edit tasks, edit rng)
+
+    before = copy desk
+    var assignment = desk.assignment()
+    for handoff in end_cover(edit desk, stand_in, returner) {
+      expect assignment.swap_remove(handoff.task) == handoff.from
+      if handoff.to is some(worker) { assignment[handoff.task] = worker }
+    }
+
+    expect assignment == desk.assignment() and names(desk.loads().keys()) == "Ann Bo Cy"
+    for task in tasks {
+      expect list_of(desk, task) == list_of(before, task)
+      if beginner_of(before, task) != stand_in {
+        expect beginner_of(desk, task) == beginner_of(before, task)
+      } else if list_of(before, task).contains(returner) {
+        expect beginner_of(desk, task) == returner
+      } else {
+        expect not desk.is_begun(task)
+      }
+    }
+  }
 }
