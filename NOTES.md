@@ -46,4 +46,5 @@ None.
 - The stand-in gets the tasks that the leaver held, and any that were waiting for the stand-in. If that keeps rules 2 and 3, nothing else moves. It always does if every task that lists the stand-in is begun or lists the leaver too.
 - Otherwise fair loads come first, even for a regular stand-in, and they're leveled in the same change. The stand-in may then take colleagues' tasks, and those of the leaver's that aren't begun may go to colleagues.
 - The leaver's tasks that weren't begun still aren't, and a colleague's begun tasks stay theirs.
+- A return can't be told from any other takeover, and there's no change for ending a cover. README.md shows how to end one with other changes, so that no list gains a name.
 - A leaver who is added again doesn't push the stand-in out, or off any list. So lists grow by a name with each new stand-in.

@@ -73,9 +73,51 @@ A roster can't be saved. After a restart, add the workers and tasks again, and t
 Bottlenecks are found as if each begun task listed only its worker. Teaching someone wouldn't move those tasks, so they're in a bottleneck's `begun_tasks` and not its `skills`, which may be empty. Its `task_count` includes both kinds.
 
 ### A stand-in
-`replace_worker("Ann", "Di")` has Di take over Ann's desk as one change. Di gets the tasks that Ann held, and colleagues keep theirs. What Ann had begun is now begun by Di. It's refused with `:unknown_worker` if Ann isn't present, and otherwise with `:duplicate_worker` if Di is. The two aren't linked afterward, so a task that's added later and lists only Ann waits. When she's back, call `replace_worker("Di", "Ann")`.
+`replace_worker("Ann", "Di")` has Di take over Ann's desk as one change. Di gets the tasks that Ann held, and colleagues keep theirs. What Ann had begun is now begun by Di. It's refused with `:unknown_worker` if Ann isn't present, and otherwise with `:duplicate_worker` if Di is. The two aren't linked afterward, so a task that's added later and lists only Ann waits.
 
 Some tasks may already list Di but not Ann. Di then gets those that were waiting too. If the loads would still be as level as they can be, nothing else moves. Otherwise fairness comes first, so Di may relieve a colleague, and Ann's tasks that aren't begun may go to colleagues.
+
+### Coming back
+**Don't end a cover with `replace_worker("Di", "Ann")`.** That's a takeover like any other, so Ann would join every list that has Di, for good, and would have begun all that Di had. That includes Di's own work, and the work of anyone whom Di has covered before, which Ann may not be able to do.
+
+Instead, add Ann, remove Di, and have Ann begin whatever Di had begun that lists her. No list gains a name:
+
+```stet
+import local/fairloads { Handoff, Refusal, Roster }
+
+// This makes three changes, and a task may move in each, so carry out the handoffs in order.
+fn end_cover(
+  edit desk: Roster<Text, Text>,
+  stand_in: Text,
+  returner: Text,
+) -> List<Handoff<Text, Text>> {
+  begun = desk.begun_tasks_of(stand_in) else fail Refusal<Text, Text>.unknown_worker(stand_in)
+  resumed = begun.filter(task => desk.eligible(task) is some(workers) and workers.has(returner))
+  var handoffs = desk.add_worker(returner)
+  handoffs += desk.remove_worker(stand_in)
+  handoffs + desk.begin_tasks(resumed.map(task => (task, returner)))
+}
+
+fn main() {
+  var desk = Roster<Text, Text>.new(["Ann"])
+  _ = desk.add_task("French lease", ["Ann"])
+  _ = desk.begin_task("French lease", "Ann")
+
+  _ = desk.replace_worker("Ann", "Di")
+  _ = desk.add_task("Thai menu", ["Di"])
+  _ = desk.begin_task("Thai menu", "Di")
+
+  _ = end_cover(edit desk, "Di", "Ann")
+  Console.print("Ann has begun: {(desk.begun_tasks_of("Ann") else []).join(", ")}")
+  Console.print("Waiting: {desk.waiting().join(", ")}")
+}
+```
+```text
+Ann has begun: French lease
+Waiting: Thai menu
+```
+
+Di's other tasks are no longer begun, and go to whoever may do them, or wait. Di stays on Ann's lists, so she may be given Ann's tasks whenever she's present again, even to cover for someone else. To prevent that, take her off them with `set_eligible`.
 
 ## What's proved
 These hold of a `Roster` after any series of changes, in terms of your own names:
@@ -102,6 +144,7 @@ The claims are in fairloads.stet and roster/rules.stet, and roster/terms.stet an
 The rest is only tested, mostly against a plain model, and against every possible assignment in small cases:
 - No task changes hands if the assignment still keeps the rules. So nothing moves when a worker begins their own task, a begun task's new list still has its worker, or a task is put down while the loads are as level as they can be.
 - Any stand-in gets the leaver's tasks and those that were waiting for the stand-in, and nothing else moves, unless that would leave the loads unfair.
+- Ending a cover as shown above changes no list, and the returner has then begun just those of the stand-in's begun tasks that list them.
 - Adding or removing one task makes the fewest handoffs possible. Other changes may make more than the fewest.
 - Bottlenecks come busiest first, and their skills scarcest first. Tasks that list the same workers make one skill, and no task or worker is in a skill or in `begun_tasks` twice.
 - Bottlenecks are split where workers share no task, and don't depend on the order of the changes.

@@ -1,16 +1,21 @@
 // Ending a cover in the way that README.md advises.
 
-import fairloads { Handoff, Roster }
+import fairloads { Handoff, Refusal, Roster }
 import random
 import ./begun { Desk, names, report }
 import ./takeover { begun_by, list_of }
 
+// test/readme.sh checks that README.md has this same function.
 fn end_cover(
   edit desk: Roster<Text, Text>,
   stand_in: Text,
   returner: Text,
 ) -> List<Handoff<Text, Text>> {
-  desk.replace_worker(stand_in, returner)
+  begun = desk.begun_tasks_of(stand_in) else fail Refusal<Text, Text>.unknown_worker(stand_in)
+  resumed = begun.filter(task => desk.eligible(task) is some(workers) and workers.has(returner))
+  var handoffs = desk.add_worker(returner)
+  handoffs += desk.remove_worker(stand_in)
+  handoffs + desk.begin_tasks(resumed.map(task => (task, returner)))
 }
 
 test "a stand-in doesn't carry one worker's tasks to the next whom they cover" {
