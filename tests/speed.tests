@@ -5,7 +5,7 @@ import fairloads { Roster }
 import random
 import runtime
 
-fn steps_of<E>(work: fn() fails E) -> Int fails E {
+pub fn steps_of<E>(work: fn() fails E) -> Int fails E {
   before = runtime.read(:test_steps) else panic("tests count their steps")
   work()
   (runtime.read(:test_steps) else panic("tests count their steps")) - before
