@@ -6,6 +6,7 @@ import ./board { Board }
 import ./holdings { Move, Place }
 import ./ids { SkillId, TaskId, WorkerId }
 import ./pins { is_pinned, pin_all, unpin_all }
+import ./plan { Plan }
 import ./search { Goal, Search }
 import ./takeover { hand_over_all }
 
@@ -326,6 +327,23 @@ fn reassign(edit board: Board, edit search: Search, task: TaskId, workers: [Work
   prove every worker: WorkerId { worker == holder or board.gap(worker) <= 1 }
   prove every other: TaskId { board.is_settled(other) }
   if holder is some(worker) { refill(edit board, edit search, worker) }
+}
+
+// Gives the workers a plan's levels, and the tasks to its holders wherever that's fair. Searches
+// then make up for anything that it got wrong.
+fn follow(edit board: Board, edit search: Search, plan: Plan) {
+  proved require board.is_ordered() and plan.fits(board)
+  claim board.is_balanced() and board.has_same_inputs(old board)
+
+  plan.clear_the_way(edit board)
+  for task, holder in plan.holders {
+    invariant is_sound(board) and board.has_same_inputs(old board)
+    invariant every done in 0..task { board.is_settled(done) }
+
+    if board.holdings.holder(task) is none { place(edit board, edit search, task, holder) }
+  }
+
+  refill_all(edit board, edit search, board.present.keys())
 }
 
 fn place_all(edit board: Board, edit search: Search, tasks: [TaskId]) {

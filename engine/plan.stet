@@ -7,6 +7,7 @@
 // in rounds that each go through the group's lists about twice, however many handoffs they make.
 
 import ./board { Board }
+import ./holdings { Place }
 import ./ids { TaskId, WorkerId }
 
 // These are indexed by task and by worker.
@@ -40,6 +41,42 @@ pub fn plan_for(board: Board) -> Plan {
   }
 
   Plan { holders: take draft.holders, levels }
+}
+
+// Gives a board the plan's levels, and lifts each task that's to move or doesn't fit those levels.
+pub fn Plan.clear_the_way(self, edit board: Board) {
+  proved require board.is_ordered() and @fits(board)
+  claim board.is_ordered() and board.has_same_inputs(old board)
+  claim every worker: WorkerId { board.gap(worker) >= 0 }
+
+  for worker in 0..board.worker_count() {
+    invariant board.levels.size == @levels.size and board.has_same_workers(old board, none)
+
+    if board.is_present(worker) { board.levels[worker] = @levels[worker] }
+  }
+
+  for task, holder in @holders {
+    invariant board.has_equal_sizes() and every other, held in board.holdings.places {
+      if held is some(place) {
+        held == (old board).holdings.places[other]
+          and (other >= task or board.is_lowest(place.worker, place.skill))
+      }
+    }
+
+    Place { worker, skill } = board.holdings.places[task] else continue
+    if worker != holder or board.levels[worker] != board.lowest_level(skill) {
+      board.holdings.lift(task)
+    }
+  }
+
+  for worker in 0..board.worker_count() {
+    invariant board.is_ordered() and every done in 0..worker { board.gap(done) >= 0 }
+
+    if board.levels[worker] is some(level) and board.holdings.load(worker) > level {
+      _ = board.holdings.lift_all(worker)
+      proof board.holdings.has_no_load(worker)
+    }
+  }
 }
 
 // It has just the board's tasks and workers.

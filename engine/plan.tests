@@ -1,6 +1,5 @@
 import random
 import ./balancer { Balancer }
-import ./holdings { Place }
 
 // A fair board. Its lists lean toward the first workers, so that there are several levels.
 pub fn draw_balancer(edit rng: random.Rng) -> Balancer {
