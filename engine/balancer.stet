@@ -6,7 +6,7 @@ import ./board { Board }
 import ./holdings { Move, Place }
 import ./ids { SkillId, TaskId, WorkerId }
 import ./pins { is_pinned, pin_all, unpin_all }
-import ./plan { Plan }
+import ./plan { Plan, cost_in_visits, plan_for }
 import ./search { Goal, Search }
 import ./takeover { hand_over_all }
 
@@ -132,8 +132,7 @@ pub fn Balancer.begin_all(edit self, beginners: Map<TaskId, WorkerId>) {
 
   // They're all lifted before any is placed, so that most find room without a chain.
   holders = pin_all(edit @board, edit @begun, beginners)
-  place_all(edit @board, edit @search, most_begun_first(beginners))
-  refill_all(edit @board, edit @search, holders)
+  settle(edit @board, edit @search, most_begun_first(beginners), holders)
 }
 
 // Makes a begun task an ordinary one, and levels the loads.
@@ -154,8 +153,7 @@ pub fn Balancer.arrive(edit self, worker: WorkerId) {
 
   waiting = @board.waiting_for(worker)
   @board.reset_level(worker)
-  place_all(edit @board, edit @search, waiting)
-  refill(edit @board, edit @search, worker)
+  settle(edit @board, edit @search, waiting, [worker])
 }
 
 // Makes a worker absent, and shares out their tasks, including those that they had begun.
@@ -176,7 +174,7 @@ pub fn Balancer.leave(edit self, worker: WorkerId) {
   @board.levels[worker] = none
   @board.present.swap_remove(worker)
   unpin_all(edit @board, edit @begun, tasks)
-  place_all(edit @board, edit @search, tasks)
+  settle(edit @board, edit @search, tasks, [])
 }
 
 // Brings in an absent worker in place of one who could be given just the same tasks. They get all
@@ -329,6 +327,66 @@ fn reassign(edit board: Board, edit search: Search, task: TaskId, workers: [Work
   if holder is some(worker) { refill(edit board, edit search, worker) }
 }
 
+// Ends a change to many tasks, by giving out those that it lifted and refilling the workers whom it
+// left behind. A search for each is best if they're few or short. But any search may go through the
+// whole board, so once they've cost about as much as a plan would, it follows a plan instead.
+fn settle(edit board: Board, edit search: Search, tasks: [TaskId], workers: [WorkerId]) {
+  proved require can_settle(board, tasks, workers)
+  claim board.is_balanced() and board.has_same_inputs(old board)
+
+  search.allow(cost_in_visits(board))
+  if not settle_by_searches(edit board, edit search, tasks, workers) {
+    follow(edit board, edit search, plan_for(board))
+  }
+}
+
+// Only these tasks have yet to be given out, and only these workers have fallen behind.
+spec fn can_settle(board: Board, tasks: [TaskId], workers: [WorkerId]) -> Bool {
+  is_sound(board)
+    and tasks.all_distinct(task => task)
+    and (every task in tasks {
+      task < board.holdings.places.size and not board.is_held(task)
+    })
+    and (every task: TaskId { tasks.has(task) or board.is_settled(task) })
+    and (every worker in workers { worker < board.levels.size })
+    and every worker: WorkerId { workers.has(worker) or board.gap(worker) <= 1 }
+}
+
+// Returns false, with the job part done, if the search's allowance runs out.
+fn settle_by_searches(
+  edit board: Board,
+  edit search: Search,
+  tasks: [TaskId],
+  workers: [WorkerId],
+) -> Bool {
+  proved require can_settle(board, tasks, workers)
+  claim board.is_ordered() and board.has_same_inputs(old board)
+  claim if result { board.is_balanced() }
+
+  for at, task in tasks {
+    invariant can_settle(board, tasks[at..], workers) and board.has_same_inputs(old board)
+
+    if search.allowance == 0 { return false }
+    place(edit board, edit search, task, none)
+  }
+
+  for at, worker in workers {
+    invariant can_settle(board, [], workers[at..]) and board.has_same_inputs(old board)
+
+    gap = (board.levels[worker] else continue) - board.holdings.loads[worker]
+    for done in 0..gap {
+      invariant can_settle(board, [], workers[at..]) and board.has_same_inputs(old board)
+      invariant board.gap(worker) <= max(1, gap - done)
+
+      if not board.is_behind(worker) { break }
+      if search.allowance == 0 { return false }
+      narrow_gap(edit board, edit search, worker)
+    }
+  }
+
+  true
+}
+
 // Gives the workers a plan's levels, and the tasks to its holders wherever that's fair. Searches
 // then make up for anything that it got wrong.
 fn follow(edit board: Board, edit search: Search, plan: Plan) {
@@ -344,20 +402,6 @@ fn follow(edit board: Board, edit search: Search, plan: Plan) {
   }
 
   refill_all(edit board, edit search, board.present.keys())
-}
-
-fn place_all(edit board: Board, edit search: Search, tasks: [TaskId]) {
-  proved require is_sound(board) and tasks.all_distinct(task => task)
-  proved require every task in tasks {
-    task < board.holdings.places.size and not board.is_held(task)
-  }
-
-  claim board.is_ordered() and keeps_gaps(board, old board) and board.has_same_inputs(old board)
-  claim every task: TaskId {
-    if tasks.has(task) or (old board).is_settled(task) { board.is_settled(task) }
-  }
-
-  for task in tasks { place(edit board, edit search, task, none) }
 }
 
 // Gives out a task that nobody holds, if any of its workers is present. It goes to the favorite
@@ -452,8 +496,7 @@ fn refill_all(edit board: Board, edit search: Search, workers: [WorkerId]) {
   for worker in workers { refill(edit board, edit search, worker) }
 }
 
-// Brings a worker's load back within one of their level, by pulling tasks while anyone can spare
-// one, and lowering the level when nobody can.
+// Brings a worker's load back within one of their level.
 fn refill(edit board: Board, edit search: Search, worker: WorkerId) {
   proved require is_sound(board) and worker < board.levels.size
   claim board.is_ordered() and board.rearranges(old board) and keeps_gaps(board, old board)
@@ -469,20 +512,28 @@ fn refill(edit board: Board, edit search: Search, worker: WorkerId) {
     invariant board.is_ordered() and board.rearranges(old board) and keeps_gaps(board, old board)
     invariant board.gap(worker) <= gap - done
 
-    level = board.levels[worker] else never
-    if board.holdings.loads[worker] >= level - 1 { return }
+    if not board.is_behind(worker) { return }
+    narrow_gap(edit board, edit search, worker)
+  }
+}
 
-    goal = Goal { direction: :pull, level }
-    if search.find_pull(board, level, worker) {
-      _ = pass_along(edit board, search, goal)
-    } else if search.steps.size > 1 or board.holdings.loads[worker] == level - 2 {
-      shift_levels(edit board, search, goal)
-    } else {
-      // Nobody at this level has a task for them, and the next who does may be far below. Finding
-      // out takes a look at every skill that they have, so it's skipped if one level is enough.
-      proof lone_worker_is_too_high(board, search, worker, level)
-      board.reset_level(worker)
-    }
+// Pulls one task to a worker if anyone can spare one, and otherwise lowers their level.
+fn narrow_gap(edit board: Board, edit search: Search, worker: WorkerId) {
+  proved require is_sound(board) and board.gap(worker) > 1
+  claim board.is_ordered() and board.rearranges(old board) and keeps_gaps(board, old board)
+  claim board.gap(worker) < (old board).gap(worker)
+
+  level = board.levels[worker] else never
+  goal = Goal { direction: :pull, level }
+  if search.find_pull(board, level, worker) {
+    _ = pass_along(edit board, search, goal)
+  } else if search.steps.size > 1 or board.holdings.loads[worker] == level - 2 {
+    shift_levels(edit board, search, goal)
+  } else {
+    // Nobody at this level has a task for them, and the next who does may be far below. Finding
+    // out takes a look at every skill that they have, so it's skipped if one level is enough.
+    proof lone_worker_is_too_high(board, search, worker, level)
+    board.reset_level(worker)
   }
 }
 

@@ -30,6 +30,13 @@ pub fn Board.is_present(self, worker: WorkerId) -> Bool {
   @levels[worker] is not none
 }
 
+// Whether a worker's load is more than one below their level.
+pub fn Board.is_behind(self, worker: WorkerId) -> Bool {
+  proved require @has_equal_sizes() and worker < @levels.size
+
+  @levels[worker] is some(level) and @holdings.loads[worker] < level - 1
+}
+
 // Makes room for the next task, which lists nobody yet.
 pub fn Board.push_task(edit self) {
   @skills.push_task()

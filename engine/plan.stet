@@ -43,6 +43,14 @@ pub fn plan_for(board: Board) -> Plan {
   Plan { holders: take draft.holders, levels }
 }
 
+// About how many skills a search could visit in the time that a plan takes, as measured. It's far
+// more if many tasks share each skill, since the skills then stay in the processor's cache, while a
+// plan still goes through the tasks one by one.
+pub fn cost_in_visits(board: Board) -> Size {
+  tasks_per_skill = board.task_count() / (board.skills.all.size + 1)
+  tasks_per_skill.clamp(4, 256) * max(board.task_count(), board.present.size)
+}
+
 // Gives a board the plan's levels, and lifts each task that's to move or doesn't fit those levels.
 pub fn Plan.clear_the_way(self, edit board: Board) {
   proved require board.is_ordered() and @fits(board)

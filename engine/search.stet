@@ -21,11 +21,14 @@ pub data Link { parent: Size, skill: SkillId }
 
 pub data Goal { direction: Direction, level: Size }
 
-// This is kept between searches only to reuse its memory.
+// This is kept between searches to reuse its memory, and to count their work.
 pub type Search {
   // If a search succeeds, the links lead from the last step back to a start. Otherwise these are
   // workers who can't end a chain, and they include all that it could reach.
   pub readonly steps: List<Step> = [],
+  // How many more skills may be visited before searching stops being worth it. Searches only count
+  // this down, and still finish once it's 0.
+  pub readonly allowance: Size = 0,
   seen_workers: Marks = Marks.new(),
   seen_skills: Marks = Marks.new(),
 }
@@ -40,6 +43,8 @@ pub type Search {
   }
 
 pub fn Search.new() -> Search { Search {} }
+
+pub fn Search.allow(edit self, visits: Size) { @allowance = visits }
 
 // Looks for a chain from one of a skill's workers to a worker who has room.
 pub fn Search.find_push(edit self, board: Board, level: Size, skill: SkillId) -> Bool {
@@ -75,6 +80,8 @@ pub fn Search.find_pull(edit self, board: Board, level: Size, worker: WorkerId) 
   @reach(Step { worker, link: none })
   @spread(board, Goal { direction: :pull, level })
 }
+
+fn Search.spend(edit self, visits: Size) { @allowance -= min(visits, @allowance) }
 
 fn Search.clear(edit self) {
   @steps.clear()
@@ -127,7 +134,11 @@ fn Search.spread(edit self, board: Board, goal: Goal) -> Bool {
     var end: WorkerId? = none
     if patience >= 0 {
       patience -= goal.skill_count(board, @steps[at].worker)
-      if patience < 0 { end = goal.find_end(board) }
+      if patience < 0 {
+        @spend(board.present.size / workers_per_skill)
+        end = goal.find_end(board)
+      }
+
       if patience < 0 and end is none {
         @reach_level(board, goal.level)
         return false
@@ -231,6 +242,7 @@ fn Search.visit_skill(edit self, board: Board, goal: Goal, skill: SkillId, link:
 
   claim result or @seen_skills.has(skill)
 
+  @spend(1)
   if @seen_skills.has(skill) { return false }
   for position, worker in board.skills.all[skill].workers {
     invariant @is_under_way(board, goal) and @extends(old self)
