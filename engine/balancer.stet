@@ -1,6 +1,6 @@
 // Keeps a board's loads fair through every change. board.stet explains the levels that it uses.
 
-import ./batch { most_begun_first, neediest_first }
+import ./batch { Listing, most_begun_first, neediest_first }
 import ./begun { Begun }
 import ./board { Board }
 import ./holdings { Move, Place }
@@ -116,6 +116,29 @@ pub fn Balancer.set_eligible(edit self, task: TaskId, workers: [WorkerId]) {
     @begun.remove(task)
     reassign(edit @board, edit @search, task, workers)
   }
+}
+
+// Gives lists to tasks that have none yet, and gives those tasks out in this order.
+pub fn Balancer.add_all(edit self, batch: [Listing]) {
+  proved require batch.all_distinct(listing => listing.task)
+  proved require every listing in batch {
+    listing.task < @board.holdings.places.size
+      and (every worker: WorkerId { not @lists(listing.task, worker) })
+      and listing.workers.all_distinct(worker => worker)
+      and every worker in listing.workers { worker < @board.levels.size }
+  }
+
+  claim has_listed(@board, old @board, batch) and @board.has_same_workers(old @board, none)
+  claim every listing in batch {
+    every worker: WorkerId { @lists(listing.task, worker) == listing.workers.has(worker) }
+  }
+
+  prove every listing in batch {
+    not @begun.has(listing.task) and not @board.is_held(listing.task)
+  }
+
+  tasks = list_all(edit @board, batch)
+  settle(edit @board, edit @search, tasks, [])
 }
 
 // Has each of these tasks begun by the worker that it maps to, and levels the rest around them.
@@ -325,6 +348,51 @@ fn reassign(edit board: Board, edit search: Search, task: TaskId, workers: [Work
   prove every worker: WorkerId { worker == holder or board.gap(worker) <= 1 }
   prove every other: TaskId { board.is_settled(other) }
   if holder is some(worker) { refill(edit board, edit search, worker) }
+}
+
+// Sets the lists of tasks that nobody holds, and returns those tasks.
+fn list_all(edit board: Board, batch: [Listing]) -> List<TaskId> {
+  proved require board.is_balanced() and board.skills.is_tidy()
+  proved require batch.all_distinct(listing => listing.task)
+  proved require every listing in batch {
+    listing.task < board.holdings.places.size
+      and not board.is_held(listing.task)
+      and listing.workers.all_distinct(worker => worker)
+      and every worker in listing.workers { worker < board.levels.size }
+  }
+
+  claim can_settle(board, result, []) and board.skills.is_tidy()
+  claim has_listed(board, old board, batch)
+
+  for at, listing in batch {
+    invariant board.is_ordered() and board.skills.is_tidy()
+    invariant has_listed(board, old board, batch[..at])
+    invariant every worker: WorkerId { 0 <= board.gap(worker) <= 1 }
+    invariant every task: TaskId { board.is_held(task) == (old board).is_held(task) }
+    invariant every task: TaskId {
+      batch[..at].any(done => done.task == task) or board.is_settled(task)
+    }
+
+    board.relist(listing.task, listing.workers)
+  }
+
+  batch.map(listing => listing.task)
+}
+
+// These tasks have these lists on the board, and the others have those that they had.
+pub spec fn has_listed(board: Board, before: Board, batch: [Listing]) -> Bool {
+  board.holdings.places.size == before.holdings.places.size
+    and board.levels.size == before.levels.size
+    and (every listing in batch {
+      every worker: WorkerId {
+        board.skills.lists(listing.task, worker) == listing.workers.has(worker)
+      }
+    })
+    and every task: TaskId {
+      batch.any(listing => listing.task == task) or every worker: WorkerId {
+        board.skills.lists(task, worker) == before.skills.lists(task, worker)
+      }
+    }
 }
 
 // Ends a change to many tasks, by giving out those that it lifted and refilling the workers whom it

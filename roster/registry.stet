@@ -183,7 +183,7 @@ fn Registry.list_workers(edit self, task: TaskId, eligible: [Worker]) {
 // Enters new tasks, and gives them out in the order that's fastest.
 fn Registry.add_batch(edit self, tasks: [(Task, List<Worker>)]) {
   proved require tasks.all_distinct(pair => pair.0)
-  proved require every (task, _) in tasks { @begun_by(task) is none }
+  proved require every (task, _) in tasks { @task_ids.find(task) is none }
   claim @keeps_workers(old self, none) and @adds_only_listed(old self, tasks)
   claim every (task, eligible) in tasks {
     @task_ids.find(task) is not none
@@ -199,7 +199,12 @@ fn Registry.add_batch(edit self, tasks: [(Task, List<Worker>)]) {
 
   var batch = @enter_batch(tasks)
   spec listings = batch
-  prove every listing in batch { not @balancer.begun.has(listing.task) }
+  prove every listing in batch {
+    every id: WorkerId { not @balancer.lists(listing.task, id) }
+  } by {
+    @lists_by_name(listing.task, id)
+  }
+
   sort_by_demand(edit batch, @board())
 
   // The sort repeats no task, so no list overwrites another.
@@ -241,18 +246,14 @@ fn Registry.set_lists(edit self, batch: [Listing]) {
   proved require batch.all_distinct(listing => listing.task)
   proved require every listing in batch {
     @task_ids.owner(listing.task) is not none
-      and not @balancer.begun.has(listing.task)
+      and (every id: WorkerId { not @balancer.lists(listing.task, id) })
       and listing.workers.all_distinct(id => id)
       and every id in listing.workers { @worker_ids.owner(id) is not none }
   }
 
   claim @has_set_lists(old self, batch)
 
-  for at, listing in batch {
-    invariant @has_set_lists(old self, batch[..at]) and @keeps_begun(old self, none)
-
-    @set_list(listing.task, listing.workers)
-  }
+  @balancer.add_all(batch)
 }
 
 // Adds a worker to the list of each of these tasks.
