@@ -153,6 +153,7 @@ pub fn Roster.add_tasks(edit self, tasks: [(Task, List<Worker>)]) -> List<Handof
   claim if succeeds { @differs_by(old self, result) }
 
   var seen = Set<Task>()
+  seen.reserve(tasks.size)
   for at, (task, _) in tasks {
     invariant every other: Task { seen.has(other) == tasks[..at].any(pair => pair.0 == other) }
     invariant tasks[..at].all_distinct(pair => pair.0)

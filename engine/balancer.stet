@@ -373,7 +373,7 @@ fn list_all(edit board: Board, batch: [Listing]) -> List<TaskId> {
       batch[..at].any(done => done.task == task) or board.is_settled(task)
     }
 
-    board.relist(listing.task, listing.workers)
+    board.skills.set_eligible(listing.task, listing.workers)
   }
 
   batch.map(listing => listing.task)

@@ -17,11 +17,14 @@ pub fn sort_by_demand(edit batch: List<Listing>, board: Board) {
 
   var demand = Map<WorkerId, F64>()
   for listing in batch {
-    present = listing.workers.filter(worker => board.is_present(worker))
-    for worker in present { demand.get_or_insert(worker, 0.0) += 1.0 / F64(present.size) }
+    share = 1.0 / F64(listing.workers.count(worker => board.is_present(worker)))
+    for worker in listing.workers {
+      if board.is_present(worker) { demand.get_or_insert(worker, 0.0) += share }
+    }
   }
 
   var ranked = List<(F64, Listing)>()
+  ranked.reserve(batch.size)
   for at, listing in take replace(edit batch, []) {
     invariant ranked.map(entry => entry.1) == (old batch)[..at]
 
@@ -33,8 +36,9 @@ pub fn sort_by_demand(edit batch: List<Listing>, board: Board) {
     ranked.push((least, listing))
   }
 
+  // Floats that aren't negative are in the same order as their bits, which are faster to sort by.
   spec unsorted = ranked
-  ranked.sort_by(entry => -entry.0)
+  ranked.sort_by_int(entry => -Int(entry.0.bits() >> 1))
   proof permutation_map(ranked, unsorted, entry => entry.1)
   spec listings = ranked.map(entry => entry.1)
   for at, (_, listing) in take ranked {

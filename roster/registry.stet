@@ -226,6 +226,7 @@ fn Registry.enter_batch(edit self, tasks: [(Task, List<Worker>)]) -> List<Listin
   }
 
   var batch = List<Listing>()
+  batch.reserve(tasks.size)
   for at, (task, eligible) in tasks {
     invariant @are_listings_of(batch, tasks[..at]) and @keeps_inputs(old self, none)
 
