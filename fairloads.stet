@@ -20,7 +20,7 @@ import ./engine/groups {
   Group, are_apart, are_overloaded_groups, holders_are_lowest, holds_all_of_its_skills, is_overload,
   overloaded_groups,
 }
-import ./engine/holdings { Place }
+import ./engine/holdings { Move, Place }
 import ./engine/ids { SkillId, TaskId, WorkerId }
 import ./engine/numbering { Numbering }
 

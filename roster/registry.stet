@@ -89,8 +89,8 @@ fn Registry.task_keys(self, ids: [TaskId]) -> List<Task> {
 }
 
 fn Registry.worker_key(self, id: WorkerId?) -> Worker? {
-  proved require if id is some(known) { @worker_ids.owner(known) is not none }
-  claim result == if id is some(known) { @worker_ids.owner(known) } else { none }
+  proved require id is none or @worker_named(id) is not none
+  claim result == @worker_named(id)
 
   @worker_ids.key(try id)
 }
@@ -482,17 +482,44 @@ fn Registry.take_handoffs(edit self) -> List<Handoff<Task, Worker>> {
       or any handoff in result { handoff.task == task }
   }
 
-  // This can't use `map`. A release proves that again for each closure and each type, and with this
-  // one it fails for some types of names. slow/importer.sh tries many.
+  // A task that's held lists its holder, so both have names.
+  prove every id, held in @balancer.board.holdings.places {
+    if held is some(place) {
+      @balancer.lists(id, place.worker)
+        and @task_ids.owner(id) is not none
+        and @worker_ids.owner(place.worker) is not none
+    }
+  }
+
   moves = @balancer.take_moves()
+  handoffs = @name_moves(moves)
+
+  // The handoffs and the moves have the same tasks.
+  prove every at, handoff in handoffs { @task_ids.find(handoff.task) == moves[at].task }
+  prove every task: Task {
+    if @task_ids.find(task) is some(id) and moves.any(move => move.task == id) {
+      any handoff in handoffs { handoff.task == task }
+    }
+  }
+
+  handoffs
+}
+
+// This can't use `map`. A release proves that again for each closure and each type, and with this
+// one it fails for some types of names. slow/importer.sh tries many.
+fn Registry.name_moves(self, moves: [Move]) -> List<Handoff<Task, Worker>> {
+  proved require every move in moves {
+    @task_ids.owner(move.task) is not none
+      and (move.from is none or @worker_named(move.from) is not none)
+      and (move.to is none or @worker_named(move.to) is not none)
+  }
+
+  claim @are_handoffs_of(result, moves)
+
   var handoffs = List<Handoff<Task, Worker>>()
   handoffs.reserve(moves.size)
   for at, move in moves {
-    invariant handoffs.size == at and every done, handoff in handoffs {
-      @task_ids.owner(moves[done].task) == handoff.task
-        and handoff.from == @worker_key(moves[done].from)
-        and handoff.to == @worker_key(moves[done].to)
-    }
+    invariant @are_handoffs_of(handoffs, moves[..at])
 
     (from, to) = (@worker_key(move.from), @worker_key(move.to))
     handoffs.push(Handoff { task: @task_ids.key(move.task), from, to })

@@ -298,6 +298,18 @@ spec fn Registry.are_listings_of(self, batch: [Listing], tasks: [(Task, List<Wor
   }
 }
 
+spec fn Registry.worker_named(self, id: WorkerId?) -> Worker? {
+  if id is some(known) { @worker_ids.owner(known) } else { none }
+}
+
+spec fn Registry.are_handoffs_of(self, handoffs: [Handoff<Task, Worker>], moves: [Move]) -> Bool {
+  handoffs.size == moves.size and every at, handoff in handoffs {
+    @task_ids.owner(moves[at].task) == handoff.task
+      and handoff.from == @worker_named(moves[at].from)
+      and handoff.to == @worker_named(moves[at].to)
+  }
+}
+
 // The map has just these pairs, by their numbers.
 spec fn Registry.are_beginners_of(
   self,
