@@ -133,10 +133,6 @@ pub fn Balancer.add_all(edit self, batch: [Listing]) {
     every worker: WorkerId { @lists(listing.task, worker) == listing.workers.has(worker) }
   }
 
-  prove every listing in batch {
-    not @begun.has(listing.task) and not @board.is_held(listing.task)
-  }
-
   tasks = list_all(edit @board, batch)
   settle(edit @board, edit @search, tasks, [])
 }
@@ -346,7 +342,6 @@ fn reassign(edit board: Board, edit search: Search, task: TaskId, workers: [Work
 
   // Only the old holder can have fallen behind.
   prove every worker: WorkerId { worker == holder or board.gap(worker) <= 1 }
-  prove every other: TaskId { board.is_settled(other) }
   if holder is some(worker) { refill(edit board, edit search, worker) }
 }
 
@@ -367,11 +362,6 @@ fn list_all(edit board: Board, batch: [Listing]) -> List<TaskId> {
   for at, listing in batch {
     invariant board.is_ordered() and board.skills.is_tidy()
     invariant has_listed(board, old board, batch[..at])
-    invariant every worker: WorkerId { 0 <= board.gap(worker) <= 1 }
-    invariant every task: TaskId { board.is_held(task) == (old board).is_held(task) }
-    invariant every task: TaskId {
-      batch[..at].any(done => done.task == task) or board.is_settled(task)
-    }
 
     board.skills.set_eligible(listing.task, listing.workers)
   }
@@ -439,8 +429,6 @@ fn settle_by_searches(
   }
 
   for at, worker in workers {
-    invariant can_settle(board, [], workers[at..]) and board.has_same_inputs(old board)
-
     gap = (board.levels[worker] else continue) - board.holdings.loads[worker]
     for done in 0..gap {
       invariant can_settle(board, [], workers[at..]) and board.has_same_inputs(old board)

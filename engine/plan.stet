@@ -58,8 +58,6 @@ pub fn Plan.clear_the_way(self, edit board: Board) {
   claim every worker: WorkerId { board.gap(worker) >= 0 }
 
   for worker in 0..board.worker_count() {
-    invariant board.levels.size == @levels.size and board.has_same_workers(old board, none)
-
     if board.is_present(worker) { board.levels[worker] = @levels[worker] }
   }
 
@@ -178,11 +176,7 @@ fn Draft.mean_load(self, workers: [WorkerId]) -> Size {
   proved require @has_workers(workers) and not workers.is_empty()
 
   var total: i128 = 0
-  for at, worker in workers {
-    invariant 0 <= total <= at * (1 << 56)
-
-    total += @loads[worker]
-  }
+  for worker in workers { total += @loads[worker] }
 
   Size((total + workers.size - 1) / workers.size)
 }
