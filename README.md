@@ -33,7 +33,7 @@ Ann can't be relieved of: Thai menu, Thai visa, Thai will
 
 demo/main.stet is a longer example to start from.
 
-Expect to wait about four minutes the first time, because Stet proves many of the package's claims again in your project. On four cores with nothing cached, `stet add` took about 150 seconds, `stet build` 4, and the first `stet release` about 75. The next release, after a small edit, took a second or so.
+Expect to wait about four minutes the first time, because Stet proves many of the package's claims again in your project. On four cores with nothing cached, `stet add` took about 170 seconds, `stet build` 4, and the first `stet release` about 80. The next release, after a small edit, took a second or so.
 
 A program that says `must not panic` can't be released with this package. That line covers its packages too, and refuses the checks on indexes and sums that still run here, though they're proved never to fail. Write `must only panic explicitly` instead, which still has a release prove your own code's checks.
 
@@ -150,14 +150,34 @@ The rest is only tested, mostly against a plain model, and against every possibl
 - Bottlenecks are split where workers share no task, and don't depend on the order of the changes.
 - If several of the tasks in `add_tasks` are at fault, the refusal has the first.
 - Memory stays in proportion to the most that the roster has held at once, however many tasks and workers pass through.
-- For several shapes of eligibility, the work of adding or beginning a batch, putting it down, finishing a backlog, or adding or replacing a worker is in proportion to the tasks. That isn't true of every shape: if a few workers share many tasks whose lists differ in their absent names, one call can take minutes (see REVIEWS.md).
+- For many shapes of eligibility, adding or beginning a batch, or adding or removing a worker, is at most three times the work of writing all of the roster's tasks down.
+- For several shapes, the work of putting a batch down, finishing a backlog or replacing a worker is in proportion to the tasks. That isn't true of every shape (see Speed).
 - Absent workers don't slow down a change to tasks that don't list them, and tasks that list neither worker don't slow down a takeover by a stand-in whom no task lists yet.
 
-After changing the package, run `slow/importer.sh`, which adds it to a project with other key types, and times each step up to a release.
+That a program can be released with any allowed names is only tested too, with fourteen pairs of types. After changing the package, run `slow/importer.sh`, which does that in about twenty minutes.
 
 ## Speed
-Tasks that list the same workers are searched as one. A change to one task takes from microseconds to several milliseconds, since at worst it looks at every distinct list. Adding or removing a worker costs about that for each task that they gain or lose. `add_tasks` loaded a million tasks, for 100 to 20,000 workers, in 1 to 6 seconds, and `begin_tasks` began half of them in about as long. If demand for workers is very uneven, it can take minutes to add, begin, put down or remove that many one by one, or to add the workers after their tasks. The benchmark peaks at about 2.5 GB when a million tasks each list a different twenty workers.
+Tasks that list the same workers are searched as one. A change to one task usually takes microseconds, and at worst looks at every distinct list, which takes milliseconds.
 
-A takeover by a new name makes no search, and takes time in proportion to the lists that it changes. With 200,000 tasks that each list three of 1,000 workers, that was under 2 milliseconds. Each task that already lists the stand-in but not the leaver costs as much as a change to one task. The worst that was measured is 10 seconds, when 50,000 tasks were waiting for the stand-in, who had to hand on 25,000 of the leaver's, and no two had the same list.
+`add_tasks`, `begin_tasks`, `add_worker` and `remove_worker` make such a search for each task that they move. If those searches run long, they level the whole roster at once instead, so their time grows about in proportion to its tasks. `add_tasks` loaded a million tasks, for 100 to 20,000 workers, in 1 to 6 seconds, and `begin_tasks` began half of them in about as long. The benchmark peaks at about 2.5 GB when a million tasks each list a different twenty workers. These are among the hardest that were found:
 
-To measure it, run `stet build bench/main.stet -o tmp/bench` and then `tmp/bench 100000 1000`.
+| Change | Seconds | With twice the tasks |
+|-|-|-|
+| Adding 200,000 files, each on four of twenty neighbors in a ring of 300 servers | 0.5 | 0.9 |
+| Adding a million such files, in a ring of 20,000 | 7 | |
+| Removing or adding a server, with a million such files in a ring of 3,000 | 1 | |
+| Adding a worker who may do the oldest tenth of 600,000 tasks | 1.5 | 3.3 |
+| Adding 400,000 tasks to 480,000, when a tenth of 3,000 workers have a backlog | 1.2 | 2.8 |
+
+A takeover by a new name makes no search, and takes time in proportion to the lists that it changes. With 200,000 tasks that each list three of 1,000 workers, that was under 2 milliseconds.
+
+### What's still slow
+**A takeover by a stand-in whom many tasks list without the leaver.** Each of those tasks costs as much as a change to one task, so the time can grow as the square of the tasks.
+- With five of a staff of 100 present, and tasks that each list twenty at random, a takeover by a sixth took 70 seconds for 500,000 tasks, and five and a half minutes for a million. `remove_worker` and then `add_worker`, naming the leaver's tasks, took 2 seconds for the million. But those may disturb colleagues, and don't pass on begun work.
+- It took 12 seconds when 50,000 tasks were waiting for the stand-in, who had to hand on 25,000 of the leaver's, and no two had the same list.
+
+**Many changes, one by one,** if demand is very uneven or chains are long. The same goes for beginning, putting down and removing tasks as for adding them.
+- Adding the 200,000 files above one by one took 25 seconds.
+- A million tasks in very uneven demand, for 1,000 workers, took two minutes to add one by one, and 3 seconds as a batch. Adding the workers after their tasks also took two minutes.
+
+To measure the usual shapes, run `stet build bench/main.stet -o tmp/bench` and then `tmp/bench 100000 1000`.

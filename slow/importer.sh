@@ -2,7 +2,7 @@
 # Adds the package to a new project, and releases and runs programs with many types of names. A
 # release proves many of the package's claims again for its own types, and Stet's library's too, so
 # it can fail for one pair when `stet prove` here passes.
-# Run it from the package's folder. It takes ten minutes or more, and prints the times in README.md.
+# Run it from the package's folder. It takes about twenty minutes, and prints the times in README.md.
 set -eu
 
 package=$PWD
