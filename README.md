@@ -173,7 +173,7 @@ A takeover by a new name makes no search, and takes time in proportion to the li
 
 ### What's still slow
 **A takeover by a stand-in whom many tasks list without the leaver.** Each of those tasks costs as much as a change to one task, so the time can grow as the square of the tasks.
-- With five of a staff of 100 present, and tasks that each list twenty at random, a takeover by a sixth took 70 seconds for 500,000 tasks, and five and a half minutes for a million. `remove_worker` and then `add_worker`, naming the leaver's tasks, took 2 seconds for the million. But those may disturb colleagues, and don't pass on begun work.
+- With five of a staff of 100 present, and tasks that each list twenty at random, a takeover by a sixth took 70 seconds for 500,000 tasks, and five and a half minutes for a million. `remove_worker` and then `add_worker`, naming the tasks that list the leaver, took 2 seconds for the million. But those may disturb colleagues, and don't pass on begun work.
 - It took 12 seconds when 50,000 tasks were waiting for the stand-in, who had to hand on 25,000 of the leaver's, and no two had the same list.
 
 **Many changes, one by one,** if demand is very uneven or chains are long. The same goes for beginning, putting down and removing tasks as for adding them.
