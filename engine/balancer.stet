@@ -24,12 +24,19 @@ pub fn Balancer.new() -> Balancer { Balancer {} }
 
 // Makes room for the next task, which lists nobody yet.
 pub fn Balancer.push_task(edit self) {
+  claim @board.holdings.places == old @board.holdings.places + [none]
+  claim @board.holdings.reported == old @board.holdings.reported + [none]
+  claim @keeps_lists(old self, none)
+
   @board.push_task()
   @begun.push_task()
 }
 
 // Makes room for the next worker, who is absent.
 pub fn Balancer.push_worker(edit self) {
+  claim @board.levels.size == old @board.levels.size + 1
+  claim @keeps_lists(old self, none) and @board.has_same_workers(old @board, none)
+
   @board.push_worker()
   @begun.push_worker()
 }
