@@ -1,10 +1,4 @@
-type Desk = Roster<Text, Text>
-
-fn described(handoffs: [Handoff<Text, Text>]) -> Text {
-  handoffs
-    .map(each => "{each.task}: {each.from else "nobody"} to {each.to else "nobody"}")
-    .join(", ")
-}
+import ./tests/desks { Desk, described_as_returned }
 
 // Ann holds "letter", Bo holds "manual", and Cy holds nothing.
 fn small_desk() -> Desk {
@@ -16,7 +10,7 @@ fn small_desk() -> Desk {
 
 test "adding a task returns the chain that made room for it" {
   var desk = small_desk()
-  expect described(desk.add_task("poem", ["ann"]))
+  expect described_as_returned(desk.add_task("poem", ["ann"]))
     == "manual: bo to cy, letter: ann to bo, poem: nobody to ann"
   expect desk.assignment() == Map.of_pairs([("poem", "ann"), ("letter", "bo"), ("manual", "cy")])
   expect desk.loads().values() == [1, 1, 1]
@@ -28,21 +22,22 @@ test "a task waits until one of its workers is added" {
   var desk = small_desk()
   expect desk.add_task("poem", ["di"]).is_empty() and desk.add_task("riddle", []).is_empty()
   expect desk.waiting() == ["poem", "riddle"] and not desk.has_worker("di")
-  expect described(desk.add_worker("di")) == "poem: nobody to di"
-  expect described(desk.remove_worker("di")) == "poem: di to nobody"
+  expect described_as_returned(desk.add_worker("di")) == "poem: nobody to di"
+  expect described_as_returned(desk.remove_worker("di")) == "poem: di to nobody"
   expect desk.remove_task("poem").is_empty() and desk.waiting() == ["riddle"]
 }
 
 test "a batch reports only where each task ends up" {
   var desk = Desk.new(["ann", "bo"])
-  expect described(desk.add_tasks([("letter", ["ann", "bo"]), ("poem", ["ann", "di"])]))
+  expect described_as_returned(desk.add_tasks([("letter", ["ann", "bo"]), ("poem", ["ann", "di"])]))
     == "poem: nobody to ann, letter: nobody to bo"
 }
 
 test "a new worker can be made eligible for tasks that are already there" {
   var desk = Desk.new(["ann"])
   _ = desk.add_tasks([("letter", ["ann"]), ("poem", ["ann"])])
-  expect described(desk.add_worker("di", also_eligible_for: ["letter"])) == "letter: ann to di"
+  expect described_as_returned(desk.add_worker("di", also_eligible_for: ["letter"]))
+    == "letter: ann to di"
 }
 
 test "a repeated worker counts once" {

@@ -1,5 +1,5 @@
 import random
-import ./plan { draw_balancer }
+import ./samples { draw_balancer }
 
 // The workers are all present, and each list is a task's. The moves so far are forgotten.
 fn balancer_of(worker_count: Size, tasks: [List<WorkerId>]) -> Balancer {

@@ -1,26 +1,6 @@
 // Examples of work that has begun.
 
-import fairloads { Handoff, Roster }
-
-pub type Desk = Roster<Text, Text>
-
-// In order of their tasks.
-pub fn described(handoffs: [Handoff<Text, Text>]) -> Text {
-  handoffs
-    .map(each => "{each.task}: {each.from else "nobody"} to {each.to else "nobody"}")
-    .sorted()
-    .join(", ")
-}
-
-pub fn names(list: [Text]) -> Text { list.sorted().join(" ") }
-
-pub fn report(desk: Desk) -> List<Text> {
-  desk.bottlenecks().map(group => {
-    skills = group.skills.map(skill => names(skill.tasks)).join(", ")
-    "{names(group.workers)}: {group.task_count} tasks, busiest {group.busiest_load}, "
-      + "begun [{names(group.begun_tasks)}], skills [{skills}]"
-  })
-}
+import ./desks { Desk, described, names, report }
 
 test "a begun task stays with its worker until it's put down" {
   var desk = Desk.new(["Ann"])

@@ -4,7 +4,7 @@
 
 import fairloads { Roster }
 import random
-import ./speed { steps_of }
+import ./steps { steps_of }
 
 type Task = (Int, List<Int>)
 

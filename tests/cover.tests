@@ -2,8 +2,7 @@
 
 import fairloads { Handoff, Refusal, Roster }
 import random
-import ./begun { Desk, names, report }
-import ./takeover { begun_by, list_of }
+import ./desks { Desk, begun_tasks_of, list_of, names, report }
 
 // test/readme.sh checks that README.md has this same function.
 fn end_cover(
@@ -40,7 +39,7 @@ test "a worker who comes back resumes their own work, and not the stand-in's" {
   _ = desk.begin_task("Thai", "Di")
 
   _ = end_cover(edit desk, "Di", "Ann")
-  expect desk.worker_of("a") == "Ann" and begun_by(desk, "Ann") == "a"
+  expect desk.worker_of("a") == "Ann" and begun_tasks_of(desk, "Ann") == "a"
   expect list_of(desk, "Thai") == "Di" and not desk.is_begun("Thai") and desk.waiting() == ["Thai"]
 }
 

@@ -1,15 +1,8 @@
-// Checks that work doesn't grow much faster than the input. It's counted in the test runner's
-// steps, so a slow machine makes no difference.
+// Checks that work doesn't grow much faster than the input.
 
 import fairloads { Roster }
 import random
-import runtime
-
-pub fn steps_of<E>(work: fn() fails E) -> Int fails E {
-  before = runtime.read(:test_steps) else panic("tests count their steps")
-  work()
-  (runtime.read(:test_steps) else panic("tests count their steps")) - before
-}
+import ./steps { steps_of }
 
 // Four times the tasks may take six times the steps. Quadratic work would take sixteen.
 fn check_growth<E>(steps_for: fn(Size) -> Int fails E) fails E {

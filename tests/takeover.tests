@@ -1,14 +1,6 @@
 // Examples of a stand-in who takes over a worker's desk.
 
-import ./begun { Desk, described, names, report }
-
-pub fn list_of(desk: Desk, task: Text) -> Text {
-  names(desk.eligible(task) else panic("the task is in the roster"))
-}
-
-pub fn begun_by(desk: Desk, worker: Text) -> Text {
-  names(desk.begun_tasks_of(worker) else panic("the worker is present"))
-}
+import ./desks { Desk, begun_tasks_of, described, list_of, report }
 
 test "a stand-in gets the leaver's tasks and joins their lists, but isn't linked to them" {
   var desk = Desk.new(["Ann", "Bo"])
@@ -40,7 +32,7 @@ test "what the leaver had begun is begun by the stand-in" {
   }
 
   expect described(desk.replace_worker("Ann", "Di")) == "a: Ann to Di, b: Ann to Di, c: Ann to Di"
-  expect begun_by(desk, "Di") == "a b c"
+  expect begun_tasks_of(desk, "Di") == "a b c"
   expect report(desk) == ["Di: 3 tasks, busiest 3, begun [a b c], skills []"]
   expect described(desk.put_down("a")) == "a: Di to Bo"
 }
@@ -50,7 +42,7 @@ test "a stand-in joins the lists of tasks that a colleague has begun" {
   _ = desk.add_tasks([("a", ["Ann", "Bo"]), ("b", ["Ann", "Bo"])])
   _ = desk.begin_tasks([("a", "Bo"), ("b", "Bo")])
   expect desk.replace_worker("Ann", "Di").is_empty()
-  expect list_of(desk, each("a", "b")) == "Ann Bo Di" and begun_by(desk, "Bo") == "a b"
+  expect list_of(desk, each("a", "b")) == "Ann Bo Di" and begun_tasks_of(desk, "Bo") == "a b"
   expect described(desk.put_down("a")) == "a: Bo to Di"
 }
 
@@ -60,7 +52,7 @@ test "a stand-in can be replaced in turn, or removed" {
   _ = desk.begin_task("a", "Ann")
   expect described(desk.replace_worker("Ann", "Di")) == "a: Ann to Di, b: Ann to Di"
   expect described(desk.replace_worker("Di", "Cy")) == "a: Di to Cy, b: Di to Cy"
-  expect begun_by(desk, "Cy") == "a" and list_of(desk, each("a", "b")) == "Ann Cy Di"
+  expect begun_tasks_of(desk, "Cy") == "a" and list_of(desk, each("a", "b")) == "Ann Cy Di"
 
   expect described(desk.remove_worker("Cy")) == "a: Cy to nobody, b: Cy to nobody"
   expect not desk.is_begun("a") and not desk.is_begun("b")
@@ -75,7 +67,7 @@ test "a takeover is refused if the leaver is absent, and otherwise if the stand-
   expect desk.replace_worker("Ann", "Bo") fails :duplicate_worker("Bo")
   expect desk.replace_worker("Ann", "Ann") fails :duplicate_worker("Ann")
   expect desk.loads() == Map.of_pairs([("Ann", 1), ("Bo", 0)])
-  expect list_of(desk, "a") == "Ann Cy" and begun_by(desk, "Ann") == "a"
+  expect list_of(desk, "a") == "Ann Cy" and begun_tasks_of(desk, "Ann") == "a"
 }
 
 test "a worker who comes back gets their desk again, and what was waiting for them" {
@@ -103,7 +95,7 @@ test "a stand-in with much waiting for them hands on the leaver's tasks that are
 
   expect described(desk.replace_worker("Ann", "Di"))
     == "a: Ann to Di, b: Ann to Bo, d: nobody to Di, e: nobody to Di, f: nobody to Di"
-  expect begun_by(desk, "Di") == "a"
+  expect begun_tasks_of(desk, "Di") == "a"
 }
 
 test "a stand-in who has to relieve a team takes from each in turn, and moves nothing among them" {
