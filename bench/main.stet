@@ -1,31 +1,10 @@
 // Times each kind of change on several shapes of eligibility. Its arguments are the numbers of
 // tasks and of workers.
 
-import fairloads { Roster }
 import random
+import /test/support/workloads { ListedTask, Shape, roster_of }
 
-// - scattered: each task lists three workers at random, so that few share a skill
-// - wide: the same with twenty
-// - ring: three neighbors, as a file's replicas often are, which makes long chains
-// - teams: one of fifty teams of up to twenty, some in far more demand than others
-// - skewed: three at random, with a strong lean toward some workers
-type Shape = scattered | wide | ring | teams | skewed
-
-fn draw_workers(shape: Shape, worker_count: Size, edit rng: random.Rng) -> List<Int> {
-  match shape {
-    :scattered => List.filled_by(3, _ => rng.below(worker_count))
-    :wide => List.filled_by(20, _ => rng.below(worker_count))
-    :ring => {
-      first = rng.below(worker_count)
-      List.filled_by(3, at => (first + at) % worker_count)
-    }
-    :teams => {
-      var team = random.new(u64(rng.below(1 + rng.below(50))))
-      List.filled_by(20, _ => team.below(worker_count))
-    }
-    :skewed => List.filled_by(3, _ => rng.below(1 + rng.below(worker_count)))
-  }
-}
+const shapes: List<Shape> = [:scattered, :twenty_wide, :ring, :teams, :skewed]
 
 // `work` returns the number of things that it did.
 fn timed<E>(noun: Str, work: fn() -> Int fails E) -> Text fails E {
@@ -35,8 +14,8 @@ fn timed<E>(noun: Str, work: fn() -> Int fails E) -> Text fails E {
 }
 
 // In a new roster, half of the tasks are begun, each by the first worker who was drawn for it.
-fn time_begun_work(tasks: [(Int, List<Int>)], worker_count: Size) -> List<Text> {
-  var roster = Roster<Int, Int>.new(List.filled_by(worker_count, id => id))
+fn time_begun_work(tasks: [ListedTask], worker_count: Size) -> List<Text> {
+  var roster = roster_of(worker_count)
   _ = roster.add_tasks(tasks)
   pairs = tasks[..tasks.size / 2].map(((task, workers)) => (task, workers[0]))
   begin = timed("tasks begun", () => {
@@ -53,14 +32,15 @@ fn time_begun_work(tasks: [(Int, List<Int>)], worker_count: Size) -> List<Text> 
 }
 
 fn time_shape(shape: Shape, task_count: Size, worker_count: Size) {
-  var rng = random.new(1), roster = Roster<Int, Int>.new(List.filled_by(worker_count, id => id))
-  tasks = List.filled_by(task_count, id => (id, draw_workers(shape, worker_count, edit rng)))
+  var rng = random.new(1), roster = roster_of(worker_count)
+  tasks = shape.draw_tasks(task_count, worker_count, edit rng)
   batch = timed("tasks", () => roster.add_tasks(tasks).size)
   task_changes = timed("task changes", () => {
     rounds = min(task_count, 1000)
     for task in 0..rounds {
-      _ = roster.add_task(task_count + task, draw_workers(shape, worker_count, edit rng))
-      _ = roster.set_eligible(task, draw_workers(shape, worker_count, edit rng))
+      new_task = task_count + task
+      _ = roster.add_task(new_task, shape.draw_workers(new_task, worker_count, edit rng))
+      _ = roster.set_eligible(task, shape.draw_workers(task, worker_count, edit rng))
       _ = roster.remove_task(task)
     }
 
@@ -102,7 +82,7 @@ fn time_shape(shape: Shape, task_count: Size, worker_count: Size) {
 fn main() -> u8 {
   sizes = Env.args().map(arg => Size.of(try arg.to_int()))
   if sizes is [some(task_count), some(worker_count)] and worker_count > 0 {
-    for shape in Shape.all { time_shape(shape, task_count, worker_count) }
+    for shape in shapes { time_shape(shape, task_count, worker_count) }
     return 0
   }
 

@@ -1,11 +1,10 @@
 // Begins 100,000 of 200,000 tasks as one change, which has to take seconds and not minutes.
 
-import fairloads { Roster }
-import random
+import ./support/workloads { Shape, roster_of }
 
 fn main() {
-  var rng = random.new(1), roster = Roster<Int, Int>.new(List.filled_by(1000, worker => worker))
-  tasks = List.filled_by(200_000, task => (task, List.filled_by(3, _ => rng.below(1000))))
+  var roster = roster_of(1000)
+  tasks = Shape.scattered.tasks(200_000, 1000)
   _ = roster.add_tasks(tasks)
 
   pairs = tasks[..100_000].map(((task, workers)) => (task, workers[0]))

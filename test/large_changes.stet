@@ -2,10 +2,7 @@
 
 import fairloads { Roster }
 import random
-
-fn roster_of(worker_count: Size) -> Roster<Int, Int> {
-  Roster<Int, Int>.new(List.filled_by(worker_count, worker => worker))
-}
+import ./support/workloads { ListedTask, roster_of }
 
 fn sorted_loads(roster: Roster<Int, Int>) -> List<Size> { roster.loads().values().sorted() }
 
@@ -50,7 +47,7 @@ fn hire_for_oldest_tasks() -> Bool {
 
 fn add_batch_after_backlog() -> Bool {
   var rng = random.new(1), roster = roster_of(3000)
-  backlog: List<(Int, List<Int>)> = List.filled_by(80_000, at => (-1 - at, [rng.below(300)]))
+  backlog: List<ListedTask> = List.filled_by(80_000, at => (-1 - at, [rng.below(300)]))
   tasks = List.filled_by(800_000, task => (task, List.filled_by(2, _ => rng.below(3000))))
   _ = roster.add_tasks(tasks[..400_000])
   _ = roster.add_tasks(backlog)

@@ -1,13 +1,10 @@
 // Replaces 100 of 1,000 workers who share 200,000 tasks, which has to take seconds at most.
 
-import fairloads { Roster }
-import random
+import ./support/workloads { Shape, roster_of }
 
 fn main() {
-  var rng = random.new(1), roster = Roster<Int, Int>.new(List.filled_by(1000, worker => worker))
-  _ = roster.add_tasks(
-    List.filled_by(200_000, task => (task, List.filled_by(3, _ => rng.below(1000))))
-  )
+  var roster = roster_of(1000)
+  _ = roster.add_tasks(Shape.scattered.tasks(200_000, 1000))
 
   start = Clock.monotonic()
   for leaver in 0..100 {

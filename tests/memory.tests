@@ -3,6 +3,7 @@
 import fairloads { Roster }
 import random
 import sim
+import /test/support/workloads { roster_of }
 
 // A copy's hash tables are as large as the original's, so this counts their spare room too.
 fn bytes_of(roster: Roster<Int, Int>) -> Int {
@@ -11,7 +12,7 @@ fn bytes_of(roster: Roster<Int, Int>) -> Int {
 }
 
 test "a backlog that visits each worker in turn leaves no memory behind" {
-  var roster = Roster<Int, Int>.new(List.filled_by(20, worker => worker)), sizes = List<Int>()
+  var roster = roster_of(20), sizes = List<Int>()
   for worker in 0..20 { _ = roster.add_task(-1 - worker, [worker]) }
   for worker in 0..20 {
     for task in 0..500 { _ = roster.add_task(task, [worker]) }
@@ -68,7 +69,7 @@ test "after any waves of work, memory is in proportion to the most that was held
 }
 
 test "a desk that passes from one stand-in to the next leaves no memory behind" {
-  var roster = Roster<Int, Int>.new([0]), sizes = List<Int>()
+  var roster = roster_of(1), sizes = List<Int>()
   for worker in 0..200 {
     // On every other round, no task lists the leaver.
     tasks: List<(Int, List<Int>)> = List.filled_by(worker % 2 * 50, task => (task, [worker]))

@@ -1,7 +1,6 @@
 // Checks that work doesn't grow much faster than the input.
 
-import fairloads { Roster }
-import random
+import /test/support/workloads { Shape, roster_of }
 import ./steps { steps_of }
 
 // Four times the tasks may take six times the steps. Quadratic work would take sixteen.
@@ -11,53 +10,27 @@ fn check_growth<E>(steps_for: fn(Size) -> Int fails E) fails E {
 
 test "one worker can cover for many absent owners" {
   check_growth(count => {
-    var roster = Roster<Int, Int>.new([0])
-    tasks: List<(Int, List<Int>)> = List.filled_by(count, task => (task, [0, -1 - task]))
+    var roster = roster_of(1)
+    tasks = Shape.owned.tasks(count, 1)
     steps_of(() => { _ = roster.add_tasks(tasks) })
   })
 }
 
 const worker_count = 30
-
-// - owned: each task lists the one worker on call, and an owner of its own who is absent
-// - shifts: one of three who are on shift, and two of many who aren't
-// - wide: ten workers at random
-// - popular: three at random, where the first few workers are in far more demand than the rest
-type Shape = owned | shifts | wide | popular
-
-// Absent workers have negative numbers.
-fn Shape.draw_tasks(self, count: Size) -> List<(Int, List<Int>)> {
-  var rng = random.new(1)
-  List.filled_by(count, task => (task, @draw_workers(task, edit rng)))
-}
-
-fn Shape.draw_workers(self, task: Int, edit rng: random.Rng) -> List<Int> {
-  match self {
-    :owned => [0, -1 - task]
-    :shifts => [rng.below(3), -1 - rng.below(1000), -1 - rng.below(1000)]
-    :wide => List.filled_by(10, _ => rng.below(worker_count))
-    :popular => List.filled_by(3, _ => rng.below(1 + rng.below(1 + rng.below(worker_count))))
-  }
-}
-
-fn staffed_roster() -> Roster<Int, Int> {
-  Roster<Int, Int>.new(List.filled_by(worker_count, worker => worker))
-}
+const shapes: List<Shape> = [:owned, :shifts, :ten_wide, :popular]
 
 test "adding a batch takes work in proportion to its size" {
-  shape = each(Shape.all)
+  shape = each(shapes)
   check_growth(count => {
-    var roster = staffed_roster()
-    tasks = shape.draw_tasks(count)
+    var roster = roster_of(worker_count)
+    tasks = shape.tasks(count, worker_count)
     steps_of(() => { _ = roster.add_tasks(tasks) })
   })
 }
 
 test "a batch takes less work than single tasks if demand is uneven" {
-  var rng = random.new(1), batched = Roster<Int, Int>.new(List.filled_by(100, worker => worker))
-  var single = copy batched
-  tasks =
-    List.filled_by(10_000, task => (task, List.filled_by(3, _ => rng.below(1 + rng.below(100)))))
+  var batched = roster_of(100), single = roster_of(100)
+  tasks = Shape.skewed.tasks(10_000, 100)
   batch_steps = steps_of(() => { _ = batched.add_tasks(tasks) })
   single_steps = steps_of(() => {
     for (task, workers) in tasks { _ = single.add_task(task, workers) }
@@ -67,9 +40,9 @@ test "a batch takes less work than single tasks if demand is uneven" {
 }
 
 test "absent workers don't slow down a change that has nothing to do with them" {
-  tasks = each(Shape.all).draw_tasks(500)
+  tasks = each(shapes).tasks(500, worker_count)
   steps = [0, 20_000].map(absent_count => {
-    var roster = staffed_roster()
+    var roster = roster_of(worker_count)
     _ = roster.add_task(-1, List.filled_by(absent_count, at => worker_count + at))
     steps_of(() => {
       _ = roster.add_tasks(tasks)
@@ -84,7 +57,7 @@ test "absent workers don't slow down a change that has nothing to do with them" 
 
 test "one worker can finish a backlog of tasks whose lists all differ" {
   check_growth(count => {
-    var roster = Roster<Int, Int>.new([0])
+    var roster = roster_of(1)
     for task in 0..count { _ = roster.add_task(task, [0, -1 - task]) }
     steps_of(() => {
       for task in 0..count { _ = roster.remove_task(task) }
@@ -93,10 +66,10 @@ test "one worker can finish a backlog of tasks whose lists all differ" {
 }
 
 test "finishing a backlog takes work in proportion to its size" {
-  shape = each(Shape.all)
+  shape = each(shapes)
   check_growth(count => {
-    var roster = staffed_roster()
-    _ = roster.add_tasks(shape.draw_tasks(count))
+    var roster = roster_of(worker_count)
+    _ = roster.add_tasks(shape.tasks(count, worker_count))
     steps_of(() => {
       for task in 0..count { _ = roster.remove_task(task) }
     })
@@ -105,7 +78,7 @@ test "finishing a backlog takes work in proportion to its size" {
 
 test "a newcomer can relieve one worker without going through another's tasks each time" {
   check_growth(count => {
-    var roster = Roster<Int, Int>.new([0, 1])
+    var roster = roster_of(2)
     for task in 0..count {
       _ = roster.add_task(task, if task % 4 > 0 { [0, 2, -1] } else { [1, 2, -1 - task] })
     }
@@ -115,10 +88,10 @@ test "a newcomer can relieve one worker without going through another's tasks ea
 }
 
 test "a worker who may do anything comes and goes with work in proportion to the tasks" {
-  shape = each(Shape.all)
+  shape = each(shapes)
   is_one_swamped = each(false, true)
   check_growth(count => {
-    var roster = staffed_roster(), tasks = shape.draw_tasks(count)
+    var roster = roster_of(worker_count), tasks = shape.tasks(count, worker_count)
     if is_one_swamped {
       for task in count..2 * count { tasks.push((task, [1])) }
     }
@@ -133,10 +106,10 @@ test "a worker who may do anything comes and goes with work in proportion to the
 }
 
 test "beginning a batch, and putting it down, take work in proportion to its size" {
-  (shape, is_all_begun) = (each(Shape.all), each(false, true))
+  (shape, is_all_begun) = (each(shapes), each(false, true))
   check_growth(count => {
-    var roster = staffed_roster()
-    tasks = shape.draw_tasks(count)
+    var roster = roster_of(worker_count)
+    tasks = shape.tasks(count, worker_count)
     _ = roster.add_tasks(tasks)
     begun = if is_all_begun { tasks } else { tasks[..count / 2] }
     steps_of(() => {
@@ -148,7 +121,7 @@ test "beginning a batch, and putting it down, take work in proportion to its siz
 
 test "one worker can begin all of a colleague's backlog, and then leave" {
   check_growth(count => {
-    var roster = Roster<Int, Int>.new([0, 1])
+    var roster = roster_of(2)
     for task in 0..count { _ = roster.add_task(task, [0, 1, -1 - task]) }
     steps_of(() => {
       _ = roster.begin_tasks(List.filled_by(count, task => (task, 0)))
@@ -158,9 +131,8 @@ test "one worker can begin all of a colleague's backlog, and then leave" {
 }
 
 test "beginning half of the tasks takes less work than adding them all, even if demand is uneven" {
-  var rng = random.new(1), roster = Roster<Int, Int>.new(List.filled_by(100, worker => worker))
-  tasks =
-    List.filled_by(20_000, task => (task, List.filled_by(3, _ => rng.below(1 + rng.below(100)))))
+  var roster = roster_of(100)
+  tasks = Shape.skewed.tasks(20_000, 100)
   pairs = tasks[..10_000].map(((task, workers)) => (task, workers[0]))
   adding = steps_of(() => { _ = roster.add_tasks(tasks) })
   beginning = steps_of(() => { _ = roster.begin_tasks(pairs) })
@@ -168,10 +140,10 @@ test "beginning half of the tasks takes less work than adding them all, even if 
 }
 
 test "a takeover takes work in proportion to the tasks, even if they all list the stand-in already" {
-  (shape, is_listed, is_half_begun) = (each(Shape.all), each(false, true), each(false, true))
+  (shape, is_listed, is_half_begun) = (each(shapes), each(false, true), each(false, true))
   check_growth(count => {
-    var roster = staffed_roster()
-    (tasks, stand_in) = (shape.draw_tasks(count), worker_count)
+    var roster = roster_of(worker_count)
+    (tasks, stand_in) = (shape.tasks(count, worker_count), worker_count)
     _ = roster.add_tasks(
       tasks.map(((task, workers)) => (task, if is_listed { workers + [stand_in] } else { workers }))
     )
@@ -185,7 +157,7 @@ test "a takeover takes work in proportion to the tasks, even if they all list th
 
 test "tasks that list neither worker don't slow down a takeover" {
   steps = [0, 5000].map(other_count => {
-    var roster = staffed_roster()
+    var roster = roster_of(worker_count)
     _ = roster.add_tasks(List.filled_by(100, task => (task, [0, -1 - task])))
     _ = roster.add_tasks(List.filled_by(other_count, at => (100 + at, [1, -1 - at])))
     steps_of(() => { _ = roster.replace_worker(0, worker_count) })
