@@ -1,5 +1,6 @@
 // Begins 100,000 of 200,000 tasks as one change, which has to take seconds and not minutes.
 
+import ./support/timing { finish_within }
 import ./support/workloads { Shape, roster_of }
 
 fn main() {
@@ -8,11 +9,7 @@ fn main() {
   _ = roster.add_tasks(tasks)
 
   pairs = tasks[..100_000].map(((task, workers)) => (task, workers[0]))
-  start = Clock.monotonic()
-  _ = roster.begin_tasks(pairs)
-  elapsed = Clock.monotonic() - start
-  Console.print("began {pairs.size} tasks in {elapsed}")
-  if elapsed >= 1m { panic("the batch took a minute or more") }
+  finish_within(1m, "beginning half of the tasks", () => { _ = roster.begin_tasks(pairs) })
 
   for (task, worker) in pairs {
     if roster.worker_of(task) != worker or not roster.is_begun(task) {
