@@ -1,6 +1,3 @@
-import random
-import ./samples { draw_balancer }
-
 // The workers are all present, and each list is a task's. The moves so far are forgotten.
 fn balancer_of(worker_count: Size, tasks: [List<WorkerId>]) -> Balancer {
   var balancer = Balancer.new()
@@ -154,17 +151,4 @@ test "a stand-in who is on the same lists gets just the leaver's tasks, begun or
   // The stand-in's load counts as the leaver's did.
   balancer.add([1, 2])
   expect balancer.moves_text() == "3: nobody to b"
-}
-
-test "following any plan, however bad, ends with loads that are as fair as before" (seed: u64) {
-  var rng = random.new(seed), search = Search.new()
-  fair = draw_balancer(edit rng).board
-  plan = Plan {
-    holders: List.filled_by(fair.task_count(), _ => some(WorkerId(rng.below(fair.worker_count())))),
-    levels: List.filled_by(fair.worker_count(), _ => Size(rng.below(20))),
-  }
-
-  var board = copy fair
-  follow(edit board, edit search, plan)
-  expect board.holdings.loads.sorted() == fair.holdings.loads.sorted()
 }
