@@ -8,7 +8,7 @@ import ./begun { Begun }
 import ./board { Board }
 import ./holdings { Move }
 import ./ids { TaskId, WorkerId }
-import ./leveling { has_listed, list_all, reassign, settle }
+import ./leveling { has_listed, list_all, reassign, rebalance }
 import ./pins { is_pinned, pin_all, unpin_all }
 import ./search { Search }
 import ./takeover { hand_over_all }
@@ -144,7 +144,7 @@ pub fn Balancer.add_all(edit self, batch: [Listing]) {
   }
 
   tasks = list_all(edit @board, batch)
-  settle(edit @board, edit @search, tasks, [])
+  rebalance(edit @board, edit @search, tasks, [])
 }
 
 // Has each of these tasks begun by the worker that it maps to, and levels the rest around them.
@@ -161,7 +161,7 @@ pub fn Balancer.begin_all(edit self, beginners: Map<TaskId, WorkerId>) {
 
   // They're all lifted before any is placed, so that most find room without a chain.
   holders = pin_all(edit @board, edit @begun, beginners)
-  settle(edit @board, edit @search, most_begun_first(beginners), holders)
+  rebalance(edit @board, edit @search, most_begun_first(beginners), holders)
 }
 
 // Makes a begun task an ordinary one, and levels the loads.
@@ -182,7 +182,7 @@ pub fn Balancer.arrive(edit self, worker: WorkerId) {
 
   waiting = @board.waiting_for(worker)
   @board.reset_level(worker)
-  settle(edit @board, edit @search, waiting, [worker])
+  rebalance(edit @board, edit @search, waiting, [worker])
 }
 
 // Makes a worker absent, and shares out their tasks, including those that they had begun.
@@ -203,7 +203,7 @@ pub fn Balancer.leave(edit self, worker: WorkerId) {
   @board.levels[worker] = none
   @board.present.swap_remove(worker)
   unpin_all(edit @board, edit @begun, tasks)
-  settle(edit @board, edit @search, tasks, [])
+  rebalance(edit @board, edit @search, tasks, [])
 }
 
 // Brings in an absent worker in place of one who could be given just the same tasks. They get all

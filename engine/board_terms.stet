@@ -88,7 +88,7 @@ pub spec fn Board.has_same_staff(self, task: TaskId, workers: [WorkerId]) -> Boo
 }
 
 // Whether a task is held, if anyone may do it.
-pub spec fn Board.is_settled(self, task: TaskId) -> Bool {
+pub spec fn Board.is_held_if_possible(self, task: TaskId) -> Bool {
   @is_held(task) or every worker: WorkerId { not @may_do(worker, task) }
 }
 
@@ -96,7 +96,7 @@ pub spec fn Board.is_settled(self, task: TaskId) -> Bool {
 pub spec fn Board.is_balanced(self) -> Bool {
   @is_ordered()
     and (every worker: WorkerId { 0 <= @gap(worker) <= 1 })
-    and every task: TaskId { @is_settled(task) }
+    and every task: TaskId { @is_held_if_possible(task) }
 }
 
 // The tasks list the same workers as before, and the same workers are present.
@@ -135,7 +135,7 @@ pub spec fn Board.has_lifted(self, before: Board, task: TaskId) -> Bool {
     and not @is_held(task)
     and (every other: TaskId { other == task or @is_held(other) == before.is_held(other) })
     and (every other: TaskId {
-      if other != task and before.is_settled(other) { @is_settled(other) }
+      if other != task and before.is_held_if_possible(other) { @is_held_if_possible(other) }
     })
     and every worker: WorkerId {
       @gap(worker) == before.gap(worker) + Int(before.holdings.places[task]?.worker == worker)

@@ -1,8 +1,8 @@
 // Makes a board's loads fair again after a change. board.stet explains the levels that it uses.
 //
 // A change to one task goes through `reassign`, which searches for a chain of handoffs. A change to
-// many ends with `settle`, which starts with a search for each task that it has to move. If those
-// run long, it drops them, and follows a plan for the whole board instead (see plan.stet).
+// many ends with `rebalance`, which starts with a search for each task that it has to move. If
+// those run long, it drops them, and follows a plan for the whole board instead (see plan.stet).
 
 part leveling_terms
 
@@ -64,7 +64,7 @@ pub fn list_all(edit board: Board, batch: [Listing]) -> List<TaskId> {
       and every worker in listing.workers { worker < board.levels.size }
   }
 
-  claim can_settle(board, result, []) and board.skills.is_tidy()
+  claim can_rebalance(board, result, []) and board.skills.is_tidy()
   claim has_listed(board, old board, batch)
 
   for at, listing in batch {
@@ -80,29 +80,29 @@ pub fn list_all(edit board: Board, batch: [Listing]) -> List<TaskId> {
 // Ends a change to many tasks, by giving out those that it lifted and refilling the workers whom it
 // left behind. A search for each is best if they're few or short. But any search may go through the
 // whole board, so once they've cost about as much as a plan would, it follows a plan instead.
-pub fn settle(edit board: Board, edit search: Search, tasks: [TaskId], workers: [WorkerId]) {
-  proved require can_settle(board, tasks, workers)
+pub fn rebalance(edit board: Board, edit search: Search, tasks: [TaskId], workers: [WorkerId]) {
+  proved require can_rebalance(board, tasks, workers)
   claim board.is_balanced() and board.has_same_inputs(old board)
 
   search.allow(cost_in_visits(board))
-  if not settle_by_searches(edit board, edit search, tasks, workers) {
+  if not rebalance_by_searches(edit board, edit search, tasks, workers) {
     follow(edit board, edit search, plan_for(board))
   }
 }
 
 // Returns false, with the job part done, if the search's allowance runs out.
-fn settle_by_searches(
+fn rebalance_by_searches(
   edit board: Board,
   edit search: Search,
   tasks: [TaskId],
   workers: [WorkerId],
 ) -> Bool {
-  proved require can_settle(board, tasks, workers)
+  proved require can_rebalance(board, tasks, workers)
   claim board.is_ordered() and board.has_same_inputs(old board)
   claim if result { board.is_balanced() }
 
   for at, task in tasks {
-    invariant can_settle(board, tasks[at..], workers) and board.has_same_inputs(old board)
+    invariant can_rebalance(board, tasks[at..], workers) and board.has_same_inputs(old board)
 
     if search.allowance == 0 { return false }
     place(edit board, edit search, task, none)
@@ -111,7 +111,7 @@ fn settle_by_searches(
   for at, worker in workers {
     gap = (board.levels[worker] else continue) - board.holdings.loads[worker]
     for done in 0..gap {
-      invariant can_settle(board, [], workers[at..]) and board.has_same_inputs(old board)
+      invariant can_rebalance(board, [], workers[at..]) and board.has_same_inputs(old board)
       invariant board.gap(worker) <= max(1, gap - done)
 
       if not board.is_behind(worker) { break }
@@ -132,7 +132,7 @@ fn follow(edit board: Board, edit search: Search, plan: Plan) {
   plan.clear_the_way(edit board)
   for task, holder in plan.holders {
     invariant is_sound(board) and board.has_same_inputs(old board)
-    invariant every done in 0..task { board.is_settled(done) }
+    invariant every done in 0..task { board.is_held_if_possible(done) }
 
     if board.holdings.holder(task) is none { place(edit board, edit search, task, holder) }
   }
@@ -147,7 +147,7 @@ fn place(edit board: Board, edit search: Search, task: TaskId, favorite: WorkerI
   proved require if favorite is some(worker) { worker < board.levels.size }
   claim board.is_ordered() and keeps_gaps(board, old board) and board.has_same_inputs(old board)
   claim every other: TaskId {
-    if other == task or (old board).is_settled(other) { board.is_settled(other) }
+    if other == task or (old board).is_held_if_possible(other) { board.is_held_if_possible(other) }
   }
 
   claim every other: TaskId {
@@ -224,10 +224,10 @@ fn make_room(
 
 fn refill_all(edit board: Board, edit search: Search, workers: [WorkerId]) {
   proved require is_sound(board) and every worker in workers { worker < board.levels.size }
-  proved require every task: TaskId { board.is_settled(task) }
+  proved require every task: TaskId { board.is_held_if_possible(task) }
   claim board.is_ordered() and board.rearranges(old board) and keeps_gaps(board, old board)
   claim every worker in workers { board.gap(worker) <= 1 }
-  claim every task: TaskId { board.is_settled(task) }
+  claim every task: TaskId { board.is_held_if_possible(task) }
 
   for worker in workers { refill(edit board, edit search, worker) }
 }
@@ -238,7 +238,7 @@ fn refill(edit board: Board, edit search: Search, worker: WorkerId) {
   claim board.is_ordered() and board.rearranges(old board) and keeps_gaps(board, old board)
   claim board.gap(worker) <= 1
   claim every task: TaskId {
-    if (old board).is_settled(task) { board.is_settled(task) }
+    if (old board).is_held_if_possible(task) { board.is_held_if_possible(task) }
   }
 
   claim if (old board).gap(worker) <= 1 { board.keeps_holders(old board) }

@@ -13,13 +13,13 @@ pub spec fn is_sound(board: Board) -> Bool {
 }
 
 // Only these tasks have yet to be given out, and only these workers have fallen behind.
-pub spec fn can_settle(board: Board, tasks: [TaskId], workers: [WorkerId]) -> Bool {
+pub spec fn can_rebalance(board: Board, tasks: [TaskId], workers: [WorkerId]) -> Bool {
   is_sound(board)
     and tasks.all_distinct(task => task)
     and (every task in tasks {
       task < board.holdings.places.size and not board.is_held(task)
     })
-    and (every task: TaskId { tasks.has(task) or board.is_settled(task) })
+    and (every task: TaskId { tasks.has(task) or board.is_held_if_possible(task) })
     and (every worker in workers { worker < board.levels.size })
     and every worker: WorkerId { workers.has(worker) or board.gap(worker) <= 1 }
 }

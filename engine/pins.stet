@@ -23,7 +23,7 @@ pub fn pin_all(
     if beginners.get(task) is some(worker) {
       begun.worker_of(task) == worker and not board.is_held(task)
     } else {
-      begun.worker_of(task) == (old begun).worker_of(task) and board.is_settled(task)
+      begun.worker_of(task) == (old begun).worker_of(task) and board.is_held_if_possible(task)
     }
   }
 
@@ -41,7 +41,7 @@ pub fn pin_all(
       if beginners.get(other) is some(beginner) and not _rest.has(other) {
         begun.worker_of(other) == beginner and not board.is_held(other)
       } else {
-        begun.worker_of(other) == (old begun).worker_of(other) and board.is_settled(other)
+        begun.worker_of(other) == (old begun).worker_of(other) and board.is_held_if_possible(other)
       }
     }
 
@@ -81,7 +81,7 @@ pub fn unpin_all(edit board: Board, edit begun: Begun, tasks: [TaskId]) {
       not begun.has(task) and not board.is_held(task)
     } else {
       begun.worker_of(task) == (old begun).worker_of(task)
-        and if (old board).is_settled(task) { board.is_settled(task) }
+        and if (old board).is_held_if_possible(task) { board.is_held_if_possible(task) }
     }
   }
 
@@ -95,7 +95,7 @@ pub fn unpin_all(edit board: Board, edit begun: Begun, tasks: [TaskId]) {
         not board.is_held(other)
       } else {
         begun.worker_of(other) == (old begun).worker_of(other)
-          and if (old board).is_settled(other) { board.is_settled(other) }
+          and if (old board).is_held_if_possible(other) { board.is_held_if_possible(other) }
       }
     }
 

@@ -1,10 +1,11 @@
 // Works out fair loads for a whole board at once. A plan is only advice: the balancer checks it as
 // it follows it, so a bad one would cost time and handoffs, but couldn't make the loads unfair.
 //
-// It sets a target just below a group's mean load, and passes tasks from those above it to those
-// below until no chain is left. That splits the group into those who can keep within the target and
-// those who can't, and each part is then leveled by itself. The chains are found by Dinic's method,
-// in rounds that each go through the group's lists about twice, however many handoffs they make.
+// The workers start as one band. It sets a target just below a band's mean load, and passes tasks
+// from those above it to those below until no chain is left. That splits the band into those who
+// can keep within the target and those who can't, and each part is then leveled by itself. The
+// chains are found by Dinic's method, in rounds that each go through the band's lists about twice,
+// however many handoffs they make.
 
 import ./board { Board }
 import ./holdings { Place }
@@ -19,14 +20,14 @@ pub fn plan_for(board: Board) -> Plan {
   claim result.fits(board)
 
   var draft = Draft.new(board), levels = List.filled(board.worker_count(), Size(0))
-  var groups: List<Group> = [Group { workers: board.present.keys(), least_level: 0 }]
+  var bands: List<Band> = [Band { workers: board.present.keys(), least_level: 0 }]
 
-  // There are fewer than two groups for each worker, and each is split or finished in three turns.
+  // There are fewer than two bands for each worker, and each is split or finished in three turns.
   for _ in 0..6 * board.present.size {
     invariant draft.has_sizes(board.task_count(), levels.size)
-    invariant every group in groups { draft.has_workers(group.workers) }
+    invariant every band in bands { draft.has_workers(band.workers) }
 
-    Group { workers, least_level } = groups.pop() else break
+    Band { workers, least_level } = bands.pop() else break
     if draft.are_within(workers, least_level) {
       for worker in workers { levels[worker] = least_level }
       continue
@@ -34,10 +35,8 @@ pub fn plan_for(board: Board) -> Plan {
 
     target = max(least_level, draft.mean_load(workers) - 1)
     (within, above) = draft.split(workers, target)
-    if not within.is_empty() { groups.push(Group { workers: within, least_level }) }
-    if not above.is_empty() {
-      groups.push(Group { workers: above, least_level: target + 1 })
-    }
+    if not within.is_empty() { bands.push(Band { workers: within, least_level }) }
+    if not above.is_empty() { bands.push(Band { workers: above, least_level: target + 1 }) }
   }
 
   Plan { holders: take draft.holders, levels }
@@ -95,9 +94,9 @@ pub spec fn Plan.fits(self, board: Board) -> Bool {
 }
 
 // Workers whose levels haven't been told apart yet.
-data Group { workers: List<WorkerId>, least_level: Size }
+data Band { workers: List<WorkerId>, least_level: Size }
 
-// In a round, how many handoffs a worker is from someone below the target. Those of other groups
+// In a round, how many handoffs a worker is from someone below the target. Those of other bands
 // are left out, and so are those who turn out to lead nowhere.
 type Distance = handoffs(Size) | unreached | left_out
 
@@ -181,7 +180,7 @@ fn Draft.mean_load(self, workers: [WorkerId]) -> Size {
   Size((total + workers.size - 1) / workers.size)
 }
 
-// Levels a group toward a target. It returns those who can keep within it, and then the rest, who
+// Levels a band toward a target. It returns those who can keep within it, and then the rest, who
 // hold at least that many and no task that the first could take.
 fn Draft.split(edit self, workers: [WorkerId], target: Size) -> (List<WorkerId>, List<WorkerId>) {
   proved require @has_workers(workers)
@@ -209,7 +208,7 @@ fn Draft.split(edit self, workers: [WorkerId], target: Size) -> (List<WorkerId>,
   (within, above)
 }
 
-// Measures a group's distances, breadth first. It returns whether it reached anyone who is above
+// Measures a band's distances, breadth first. It returns whether it reached anyone who is above
 // the target.
 fn Draft.start_round(edit self, workers: [WorkerId], target: Size) -> Bool {
   proved require @has_workers(workers)

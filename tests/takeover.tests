@@ -70,7 +70,8 @@ test "a takeover is refused if the leaver is absent, and otherwise if the stand-
   expect list_of(desk, "a") == "Ann Cy" and begun_tasks_of(desk, "Ann") == "a"
 }
 
-test "a worker who comes back gets their desk again, and what was waiting for them" {
+// This isn't the way to end a cover, and README.md warns against it. cover.tests has the right way.
+test "a takeover by an earlier leaver is like any other, so they also get what waited for them" {
   var desk = Desk.new(["Ann", "Bo"])
   _ = desk.add_tasks([("a", ["Ann", "Bo"]), ("b", ["Bo"]), ("c", ["Bo"])])
   _ = desk.replace_worker("Ann", "Di")
