@@ -84,18 +84,19 @@ pub fn rebalance(edit board: Board, edit search: Search, tasks: [TaskId], worker
   proved require can_rebalance(board, tasks, workers)
   claim board.is_balanced() and board.has_same_inputs(old board)
 
-  search.allow(cost_in_visits(board))
-  if not rebalance_by_searches(edit board, edit search, tasks, workers) {
+  search.reset_visits()
+  if not rebalance_by_searches(edit board, edit search, tasks, workers, cost_in_visits(board)) {
     follow(edit board, edit search, plan_for(board))
   }
 }
 
-// Returns false, with the job part done, if the search's allowance runs out.
+// Returns false, with the job part done, once the searches' visits reach the limit.
 fn rebalance_by_searches(
   edit board: Board,
   edit search: Search,
   tasks: [TaskId],
   workers: [WorkerId],
+  visit_limit: Size,
 ) -> Bool {
   proved require can_rebalance(board, tasks, workers)
   claim board.is_ordered() and board.has_same_inputs(old board)
@@ -104,7 +105,7 @@ fn rebalance_by_searches(
   for at, task in tasks {
     invariant can_rebalance(board, tasks[at..], workers) and board.has_same_inputs(old board)
 
-    if search.allowance == 0 { return false }
+    if search.visits >= visit_limit { return false }
     place(edit board, edit search, task, none)
   }
 
@@ -115,7 +116,7 @@ fn rebalance_by_searches(
       invariant board.gap(worker) <= max(1, gap - done)
 
       if not board.is_behind(worker) { break }
-      if search.allowance == 0 { return false }
+      if search.visits >= visit_limit { return false }
       narrow_gap(edit board, edit search, worker)
     }
   }

@@ -26,9 +26,8 @@ pub type Search {
   // If a search succeeds, the links lead from the last step back to a start. Otherwise these are
   // workers who can't end a chain, and they include all that it could reach.
   pub readonly steps: List<Step> = [],
-  // How many more skills may be visited before searching stops being worth it. Searches only count
-  // this down, and still finish once it's 0.
-  pub readonly allowance: Size = 0,
+  // The work of all searches since `reset_visits`, in visits to a skill.
+  pub readonly visits: Int = 0,
   seen_workers: Marks = Marks.new(),
   seen_skills: Marks = Marks.new(),
 }
@@ -44,7 +43,7 @@ pub type Search {
 
 pub fn Search.new() -> Search { Search {} }
 
-pub fn Search.allow(edit self, visits: Size) { @allowance = visits }
+pub fn Search.reset_visits(edit self) { @visits = 0 }
 
 // Looks for a chain from one of a skill's workers to a worker who has room.
 pub fn Search.find_push(edit self, board: Board, level: Size, skill: SkillId) -> Bool {
@@ -81,7 +80,8 @@ pub fn Search.find_pull(edit self, board: Board, level: Size, worker: WorkerId) 
   @spread(board, Goal { direction: :pull, level })
 }
 
-fn Search.spend(edit self, visits: Size) { @allowance -= min(visits, @allowance) }
+// The count is only compared with limits, and a roster may go on for ever without resetting it.
+fn Search.count_visits(edit self, count: Size) { @visits = @visits.saturating_add(count) }
 
 fn Search.clear(edit self) {
   @steps.clear()
@@ -121,27 +121,30 @@ fn Search.spread(edit self, board: Board, goal: Goal) -> Bool {
     if (old self).has_reached(worker) { @has_reached(worker) }
   }
 
+  // A search that fails would visit every skill, and most fail because nobody at this level could
+  // end a chain. So it scans the workers for an end, once its skills would cost more than that.
+  scan_cost = board.present.size / workers_per_skill
+  var skills_so_far = 0, has_scanned = false
+
   // No worker has more than one step.
-  var patience = board.present.size / workers_per_skill
   for at in 0..board.worker_count() + 1 {
     invariant every done in 0..at { @has_left(board, goal, @steps[done].worker) }
+    invariant has_scanned or skills_so_far <= scan_cost
 
     proof pigeonhole_in_range(@steps, step => step.worker, 0, board.levels.size)
     if at == @steps.size { return false }
 
-    // A search that fails would visit every skill, and most fail because nobody at this level could
-    // end a chain. So look for such a worker, once the search may cost more than that would.
     var end: WorkerId? = none
-    if patience >= 0 {
-      patience -= goal.skill_count(board, @steps[at].worker)
-      if patience < 0 {
-        @spend(board.present.size / workers_per_skill)
+    if not has_scanned {
+      skills_so_far += goal.skill_count(board, @steps[at].worker)
+      if skills_so_far > scan_cost {
+        has_scanned = true
+        @count_visits(scan_cost)
         end = goal.find_end(board)
-      }
-
-      if patience < 0 and end is none {
-        @reach_level(board, goal.level)
-        return false
+        if end is none {
+          @reach_level(board, goal.level)
+          return false
+        }
       }
     }
 
@@ -152,9 +155,9 @@ fn Search.spread(edit self, board: Board, goal: Goal) -> Bool {
 }
 
 // Tries the skills of a step's worker, going backward from some point and then around. `end` is a
-// worker who could end a chain, if one is known.
+// worker who could end a chain, if this step's scan found one.
 fn Search.visit_step(edit self, board: Board, goal: Goal, parent: Size, end: WorkerId?) -> Bool {
-  proved require if end is some(known) { known < board.levels.size }
+  proved require if end is some(id) { id < board.levels.size }
   proved require parent < @steps.size
   proved require board.is_ordered() and @is_under_way(board, goal)
   claim @continues(old self) and @has_outcome(board, goal, result)
@@ -174,25 +177,25 @@ fn Search.visit_step(edit self, board: Board, goal: Goal, parent: Size, end: Wor
 
 // Where a pull begins among a worker's skills, which only affects its speed and its ties. It's
 // somewhere new each time, or a newcomer would keep retrying the skills that they've drained.
-fn start_of_pull(board: Board, worker: WorkerId, full: WorkerId?) -> Size {
+fn start_of_pull(board: Board, worker: WorkerId, end: WorkerId?) -> Size {
   proved require board.has_equal_sizes() and worker < board.levels.size
-  proved require if full is some(giver) { giver < board.levels.size }
+  proved require if end is some(id) { id < board.levels.size }
   claim result <= board.skills.of_worker[worker].ids.size
 
-  known = board.skills.of_worker[worker].ids
+  skills = board.skills.of_worker[worker].ids
   load = board.holdings.loads[worker]
 
-  // Few of their skills may lead to anyone who is full, so sample such a worker's piles for one
-  // that does. The sample is small, since the two may have nothing in common.
-  if full is some(giver) {
-    piles = board.holdings.piles[giver].by_skill
-    for tries in 0..min(piles.size, known.size.isqrt()) {
+  // Few of their skills may lead to anyone who could end the chain, so sample the end's piles for
+  // one that does. The sample is small, since the two may have nothing in common.
+  if end is some(id) {
+    piles = board.holdings.piles[id].by_skill
+    for tries in 0..min(piles.size, skills.size.isqrt()) {
       skill = piles.key_at(scatter(load + tries, piles.size))
-      if known.position(skill) is some(at) { return at + 1 }
+      if skills.position(skill) is some(at) { return at + 1 }
     }
   }
 
-  scatter(load, known.size + 1)
+  scatter(load, skills.size + 1)
 }
 
 // A position below `size`, which is usually far from the one for the next seed.
@@ -242,7 +245,7 @@ fn Search.visit_skill(edit self, board: Board, goal: Goal, skill: SkillId, link:
 
   claim result or @seen_skills.has(skill)
 
-  @spend(1)
+  @count_visits(1)
   if @seen_skills.has(skill) { return false }
   for position, worker in board.skills.all[skill].workers {
     invariant @is_under_way(board, goal) and @extends(old self)
