@@ -50,7 +50,7 @@ pub fn reassign(edit board: Board, edit search: Search, task: TaskId, workers: [
 
   // Only the old holder can have fallen behind.
   prove every worker: WorkerId { worker == holder or board.gap(worker) <= 1 }
-  if holder is some(worker) { refill(edit board, edit search, worker) }
+  if holder is some(worker) { _ = refill(edit board, edit search, worker, none) }
 }
 
 // Sets the lists of tasks that nobody holds, and returns those tasks.
@@ -109,19 +109,7 @@ fn rebalance_by_searches(
     place(edit board, edit search, task, none)
   }
 
-  for at, worker in workers {
-    gap = (board.levels[worker] else continue) - board.holdings.loads[worker]
-    for done in 0..gap {
-      invariant can_rebalance(board, [], workers[at..]) and board.has_same_inputs(old board)
-      invariant board.gap(worker) <= max(1, gap - done)
-
-      if not board.is_behind(worker) { break }
-      if search.visits >= visit_limit { return false }
-      narrow_gap(edit board, edit search, worker)
-    }
-  }
-
-  true
+  refill_all(edit board, edit search, workers, visit_limit)
 }
 
 // Gives the workers a plan's levels, and the tasks to its holders wherever that's fair. Searches
@@ -138,7 +126,7 @@ fn follow(edit board: Board, edit search: Search, plan: Plan) {
     if board.holdings.holder(task) is none { place(edit board, edit search, task, holder) }
   }
 
-  refill_all(edit board, edit search, board.present.keys())
+  _ = refill_all(edit board, edit search, board.present.keys(), none)
 }
 
 // Gives out a task that nobody holds, if any of its workers is present. It goes to the favorite
@@ -223,35 +211,54 @@ fn make_room(
   never
 }
 
-fn refill_all(edit board: Board, edit search: Search, workers: [WorkerId]) {
+// Refills the workers whom a change left behind, or everyone after a plan.
+fn refill_all(
+  edit board: Board,
+  edit search: Search,
+  workers: [WorkerId],
+  visit_limit: Size?,
+) -> Bool {
   proved require is_sound(board) and every worker in workers { worker < board.levels.size }
   proved require every task: TaskId { board.is_held_if_possible(task) }
   claim board.is_ordered() and board.rearranges(old board) and keeps_gaps(board, old board)
-  claim every worker in workers { board.gap(worker) <= 1 }
+  claim result or visit_limit is not none
+  claim if result {
+    every worker in workers { board.gap(worker) <= 1 }
+  }
+
   claim every task: TaskId { board.is_held_if_possible(task) }
 
-  for worker in workers { refill(edit board, edit search, worker) }
+  for worker in workers {
+    if not refill(edit board, edit search, worker, visit_limit) { return false }
+  }
+
+  true
 }
 
-// Brings a worker's load back within one of their level.
-fn refill(edit board: Board, edit search: Search, worker: WorkerId) {
+// Brings a worker's load back within one of their level. If there's a limit, it returns false, with
+// the job part done, once the searches' visits reach it.
+fn refill(edit board: Board, edit search: Search, worker: WorkerId, visit_limit: Size?) -> Bool {
   proved require is_sound(board) and worker < board.levels.size
   claim board.is_ordered() and board.rearranges(old board) and keeps_gaps(board, old board)
-  claim board.gap(worker) <= 1
+  claim result or visit_limit is not none
+  claim if result { board.gap(worker) <= 1 }
   claim every task: TaskId {
     if (old board).is_held_if_possible(task) { board.is_held_if_possible(task) }
   }
 
   claim if (old board).gap(worker) <= 1 { board.keeps_holders(old board) }
 
-  gap = (board.levels[worker] else return) - board.holdings.loads[worker]
+  gap = (board.levels[worker] else return true) - board.holdings.loads[worker]
   for done in 0..gap {
     invariant board.is_ordered() and board.rearranges(old board) and keeps_gaps(board, old board)
     invariant board.gap(worker) <= gap - done
 
-    if not board.is_behind(worker) { return }
+    if not board.is_behind(worker) { return true }
+    if visit_limit is some(limit) and search.visits >= limit { return false }
     narrow_gap(edit board, edit search, worker)
   }
+
+  true
 }
 
 // Pulls one task to a worker if anyone can spare one, and otherwise lowers their level.
