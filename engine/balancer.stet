@@ -9,7 +9,7 @@ import ./board { Board }
 import ./holdings { Move }
 import ./ids { TaskId, WorkerId }
 import ./leveling { has_listed, list_all, reassign, rebalance }
-import ./pins { is_pinned, pin_all, unpin_all }
+import ./pins { is_pinned, pin_all, unpin_all, whole_list_has }
 import ./search { Search }
 import ./takeover { hand_over_all }
 

@@ -21,7 +21,7 @@ pub spec fn Balancer.has_replaced(
 
 // Whether a task's whole list has a worker.
 pub spec fn Balancer.lists(self, task: TaskId, worker: WorkerId) -> Bool {
-  @board.skills.lists(task, worker) or @begun.skills.lists(task, worker)
+  whole_list_has(@board, @begun, task, worker)
 }
 
 // A task isn't begun, and lists one worker but not the other.

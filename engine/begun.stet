@@ -56,3 +56,8 @@ pub spec fn Begun.keeps_others(self, before: Begun, changed: TaskId) -> Bool {
     task == changed or @worker_of(task) == before.worker_of(task)
   }
 }
+
+// The same tasks are begun, though maybe by other workers.
+pub spec fn Begun.has_same_tasks(self, before: Begun) -> Bool {
+  every task: TaskId { @has(task) == before.has(task) }
+}

@@ -127,6 +127,15 @@ pub spec fn Board.has_passed_on(self, before: Board, from: WorkerId, to: WorkerI
   }
 }
 
+// No level has changed, nor any load but these two, whose total is the same.
+pub spec fn Board.has_shifted_load(self, before: Board, from: WorkerId, to: WorkerId) -> Bool {
+  @levels == before.levels
+    and @load(from) + @load(to) == before.load(from) + before.load(to)
+    and every worker: WorkerId {
+      worker == from or worker == to or @load(worker) == before.load(worker)
+    }
+}
+
 // Nobody holds this task now, and no other has been disturbed.
 pub spec fn Board.has_lifted(self, before: Board, task: TaskId) -> Bool {
   @is_ordered()

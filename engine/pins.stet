@@ -12,12 +12,12 @@ pub fn pin_all(
   edit begun: Begun,
   beginners: Map<TaskId, WorkerId>,
 ) -> List<WorkerId> {
-  proved require board.is_balanced() and board.skills.is_tidy() and is_pinned(board, begun)
+  proved require board.is_balanced() and are_consistent(board, begun)
   proved require every task, worker in beginners {
     not begun.has(task) and board.skills.lists(task, worker)
   }
 
-  claim board.is_ordered() and board.skills.is_tidy() and is_pinned(board, begun)
+  claim are_consistent(board, begun)
   claim has_same_lists(board, begun, old board, old begun)
   claim every task: TaskId {
     if beginners.get(task) is some(worker) {
@@ -35,7 +35,7 @@ pub fn pin_all(
 
   var holders = Set<WorkerId>()
   for task, worker in beginners {
-    invariant board.is_ordered() and board.skills.is_tidy() and is_pinned(board, begun)
+    invariant are_consistent(board, begun)
     invariant has_same_lists(board, begun, old board, old begun)
     invariant every other: TaskId {
       if beginners.get(other) is some(beginner) and not _rest.has(other) {
@@ -59,9 +59,9 @@ pub fn pin_all(
 }
 
 fn pin(edit board: Board, edit begun: Begun, task: TaskId, worker: WorkerId) {
-  proved require board.is_ordered() and board.skills.is_tidy() and is_pinned(board, begun)
+  proved require are_consistent(board, begun)
   proved require not begun.has(task) and board.skills.lists(task, worker)
-  claim board.has_lifted(old board, task) and is_pinned(board, begun)
+  claim board.has_lifted(old board, task) and are_consistent(board, begun)
   claim has_same_lists(board, begun, old board, old begun)
   claim begun.worker_of(task) == worker and begun.keeps_others(old begun, task)
 
@@ -71,9 +71,9 @@ fn pin(edit board: Board, edit begun: Begun, task: TaskId, worker: WorkerId) {
 
 // Makes ordinary tasks of any of these that are begun.
 pub fn unpin_all(edit board: Board, edit begun: Begun, tasks: [TaskId]) {
-  proved require board.is_ordered() and board.skills.is_tidy() and is_pinned(board, begun)
+  proved require are_consistent(board, begun)
   proved require every task in tasks { not board.is_held(task) }
-  claim board.is_ordered() and board.skills.is_tidy() and is_pinned(board, begun)
+  claim are_consistent(board, begun)
   claim has_same_lists(board, begun, old board, old begun)
   claim every worker: WorkerId { board.gap(worker) == (old board).gap(worker) }
   claim every task: TaskId {
@@ -86,7 +86,7 @@ pub fn unpin_all(edit board: Board, edit begun: Begun, tasks: [TaskId]) {
   }
 
   for at, task in tasks {
-    invariant board.is_ordered() and board.skills.is_tidy() and is_pinned(board, begun)
+    invariant are_consistent(board, begun)
     invariant has_same_lists(board, begun, old board, old begun)
     invariant every worker: WorkerId { board.gap(worker) == (old board).gap(worker) }
     invariant every done in tasks[..at] { not begun.has(done) }
@@ -104,9 +104,9 @@ pub fn unpin_all(edit board: Board, edit begun: Begun, tasks: [TaskId]) {
 }
 
 fn unpin(edit board: Board, edit begun: Begun, task: TaskId) {
-  proved require board.is_ordered() and board.skills.is_tidy() and is_pinned(board, begun)
+  proved require are_consistent(board, begun)
   proved require begun.has(task)
-  claim board.has_lifted(old board, task) and is_pinned(board, begun)
+  claim board.has_lifted(old board, task) and are_consistent(board, begun)
   claim has_same_lists(board, begun, old board, old begun)
   claim not begun.has(task) and begun.keeps_others(old begun, task)
 
@@ -116,14 +116,19 @@ fn unpin(edit board: Board, edit begun: Begun, task: TaskId) {
 
 // Records that a begun task is another worker's now, and takes it from its holder.
 pub fn repin(edit board: Board, edit begun: Begun, task: TaskId, worker: WorkerId) {
-  proved require board.is_ordered() and board.skills.is_tidy() and is_pinned(board, begun)
+  proved require are_consistent(board, begun)
   proved require begun.skills.lists(task, worker)
-  claim board.has_lifted(old board, task) and is_pinned(board, begun)
+  claim board.has_lifted(old board, task) and are_consistent(board, begun)
   claim has_same_lists(board, begun, old board, old begun)
   claim begun.worker_of(task) == worker and begun.keeps_others(old begun, task)
 
   begun.set_worker(task, worker)
   board.relist(task, [worker])
+}
+
+// What holds between the steps of a change, when some tasks may have yet to be given out.
+pub spec fn are_consistent(board: Board, begun: Begun) -> Bool {
+  board.is_ordered() and board.skills.is_tidy() and is_pinned(board, begun)
 }
 
 // On the board, each begun task lists its worker and nobody else.
@@ -136,6 +141,11 @@ pub spec fn is_pinned(board: Board, begun: Begun) -> Bool {
     }
 }
 
+// A task's whole list is on the board, unless it's begun.
+pub spec fn whole_list_has(board: Board, begun: Begun, task: TaskId, worker: WorkerId) -> Bool {
+  board.skills.lists(task, worker) or begun.skills.lists(task, worker)
+}
+
 // Each task's whole list is as it was, wherever it's kept.
 pub spec fn has_same_lists(
   board: Board,
@@ -145,8 +155,8 @@ pub spec fn has_same_lists(
 ) -> Bool {
   board.holdings.places.size == board_before.holdings.places.size and every task: TaskId {
     every worker: WorkerId {
-      (board.skills.lists(task, worker) or begun.skills.lists(task, worker))
-        == (board_before.skills.lists(task, worker) or begun_before.skills.lists(task, worker))
+      whole_list_has(board, begun, task, worker)
+        == whole_list_has(board_before, begun_before, task, worker)
     }
   }
 }

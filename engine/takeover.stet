@@ -5,12 +5,14 @@ import ./begun { Begun }
 import ./board { Board }
 import ./holdings { Place }
 import ./ids { TaskId, WorkerId }
-import ./pins { has_same_lists, is_pinned, repin }
+import ./pins { are_consistent, has_same_lists, repin, whole_list_has }
 
 // Moves all of the leaver's tasks to a stand-in who is present, at the same level.
 pub fn hand_over_all(edit board: Board, edit begun: Begun, leaver: WorkerId, stand_in: WorkerId) {
   proved require can_hand_over(board, begun, leaver, stand_in)
-  claim has_handed_over(board, begun, old board, old begun, leaver, stand_in)
+  claim are_consistent(board, begun)
+  claim has_same_lists(board, begun, old board, old begun) and begun.has_same_tasks(old begun)
+  claim board.has_shifted_load(old board, leaver, stand_in)
   claim board.has_passed_on(old board, leaver, stand_in)
 
   tasks = board.holdings.tasks_of(leaver)
@@ -33,7 +35,8 @@ fn hand_over(
 ) {
   proved require can_hand_over(board, begun, leaver, stand_in) and board.holder(task) == leaver
   claim can_hand_over(board, begun, leaver, stand_in)
-  claim has_handed_over(board, begun, old board, old begun, leaver, stand_in)
+  claim has_same_lists(board, begun, old board, old begun) and begun.has_same_tasks(old begun)
+  claim board.has_shifted_load(old board, leaver, stand_in)
   claim every other: TaskId {
     board.holder(other) == if other == task { some(stand_in) } else { (old board).holder(other) }
   }
@@ -55,37 +58,11 @@ pub spec fn can_hand_over(
   leaver: WorkerId,
   stand_in: WorkerId,
 ) -> Bool {
-  board.is_ordered()
-    and board.skills.is_tidy()
-    and is_pinned(board, begun)
+  are_consistent(board, begun)
     and leaver != stand_in
     and board.level(leaver) is not none
     and board.level(stand_in) == board.level(leaver)
     and every task: TaskId {
-      if board.skills.lists(task, leaver) or begun.skills.lists(task, leaver) {
-        board.skills.lists(task, stand_in) or begun.skills.lists(task, stand_in)
-      }
-    }
-}
-
-// The same tasks are begun, and no level or list has changed, nor any load but these two.
-pub spec fn has_handed_over(
-  board: Board,
-  begun: Begun,
-  board_before: Board,
-  begun_before: Begun,
-  leaver: WorkerId,
-  stand_in: WorkerId,
-) -> Bool {
-  board.is_ordered()
-    and board.skills.is_tidy()
-    and is_pinned(board, begun)
-    and has_same_lists(board, begun, board_before, begun_before)
-    and board.levels == board_before.levels
-    and (every task: TaskId { begun.has(task) == begun_before.has(task) })
-    and board.load(leaver) + board.load(stand_in)
-      == board_before.load(leaver) + board_before.load(stand_in)
-    and every worker: WorkerId {
-      worker == leaver or worker == stand_in or board.load(worker) == board_before.load(worker)
+      if whole_list_has(board, begun, task, leaver) { whole_list_has(board, begun, task, stand_in) }
     }
 }
