@@ -23,6 +23,7 @@ import ./engine/groups {
 import ./engine/holdings { Move, Place }
 import ./engine/ids { SkillId, TaskId, WorkerId }
 import ./engine/numbering { Numbering }
+import ./engine/skills { in_standard_order }
 
 // Tasks of equal size, and the workers who share them. Both are named by keys of your choice.
 //
@@ -255,7 +256,7 @@ pub fn Roster.add_worker(
   if @has_worker(worker) { fail :duplicate_worker(worker) }
   tasks = @registry.find_tasks(also_eligible_for)
   id = @registry.enter_worker(worker)
-  @registry.also_list(tasks, id)
+  @registry.add_to_lists(tasks, id)
   @registry.arrive(id)
   handoffs = @registry.take_handoffs()
   proof @registry.still_needs(old @registry, none)  // No worker has to be forgotten.

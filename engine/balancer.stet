@@ -11,6 +11,7 @@ import ./ids { TaskId, WorkerId }
 import ./leveling { has_listed, list_all, reassign, rebalance }
 import ./pins { is_pinned, pin_all, unpin_all, whole_list_has }
 import ./search { Search }
+import ./skills { in_standard_order }
 import ./takeover { hand_over_all }
 
 pub type Balancer {
@@ -22,6 +23,9 @@ pub type Balancer {
   claim @board.skills.is_tidy()
   claim is_pinned(@board, @begun)
   claim every _, worker in @begun.workers { @board.level(worker) is not none }
+
+// What `change_lists` does with a worker.
+pub type ListChange = add | remove
 
 pub fn Balancer.new() -> Balancer { Balancer {} }
 
@@ -62,7 +66,7 @@ pub fn Balancer.is_listed(self, worker: WorkerId) -> Bool {
 }
 
 // The tasks whose whole lists have a worker.
-pub fn Balancer.tasks_listing(self, worker: WorkerId) -> List<TaskId> {
+fn Balancer.tasks_listing(self, worker: WorkerId) -> List<TaskId> {
   proved require worker < @board.levels.size
   claim every task: TaskId { result.has(task) == @lists(task, worker) }
 
@@ -72,7 +76,7 @@ pub fn Balancer.tasks_listing(self, worker: WorkerId) -> List<TaskId> {
 
 // The tasks that an absent worker could be given but another couldn't, in the order in which to
 // offer them.
-pub fn Balancer.extra_tasks(self, worker: WorkerId, other: WorkerId) -> List<TaskId> {
+fn Balancer.extra_tasks(self, worker: WorkerId, other: WorkerId) -> List<TaskId> {
   proved require worker < @board.levels.size and @board.levels[worker] is none
   claim every task: TaskId { result.has(task) == @is_extra(task, worker, other) }
 
@@ -125,6 +129,31 @@ pub fn Balancer.set_eligible(edit self, task: TaskId, workers: [WorkerId]) {
   } else {
     @begun.remove(task)
     reassign(edit @board, edit @search, task, workers)
+  }
+}
+
+// Adds a worker to the list of each of these tasks, or takes an absent one off.
+pub fn Balancer.change_lists(edit self, tasks: [TaskId], change: ListChange, worker: WorkerId) {
+  proved require worker < @board.levels.size and (change is :add or @board.level(worker) is none)
+  proved require every task in tasks { task < @board.holdings.places.size }
+  claim @has_relisted(old self, tasks, change, worker)
+  claim if tasks.is_empty() or (old @board).level(worker) is none {
+    @board.keeps_holders(old @board)
+  }
+
+  for at, task in tasks {
+    invariant @has_relisted(old self, tasks[..at], change, worker)
+
+    workers = in_standard_order(match change {
+      :add => @eligible(task) + [worker]
+      :remove => @eligible(task).filter(other => other != worker)
+    })
+
+    prove every other: WorkerId {
+      workers.has(other) == if other == worker { change is :add } else { @lists(task, other) }
+    }
+
+    @set_eligible(task, workers)
   }
 }
 
@@ -206,9 +235,39 @@ pub fn Balancer.leave(edit self, worker: WorkerId) {
   rebalance(edit @board, edit @search, tasks, [])
 }
 
+// Has an absent worker take over from one who is present, and join every list that has the leaver.
+pub fn Balancer.replace(edit self, leaver: WorkerId, stand_in: WorkerId) {
+  proved require leaver < @board.levels.size and @board.levels[leaver] is not none
+  proved require stand_in < @board.levels.size and @board.levels[stand_in] is none
+  claim @has_replaced(old self, leaver, stand_in)
+  claim every task: TaskId {
+    every worker: WorkerId {
+      @lists(task, worker)
+        == ((old self).lists(task, worker)
+          or (worker == stand_in and (old self).lists(task, leaver)))
+    }
+  }
+
+  claim if (every task: TaskId { not (old self).is_extra(task, stand_in, leaver) }) {
+    @board.has_passed_on(old @board, leaver, stand_in)
+  }
+
+  // A swap disturbs nobody, but it's only fair if the two could be given just the same tasks. An
+  // extra one, which lists the stand-in and not the leaver, may be waiting or with someone busier.
+  // So the stand-in is off those lists for the swap. Nothing moves for that, since they're absent.
+  extra = @extra_tasks(stand_in, leaver)
+  prove extra.is_empty() or @is_extra(extra[0], stand_in, leaver)
+  @change_lists(extra, :remove, stand_in)
+  @change_lists(@tasks_listing(leaver), :add, stand_in)
+  @swap_in(leaver, stand_in)
+
+  // Putting them back is an ordinary change to each list, which only moves what it has to.
+  @change_lists(extra, :add, stand_in)
+}
+
 // Brings in an absent worker in place of one who could be given just the same tasks. They get all
 // of the leaver's, begun or not, and nothing else moves.
-pub fn Balancer.replace(edit self, leaver: WorkerId, stand_in: WorkerId) {
+fn Balancer.swap_in(edit self, leaver: WorkerId, stand_in: WorkerId) {
   proved require leaver < @board.levels.size and @board.levels[leaver] is not none
   proved require stand_in < @board.levels.size and @board.levels[stand_in] is none
   proved require every task: TaskId {

@@ -143,7 +143,7 @@ test "a stand-in who is on the same lists gets just the leaver's tasks, begun or
   held = balancer.board.holdings.tasks_of(0)
   _ = balancer.take_moves()
 
-  balancer.replace(0, 2)
+  balancer.swap_in(0, 2)
   expect balancer.moves_text() == held.map(task => "{task}: a to c").join(", ")
   expect not balancer.board.is_present(0) and balancer.loads() == [0, 1, 2]
   expect balancer.begun_tasks_of(2) == [0] and balancer.eligible(0) == [0, 1, 2]

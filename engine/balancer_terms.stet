@@ -51,15 +51,19 @@ pub spec fn Balancer.has_relisted(
   self,
   before: Balancer,
   tasks: [TaskId],
+  change: ListChange,
   worker: WorkerId,
-  is_listed: Bool,
 ) -> Bool {
   @board.has_same_workers(before.board, none)
     and (every task: TaskId { @begun.worker_of(task) == before.begun.worker_of(task) })
     and every task: TaskId {
       every other: WorkerId {
         @lists(task, other)
-          == if other == worker and tasks.has(task) { is_listed } else { before.lists(task, other) }
+          == if other == worker and tasks.has(task) {
+            change is :add
+          } else {
+            before.lists(task, other)
+          }
       }
     }
 }

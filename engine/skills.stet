@@ -177,6 +177,16 @@ fn Skills.forget(edit self, skill: SkillId) {
   @unused.add(skill)
 }
 
+// Sorts workers and drops repeats, so that the same workers always make the same skill.
+pub fn in_standard_order(take workers: List<WorkerId>) -> List<WorkerId> {
+  claim every id: WorkerId { result.has(id) == workers.has(id) }
+  claim result.all_distinct(id => id)
+
+  workers.sort()
+  workers.dedup()
+  workers
+}
+
 // Workers only have a skill while some task needs it.
 pub spec fn Skills.is_tidy(self) -> Bool {
   every skill in @all { skill.workers.is_empty() or not skill.tasks.ids.is_empty() }

@@ -142,16 +142,6 @@ fn Registry.enter_workers(edit self, workers: [Worker]) -> List<WorkerId> {
   in_standard_order(ids)
 }
 
-// Sorts workers and drops repeats, so that the same workers always make the same skill.
-fn in_standard_order(take workers: List<WorkerId>) -> List<WorkerId> {
-  claim every id: WorkerId { result.has(id) == workers.has(id) }
-  claim result.all_distinct(id => id)
-
-  workers.sort()
-  workers.dedup()
-  workers
-}
-
 fn Registry.set_list(edit self, task: TaskId, workers: [WorkerId]) {
   proved require workers.all_distinct(id => id)
   proved require @task_ids.owner(task) is not none
@@ -258,60 +248,16 @@ fn Registry.set_lists(edit self, batch: [Listing]) {
 }
 
 // Adds a worker to the list of each of these tasks.
-fn Registry.also_list(edit self, tasks: [TaskId], worker: WorkerId) {
+fn Registry.add_to_lists(edit self, tasks: [TaskId], worker: WorkerId) {
   proved require @worker_ids.owner(worker) is not none
   proved require every task in tasks { @task_ids.owner(task) is not none }
-  claim @has_also_listed(old self, tasks, worker)
-  claim @balancer.has_relisted(old @balancer, tasks, worker, true)
+  claim @has_added_to_lists(old self, tasks, worker)
+  claim @balancer.has_relisted(old @balancer, tasks, :add, worker)
   claim if tasks.is_empty() or (old @balancer).board.level(worker) is none {
     @keeps_holders(old self)
   }
 
-  for at, task in tasks {
-    invariant @has_also_listed(old self, tasks[..at], worker)
-    invariant @balancer.has_relisted(old @balancer, tasks[..at], worker, true)
-
-    @list_one_more(task, worker)
-  }
-}
-
-fn Registry.list_one_more(edit self, task: TaskId, worker: WorkerId) {
-  proved require @task_ids.owner(task) is not none and @worker_ids.owner(worker) is not none
-  claim @has_also_listed(old self, [task], worker)
-  claim @balancer.has_relisted(old @balancer, [task], worker, true)
-  claim if (old @balancer).board.level(worker) is none { @keeps_holders(old self) }
-
-  workers = in_standard_order(@balancer.eligible(task) + [worker])
-  prove every id: WorkerId {
-    workers.has(id) == (@balancer.lists(task, id) or id == worker)
-  }
-
-  @set_list(task, workers)
-}
-
-// Takes an absent worker off the list of each of these tasks.
-fn Registry.unlist(edit self, tasks: [TaskId], worker: WorkerId) {
-  proved require @balancer.board.level(worker) is none
-  proved require every task in tasks { @task_ids.owner(task) is not none }
-  claim @balancer.has_relisted(old @balancer, tasks, worker, false) and @keeps_holders(old self)
-
-  for at, task in tasks {
-    invariant @balancer.has_relisted(old @balancer, tasks[..at], worker, false)
-
-    @list_one_fewer(task, worker)
-  }
-}
-
-fn Registry.list_one_fewer(edit self, task: TaskId, worker: WorkerId) {
-  proved require @task_ids.owner(task) is not none and @balancer.board.level(worker) is none
-  claim @balancer.has_relisted(old @balancer, [task], worker, false) and @keeps_holders(old self)
-
-  workers = in_standard_order(@balancer.eligible(task).filter(id => id != worker))
-  prove every id: WorkerId {
-    workers.has(id) == (@balancer.lists(task, id) and id != worker)
-  }
-
-  @set_list(task, workers)
+  @balancer.change_lists(tasks, :add, worker)
 }
 
 fn Registry.arrive(edit self, id: WorkerId) {
@@ -358,6 +304,7 @@ fn Registry.leave(edit self, id: WorkerId) {
   @balancer.leave(id)
 }
 
+// Has a stand-in take over, which adds them to every list that has the leaver.
 fn Registry.replace(edit self, leaver: WorkerId, stand_in: WorkerId) {
   proved require @balancer.board.level(leaver) is not none
   proved require @worker_ids.owner(stand_in) is not none and @balancer.board.level(stand_in) is none
@@ -365,37 +312,18 @@ fn Registry.replace(edit self, leaver: WorkerId, stand_in: WorkerId) {
     and @worker_ids.owner(stand_in) is some(to)
     and @has_replaced(old self, from, to)
 
-  // While the two could be given just the same tasks, one can replace the other and disturb nobody.
-  extra = @balancer.extra_tasks(stand_in, leaver)
-  @unlist(extra, stand_in)
-  @also_list(@balancer.tasks_listing(leaver), stand_in)
   @balancer.replace(leaver, stand_in)
 
-  // Each of these only moves anything if the loads would otherwise be unfair.
-  @also_list(extra, stand_in)
-
-  // This is the claim, in numbers.
-  prove @balancer.has_replaced(old @balancer, leaver, stand_in)
-  prove every task: TaskId {
-    every worker: WorkerId {
-      @balancer.lists(task, worker)
-        == ((old @balancer).lists(task, worker)
-          or (worker == stand_in and (old @balancer).lists(task, leaver)))
+  // An extra task has a name, and if there's one, the claim doesn't say who holds what.
+  prove every id: TaskId {
+    if (old @balancer).is_extra(id, stand_in, leaver) {
+      @task_ids.owner(id) is some(task)
+        and @worker_ids.owner(leaver) is some(from)
+        and @worker_ids.owner(stand_in) is some(to)
+        and (old self).lists(task, to)
+        and not (old self).lists(task, from)
+        and (old self).begun_by(task) is none
     }
-  }
-
-  prove if extra.is_empty() {
-    @balancer.board.has_passed_on(old @balancer.board, leaver, stand_in)
-  }
-
-  // If there was an extra task, the claim doesn't say who holds what.
-  prove if not extra.is_empty() {
-    @task_ids.owner(extra[0]) is some(task)
-      and @worker_ids.owner(leaver) is some(from)
-      and @worker_ids.owner(stand_in) is some(to)
-      and (old self).lists(task, to)
-      and not (old self).lists(task, from)
-      and (old self).begun_by(task) is none
   }
 }
 

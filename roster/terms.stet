@@ -342,7 +342,7 @@ spec fn Registry.has_set_lists(self, before: Registry<Task, Worker>, batch: [Lis
 }
 
 // These tasks list one more worker, and nothing else that the caller chose has changed.
-spec fn Registry.has_also_listed(
+spec fn Registry.has_added_to_lists(
   self,
   before: Registry<Task, Worker>,
   tasks: [TaskId],
