@@ -5,7 +5,7 @@ pub module
 
 must not panic
 
-part roster/terms, roster/rules, roster/registry, roster/lemmas
+part roster/terms, roster/rules, roster/registry, roster/lists, roster/lemmas
 part roster/bottlenecks, roster/bottleneck_terms, roster/bottleneck_lemmas
 
 import ./engine/balancer { Balancer }
@@ -120,7 +120,7 @@ pub fn Roster.add_task(edit self, task: Task, eligible: [Worker]) -> List<Handof
   claim if succeeds { @differs_by(old self, result) }
 
   if @has_task(task) { fail :duplicate_task(task) }
-  @registry.list_workers(@registry.enter_task(task), eligible)
+  @registry.set_list_by_names(@registry.enter_task(task), eligible)
   handoffs = @registry.take_handoffs()
 
   // No worker has to be forgotten.
@@ -163,7 +163,7 @@ pub fn Roster.add_tasks(edit self, tasks: [(Task, List<Worker>)]) -> List<Handof
     if @has_task(task) or not seen.add(task) { fail :duplicate_task(task) }
   }
 
-  @registry.add_batch(tasks)
+  @registry.add_tasks(tasks)
   handoffs = @registry.take_handoffs()
 
   // No worker has to be forgotten.
@@ -204,7 +204,7 @@ pub fn Roster.set_eligible(edit self, task: Task, eligible: [Worker]) -> List<Ha
 
   id = @registry.task_ids.find(task) else fail :unknown_task(task)
   listed_before = copy @registry.balancer.eligible(id)
-  @registry.list_workers(id, eligible)
+  @registry.set_list_by_names(id, eligible)
   handoffs = @registry.take_handoffs()
 
   // Only those whom it listed before can have become unneeded.

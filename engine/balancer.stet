@@ -8,7 +8,7 @@ import ./begun { Begun }
 import ./board { Board }
 import ./holdings { Move }
 import ./ids { TaskId, WorkerId }
-import ./leveling { has_listed, list_all, reassign, rebalance }
+import ./leveling { has_listed, record_lists, reassign, rebalance }
 import ./pins { is_pinned, pin_all, unpin_all, whole_list_has }
 import ./search { Search }
 import ./skills { in_standard_order }
@@ -158,7 +158,7 @@ pub fn Balancer.change_lists(edit self, tasks: [TaskId], change: ListChange, wor
 }
 
 // Gives lists to tasks that have none yet, and gives those tasks out in this order.
-pub fn Balancer.add_all(edit self, batch: [Listing]) {
+pub fn Balancer.set_lists_of_new_tasks(edit self, batch: [Listing]) {
   proved require batch.all_distinct(listing => listing.task)
   proved require every listing in batch {
     listing.task < @board.holdings.places.size
@@ -172,7 +172,7 @@ pub fn Balancer.add_all(edit self, batch: [Listing]) {
     every worker: WorkerId { @lists(listing.task, worker) == listing.workers.has(worker) }
   }
 
-  tasks = list_all(edit @board, batch)
+  tasks = record_lists(edit @board, batch)
   rebalance(edit @board, edit @search, tasks, [])
 }
 

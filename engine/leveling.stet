@@ -53,8 +53,9 @@ pub fn reassign(edit board: Board, edit search: Search, task: TaskId, workers: [
   if holder is some(worker) { _ = refill(edit board, edit search, worker, none) }
 }
 
-// Sets the lists of tasks that nobody holds, and returns those tasks.
-pub fn list_all(edit board: Board, batch: [Listing]) -> List<TaskId> {
+// Writes down the lists of tasks that nobody holds, and returns those tasks for `rebalance` to give
+// out.
+pub fn record_lists(edit board: Board, batch: [Listing]) -> List<TaskId> {
   proved require board.is_balanced() and board.skills.is_tidy()
   proved require batch.all_distinct(listing => listing.task)
   proved require every listing in batch {
