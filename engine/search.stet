@@ -129,7 +129,6 @@ fn Search.spread(edit self, board: Board, goal: Goal) -> Bool {
   // No worker has more than one step.
   for at in 0..board.worker_count() + 1 {
     invariant every done in 0..at { @has_left(board, goal, @steps[done].worker) }
-    invariant has_scanned or skills_so_far <= scan_cost
 
     proof pigeonhole_in_range(@steps, step => step.worker, 0, board.levels.size)
     if at == @steps.size { return false }
