@@ -2,6 +2,7 @@
 
 part search_terms
 
+import hint
 import ./board { Board }
 import ./ids { SkillId, WorkerId }
 import ./marks { Marks }
@@ -301,6 +302,8 @@ fn Goal.find_end(self, board: Board) -> WorkerId? {
 
   claim if result is some(worker) { worker < board.levels.size }
 
+  // This loop is hot, and compiles to more instructions inside `spread`.
+  hint.no_inline()
   for worker in board.present {
     if board.levels[worker] == @level and @is_met_by(board.holdings.loads[worker]) { return worker }
   }
