@@ -1,4 +1,4 @@
-// A slow, plain account of SPEC.md and NOTES.md. It calls nothing of the package's.
+// A slow, plain account of SPEC.md, README.md and NOTES.md. It calls nothing of the package's.
 
 // From a task to its worker.
 pub type Assignment = Map<Int, Int>
