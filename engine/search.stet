@@ -2,7 +2,6 @@
 
 part search_terms
 
-import hint
 import ./board { Board }
 import ./ids { SkillId, WorkerId }
 import ./marks { Marks }
@@ -134,17 +133,17 @@ fn Search.spread(edit self, board: Board, goal: Goal) -> Bool {
     proof pigeonhole_in_range(@steps, step => step.worker, 0, board.levels.size)
     if at == @steps.size { return false }
 
-    var end: WorkerId? = none
-    if not has_scanned {
-      skills_so_far += goal.skill_count(board, @steps[at].worker)
-      if skills_so_far > scan_cost {
-        has_scanned = true
-        @count_visits(scan_cost)
-        end = goal.find_end(board)
-        if end is none {
-          @reach_level(board, goal.level)
-          return false
-        }
+    if not has_scanned { skills_so_far += goal.skill_count(board, @steps[at].worker) }
+    should_scan = not has_scanned and skills_so_far > scan_cost
+
+    // If this is moved into the `if` below, the compiled code makes the scan twice.
+    end = if should_scan { goal.find_end(board) } else { none }
+    if should_scan {
+      has_scanned = true
+      @count_visits(scan_cost)
+      if end is none {
+        @reach_level(board, goal.level)
+        return false
       }
     }
 
@@ -302,8 +301,6 @@ fn Goal.find_end(self, board: Board) -> WorkerId? {
 
   claim if result is some(worker) { worker < board.levels.size }
 
-  // This loop is hot, and compiles to more instructions inside `spread`.
-  hint.no_inline()
   for worker in board.present {
     if board.levels[worker] == @level and @is_met_by(board.holdings.loads[worker]) { return worker }
   }
