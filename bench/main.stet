@@ -2,7 +2,7 @@
 // tasks and of workers.
 
 import random
-import /test/support/workloads { ListedTask, Shape, roster_of }
+import ../test/support/workloads { ListedTask, Shape, roster_of }
 
 const shapes: List<Shape> = [:scattered, :twenty_wide, :ring, :teams, :skewed]
 

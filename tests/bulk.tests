@@ -3,7 +3,7 @@
 // others, would cost more and more times that as a roster grows.
 
 import random
-import /test/support/workloads { ListedTask, roster_of }
+import ../test/support/workloads { ListedTask, roster_of }
 import ./steps { steps_of }
 
 // Each task lists `listed` workers, drawn from the `reach` who follow some point on a ring. With

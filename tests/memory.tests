@@ -3,7 +3,7 @@
 import fairloads { Roster }
 import random
 import sim
-import /test/support/workloads { roster_of }
+import ../test/support/workloads { roster_of }
 
 // A copy's hash tables are as large as the original's, so this counts their spare room too.
 fn bytes_of(roster: Roster<Int, Int>) -> Int {

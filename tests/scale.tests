@@ -1,6 +1,6 @@
 // Cases that are too long or too large for the model.
 
-import /test/support/workloads { roster_of }
+import ../test/support/workloads { roster_of }
 
 fn numbers(count: Size) -> List<Int> { List.filled_by(count, n => n) }
 

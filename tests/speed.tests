@@ -1,6 +1,6 @@
 // Checks that work doesn't grow much faster than the input.
 
-import /test/support/workloads { Shape, roster_of }
+import ../test/support/workloads { Shape, roster_of }
 import ./steps { steps_of }
 
 // Four times the tasks may take six times the steps. Quadratic work would take sixteen.
